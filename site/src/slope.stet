@@ -1,0 +1,85 @@
+// How one word becomes track, and whether the cliff has room for it.
+//
+// A word begins level, under the standing train, and ends level, where the train will stop. In
+// between it drops a step at each letter. The next word begins on those same last letters, so for
+// two cars WINTER and REWARD lie like this:
+//
+//     W I
+//         N
+//           T
+//             E R
+//           W
+//         A
+//     D R
+import ./cliff { Cliff, Spot }
+
+// The engine counts as a car.
+pub type Cars = Int where 1 <= it <= 3
+
+pub table Heading | step: Int {
+  left            | -1
+  right           | 1
+}
+
+pub fn Heading.opposite(self) -> Heading {
+  if self == :left { :right } else { :left }
+}
+
+// Each letter of the word has a spot.
+pub data Slope { word: Text, heading: Heading, spots: List<Spot> } where spots.size == word.size
+
+pub type Obstacle = too_short | rock(Spot) | edge(Spot) | no_ledge(Spot)
+
+pub fn Slope.new(word: Str, start: Spot, heading: Heading, cars: Cars) -> Slope {
+  claim result.word == word and result.heading == heading
+  claim every i, spot in result.spots { spot.column == start.column + heading.step * i }
+  claim every i, spot in result.spots { spot.depth == start.depth + drop_at(i, word.size, cars) }
+
+  spots = List.filled_by(word.size, i => Spot {
+    column: start.column + heading.step * i,
+    depth: start.depth + drop_at(i, word.size, cars),
+  })
+
+  Slope { word, heading, spots }
+}
+
+// How far a letter lies below the first letter of its word.
+fn drop_at(index: Int, length: Int, cars: Cars) -> Int {
+  max(0, min(index, length - cars) - (cars - 1))
+}
+
+// The buffer stop, under the last letter.
+pub fn Slope.end(self) -> Spot { @spots[@spots.size - 1] }
+
+// The first thing that keeps a train from running down this slope and stopping at its end.
+pub fn Slope.obstacle(self, cliff: Cliff, cars: Cars) -> Obstacle? {
+  claim (result is none) == @is_sound(cliff, cars)
+
+  // The whole train has to get past the switch before it can reverse.
+  if @spots.size < 2 * cars { return :too_short }
+  for spot in @spots {
+    if not spot.is_on_cliff() { return :edge(spot) }
+    if cliff.is_rock(spot) { return :rock(spot) }
+  }
+
+  for i in @spots.size - cars..@spots.size {
+    if not cliff.is_solid(@spots[i]) { return :no_ledge(@spots[i]) }
+  }
+
+  none
+}
+
+// The brief's rule for track, written without the helpers that `obstacle` uses.
+pub spec fn Slope.is_sound(self, ground: Cliff, cars: Cars) -> Bool {
+  @spots.size >= 2 * cars
+    and every spot in @spots {
+      0 <= spot.column < cliff.columns
+        and spot.depth <= ground.valley_depth
+        and not ground.rocks.has(spot)
+    }
+    and every i in @spots.size - cars..@spots.size {
+      @spots[i].depth == ground.valley_depth or any ledge in ground.ledges {
+        ledge.depth == @spots[i].depth and ledge.from <= @spots[i].column <= ledge.to
+      }
+    }
+}

@@ -1,0 +1,43 @@
+import ./cliff { Ledge }
+
+fn places(slope: Slope) -> List<(Int, Int)> { slope.spots.map(spot => (spot.column, spot.depth)) }
+
+const top = Spot { column: 6, depth: 0 }
+
+test "a word is level for a train's length at each end, and drops in between" {
+  expect places(Slope("SNOW", top, :right, 1)) == [(6, 0), (7, 1), (8, 2), (9, 3)]
+  expect places(Slope("WINTER", top, :left, 2)) == [(6, 0), (5, 0), (4, 1), (3, 2), (2, 3), (1, 3)]
+  expect places(Slope("RETIRED", top, :left, 3))
+    == [(6, 0), (5, 0), (4, 0), (3, 1), (2, 2), (1, 2), (0, 2)]
+}
+
+// WINTER ends on columns 10 and 11, at depth 3.
+fn winter_meets(ledges: List<Ledge>, rocks: List<Spot> = [], valley_depth: Int = 9) -> Obstacle? {
+  Slope("WINTER", top, :right, 2).obstacle(Cliff { valley_depth, ledges, rocks }, 2)
+}
+
+const shelf = Ledge { depth: 3, from: 10, to: 11 }
+
+test "every car needs a ledge under it" {
+  expect winter_meets([shelf]) is none
+  expect winter_meets([Ledge { ..shelf, to: 10 }]) == :no_ledge(Spot { column: 11, depth: 3 })
+  expect winter_meets([Ledge { ..shelf, from: 11 }]) == :no_ledge(Spot { column: 10, depth: 3 })
+  expect winter_meets([Ledge { ..shelf, depth: 4 }]) == :no_ledge(Spot { column: 10, depth: 3 })
+}
+
+test "rock under any letter stops the word" {
+  rock = Slope("WINTER", top, :right, 2).spots[each(0..6)]
+  expect winter_meets([shelf], rocks: [rock]) == :rock(rock)
+}
+
+test "the valley floor holds a train, and track can't go under it" {
+  expect winter_meets([], valley_depth: 3) is none
+  expect winter_meets([], valley_depth: 2) == :rock(Spot { column: 10, depth: 3 })
+}
+
+test "a word can't leave the cliff, or be too short for the train to clear the switch" {
+  bare = Cliff { valley_depth: 20, ledges: [], rocks: [] }
+  expect Slope("MOUNTAIN", top, :right, 2).obstacle(bare, 2) == :edge(Spot { column: 13, depth: 5 })
+  expect Slope("MOUNTAIN", top, :left, 2).obstacle(bare, 2) == :edge(Spot { column: -1, depth: 5 })
+  expect Slope(each("", "RED"), top, :left, 2).obstacle(bare, 2) == :too_short
+}
