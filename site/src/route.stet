@@ -1,0 +1,122 @@
+// The track that has been laid so far. No other file can make or change a Route, so all the track
+// on the page keeps the claims below.
+import ./cliff { Ledge }
+import ./puzzle { Puzzle }
+import ./slope { Cars, Obstacle, Slope }
+import ./spelling
+
+pub type Refusal = arrived | unlisted | used | wrong_letters | blocked(Obstacle)
+
+pub type Route { pub readonly puzzle: Puzzle, pub readonly slopes: List<Slope> }
+  claim @slopes.size >= 1
+  // Track never crosses rock, and the train only reverses with a ledge under every car.
+  claim every slope in @slopes { slope.is_sound(@puzzle.cliff, @puzzle.cars) }
+  claim every slope in @slopes { is_unbroken(slope) and ends_level(slope, @puzzle.cars) }
+  // Each word starts with as many reversed letters as the train has cars.
+  claim every i in 1..@slopes.size { backs_out_of(@slopes[i], @slopes[i - 1], @puzzle.cars) }
+  // Every word after the opening comes from the list, and none is used twice.
+  claim every i in 1..@slopes.size { @puzzle.words.has(@slopes[i].word) }
+  claim every i in 0..@slopes.size {
+    every j in 0..i { @slopes[i].word != @slopes[j].word }
+  }
+
+// Track has no gaps by which to jump over a rock, and never climbs.
+spec fn is_unbroken(slope: Slope) -> Bool {
+  every i in 1..slope.spots.size {
+    slope.spots[i].column == slope.spots[i - 1].column + slope.heading.step
+      and 0 <= slope.spots[i].depth - slope.spots[i - 1].depth <= 1
+  }
+}
+
+spec fn ends_level(slope: Slope, cars: Cars) -> Bool {
+  every i, spot in slope.spots {
+    i < slope.spots.size - cars or spot.depth == slope.end().depth
+  }
+}
+
+// The letters that the train stopped on begin the next word, in the same spots, the other way.
+spec fn backs_out_of(next: Slope, previous: Slope, cars: Cars) -> Bool {
+  next.heading != previous.heading
+    and next.word.size >= cars
+    and previous.word.size >= cars
+    and every car in 0..cars {
+      next.word[car] == previous.word[previous.word.size - 1 - car]
+    }
+    and every car in 0..cars {
+      next.spots[car] == previous.spots[previous.word.size - 1 - car]
+    }
+}
+
+// This is none if the opening word doesn't fit its own cliff.
+pub fn Route.begin(puzzle: Puzzle) -> Route? {
+  opening = puzzle.opening_slope()
+  if opening.obstacle(puzzle.cliff, puzzle.cars) is not none { return none }
+  Route { puzzle, slopes: [opening] }
+}
+
+pub fn Route.last(self) -> read Slope { @slopes[@slopes.size - 1] }
+
+pub fn Route.has_arrived(self) -> Bool { @last().end().depth == @puzzle.cliff.valley_depth }
+
+// The words that the player has laid, which leaves out the opening.
+pub fn Route.words(self) -> List<Text> { @slopes[1..].map(slope => slope.word) }
+
+pub fn Route.has_used(self, word: Str) -> Bool { @slopes.any(slope => slope.word == word) }
+
+pub fn Route.next_letters(self) -> Text { spelling.reversed_ending(@last().word, @puzzle.cars) }
+
+// Where this word would lie if it were laid next, whether or not it may be.
+pub fn Route.survey(self, word: Str) -> Slope {
+  Slope(word, @last().end(), @last().heading.opposite(), @puzzle.cars)
+}
+
+// Whether the word is an unused, listed one that can leave the end of the track.
+spec fn Route.can_leave_on(self, word: Str) -> Bool {
+  not @has_arrived()
+    and @puzzle.words.has(word)
+    and every slope in @slopes { slope.word != word }
+    and spelling.follows(word, @last().word, @puzzle.cars)
+    and @survey(word).is_sound(@puzzle.cliff, @puzzle.cars)
+}
+
+pub fn Route.refusal(self, word: Str) -> Refusal? {
+  claim (result is none) == @can_leave_on(word)
+
+  if @has_arrived() { return :arrived }
+  if not @puzzle.words.has(word) { return :unlisted }
+  if @has_used(word) { return :used }
+  if not spelling.follows(word, @last().word, @puzzle.cars) { return :wrong_letters }
+  :blocked(try @survey(word).obstacle(@puzzle.cliff, @puzzle.cars))
+}
+
+pub fn Route.lay(edit self, word: Str) {
+  claim succeeds == old @can_leave_on(word)
+  claim if fails { identical(self, old self) }
+  claim if succeeds { @slopes == old @slopes + [old @survey(word)] }
+  claim identical(@puzzle, old @puzzle)
+
+  if @refusal(word) is some(refusal) { fail refusal }
+  @slopes.push(@survey(word))
+}
+
+// Takes up the last word, unless that's the opening.
+pub fn Route.take_up(edit self) {
+  claim @slopes == old @slopes[..max(1, @slopes.size - 1)]
+  claim identical(@puzzle, old @puzzle)
+
+  if @slopes.size > 1 { @slopes.truncate(@slopes.size - 1) }
+}
+
+pub fn Route.is_dead_end(self) -> Bool {
+  claim result == (not @has_arrived() and every word in @puzzle.words { not @can_leave_on(word) })
+
+  // Nobody is told to give up while there's any word at all that would be accepted.
+  claim if result {
+    every word: Text { @refusal(word) is not none }
+  }
+
+  not @has_arrived() and @puzzle.words.all(word => @refusal(word) is not none)
+}
+
+// Whether the train stops on this ledge. Running past it doesn't count.
+pub fn Route.calls_at(self, ledge: Ledge) -> Bool { @slopes.any(slope => ledge.holds(slope.end())) }
