@@ -107,6 +107,8 @@ pub fn Route.take_up(edit self) {
   if @slopes.size > 1 { @slopes.truncate(@slopes.size - 1) }
 }
 
+pub fn Route.ways_out(self) -> List<Text> { @puzzle.words.filter(word => @refusal(word) is none) }
+
 pub fn Route.is_dead_end(self) -> Bool {
   claim result == (not @has_arrived() and every word in @puzzle.words { not @can_leave_on(word) })
 
@@ -120,3 +122,7 @@ pub fn Route.is_dead_end(self) -> Bool {
 
 // Whether the train stops on this ledge. Running past it doesn't count.
 pub fn Route.calls_at(self, ledge: Ledge) -> Bool { @slopes.any(slope => ledge.holds(slope.end())) }
+
+pub fn Route.passengers(self) -> Int {
+  @puzzle.cliff.ledges.count(ledge => ledge.has_passenger and @calls_at(ledge))
+}
