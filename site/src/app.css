@@ -1,0 +1,24 @@
+.app { display: grid; grid-template: auto minmax(0, 1fr) / minmax(0, 1fr); height: 100dvh }
+
+header {
+  display: flex;
+  align-items: center;
+  gap: 0.25rem;
+  padding: 0.45rem 1rem;
+  color: var(--cream);
+  background: var(--girder);
+  border-bottom: 3px solid var(--brass);
+}
+
+h1 { margin: 0 auto 0 0; font-size: 1.5rem; color: inherit }
+
+h1 span {
+  margin-left: 0.4rem;
+  color: var(--brass);
+  font: 700 0.72rem var(--font-sans);
+  letter-spacing: 0.2em;
+  text-transform: uppercase;
+}
+
+main { display: grid; grid-template: minmax(0, 1fr) / minmax(0, 1fr) clamp(21rem, 36vw, 29rem) }
+.stage { position: relative; overflow: hidden }

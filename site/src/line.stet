@@ -1,0 +1,7 @@
+import ./puzzle { Puzzle }
+
+// The light that a line is seen in. The colors are in style.css.
+pub type Sky = frost | noon | canyon | dawn | dusk | night
+
+// One of the railway's lines, which is a puzzle and its setting.
+pub data Line { number: Int, name: Text, sky: Sky, puzzle: Puzzle }
