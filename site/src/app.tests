@@ -1,4 +1,5 @@
 import test_tabs { css, open_tab }
+import ./playing { lay, message, track }
 
 with test_tabs
 
@@ -10,4 +11,51 @@ test "the first screen has WINTER laid from the summit to its ledge" {
   expect tab.attribute(css(".plate", text: "R"), "transform") == "translate(468 60)"
   expect tab.count(css(`.ledge[transform="translate(382 76)"]`)) == 1
   expect tab.count(css(".ledge")) == 6 and tab.count(css(".rock")) == 5
+}
+
+test "a word goes on from the reversed letters, and the next ones light up" {
+  tab = open_tab("/")
+  expect tab.texts(css(".next-letters b")) == ["R", "E"]
+  expect tab.texts(css(".word.next span")) == ["RECIPE", "RELAY", "RESERVOIR", "REWARD"]
+  expect tab.texts(css(".word.next small")) == ["6", "5", "9", "6"]
+  lay(tab, "REWARD")
+  expect track(tab) == "WINTERWARD"
+  expect tab.attribute(css(".plate", text: "D"), "transform") == "translate(208 120)"
+  expect tab.texts(css(".next-letters b")) == ["D", "R"]
+  expect tab.texts(css(".word.next span")) == ["DRAGON", "DRIFTING", "DRIVER"]
+  lay(tab, "DRIVER")
+  expect tab.texts(css(".word.next span")) == ["RECIPE", "RELAY", "RESERVOIR"]
+  expect tab.texts(css(".word.used span")) == ["DRIVER", "REWARD"]
+}
+
+test "a word that can't be laid says why, and leaves the track alone" {
+  (before, word, why) = each(
+    ("", "YACHT", "YACHT doesn't begin RE, which is the end of WINTER read backward."),
+    ("", "RELAY", "RELAY would stop in midair. Every car needs a ledge under it."),
+    ("", "RESERVOIR", "RESERVOIR would run into rock."),
+    ("REWARD", "REWARD", "REWARD is in the track already. Each word can be laid once."),
+  )
+  tab = open_tab("/")
+  lay(tab, before)
+  laid = track(tab)
+  lay(tab, word)
+  expect message(tab) == why and track(tab) == laid
+}
+
+test "a dead end is announced, until the track is taken up" {
+  tab = open_tab("/")
+  lay(tab, "RECIPE")
+  expect message(tab).starts_with("Dead end! No unused word begins EP.")
+  tab.click("Take up")
+  lay(tab, "REWARD DRAGON")
+  expect message(tab).starts_with("Dead end! No unused word that begins NO can reach a ledge.")
+  tab.click("Take up")
+  expect message(tab).starts_with("Pick a word that begins DR")
+}
+
+test "starting over leaves just the opening word" {
+  tab = open_tab("/")
+  lay(tab, "REWARD DRIVER")
+  tab.click("Start over")
+  expect track(tab) == "WINTER" and tab.is_disabled("Take up") and tab.is_disabled("Start over")
 }

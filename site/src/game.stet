@@ -1,7 +1,32 @@
 // The game in progress, and all that a player can do to it.
 import ./charted
 import ./line { Line }
-import ./route { Route }
+import ./route { Refusal, Route }
+
+// What the page has to say about the player's last move.
+pub type Notice = nothing | refused(word: Text, why: Refusal)
 
 pub var line: Line = charted.lines[0]
-pub var route: Route = Route.begin(charted.lines[0].puzzle) else panic("the opening doesn't fit")
+pub var route: Route = charted.lines[0].start()
+pub var notice = Notice.nothing
+
+pub fn lay(word: Str) {
+  @route.lay(word) catch refusal {
+    @notice = :refused(word, refusal)
+    return
+  }
+
+  track_changed()
+}
+
+pub fn take_up() {
+  @route.take_up()
+  track_changed()
+}
+
+pub fn start_over() {
+  @route = @line.start()
+  track_changed()
+}
+
+fn track_changed() { @notice = :nothing }

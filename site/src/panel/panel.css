@@ -1,0 +1,18 @@
+.panel {
+  display: grid;
+  grid-template-columns: minmax(0, 1fr);
+  grid-auto-rows: max-content;
+  gap: 0.75rem;
+  padding: 0.9rem 1.1rem 0;
+  overflow-y: auto;
+  color: var(--ink);
+  background: var(--paper);
+  outline: none;
+}
+
+hgroup { display: flex; align-items: baseline; justify-content: space-between; gap: 0.5rem }
+h2 { margin: 0; font-size: 1.45rem }
+hgroup p { margin: 0; color: var(--faded-ink); white-space: nowrap }
+
+.tools { position: sticky; bottom: 0; display: flex; gap: 0.35rem; padding: 0.4rem 0 0.6rem; background: var(--paper) }
+.tools button { flex: 1; white-space: nowrap }

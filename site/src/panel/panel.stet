@@ -1,0 +1,30 @@
+// Everything beside the picture.
+import icons { Icon }
+import ../game
+import ./signal_box { SignalBox }
+import ./word_list { WordList }
+
+pub view Panel() {
+  <div class="panel" tabindex="-1">
+    <hgroup>
+      <h2>{game.line.name}</h2>
+      <p>"Line {game.line.number} · {game.line.puzzle.cars.with_noun("car", "cars")}"</p>
+    </hgroup>
+    <SignalBox/>
+    <WordList/>
+    <Tools/>
+  </div>
+}
+
+view Tools() {
+  live is_bare = game.route.words().is_empty()
+
+  <div class="tools">
+    <button disabled={@is_bare} on.click={game.take_up()}>
+      <Icon name={icons.undo_2}/>"Take up"
+    </button>
+    <button disabled={@is_bare} on.click={game.start_over()}>
+      <Icon name={icons.rotate_ccw}/>"Start over"
+    </button>
+  </div>
+}

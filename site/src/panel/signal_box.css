@@ -1,0 +1,38 @@
+/* The height doesn't follow the message, so the words below stay still under the pointer. */
+.signal-box {
+  display: grid;
+  align-content: start;
+  gap: 0.35rem;
+  min-height: 7.6rem;
+  padding: 0.65rem 0.85rem;
+  color: var(--cream);
+  background: var(--girder);
+  border-radius: 0.6rem;
+  transition: background-color 200ms;
+}
+
+.stop { background: #8f261b }
+p { margin: 0; font-size: 0.92rem; line-height: 1.35 }
+.reversal { display: flex; align-items: center; gap: 0.6rem; white-space: nowrap }
+small { color: inherit; font-style: italic; opacity: 0.8 }
+.last-word { font-size: 1.1rem; font-weight: 700; letter-spacing: 0.05em }
+u { color: var(--brass); text-underline-offset: 0.25em }
+.next-letters { display: flex; gap: 0.15rem }
+
+b {
+  display: grid;
+  place-items: center;
+  width: 2rem;
+  height: 2rem;
+  color: var(--ink);
+  background: var(--brass);
+  border-radius: 50%;
+  font-size: 1.2rem;
+  font-weight: 700;
+}
+
+@media (prefers-reduced-motion: no-preference) {
+  .next-letters { animation: turn-around 600ms ease-out }
+}
+
+@keyframes turn-around { from { rotate: y 180deg } }

@@ -1,0 +1,26 @@
+.words { display: grid; grid-template-columns: repeat(auto-fill, minmax(8.2rem, 1fr)); gap: 0.35rem }
+
+.word {
+  display: flex;
+  align-items: center;
+  justify-content: space-between;
+  gap: 0;
+  min-height: 2.2rem;
+  padding: 0 0.5rem;
+  color: var(--ink);
+  background: var(--cream);
+  border: 1.5px solid var(--rule);
+  border-radius: 0.45rem;
+  font-size: 0.86rem;
+  font-weight: 700;
+  cursor: pointer;
+}
+
+u { text-decoration-color: #b07d10; text-decoration-thickness: 2px; text-underline-offset: 0.22em }
+small { color: var(--faded-ink); font-size: 0.85em }
+.next { background: var(--brass); border-color: #b07d10; box-shadow: 0 2px 0 #b07d10 }
+.next:hover { background: #ffd873 }
+.next small { color: inherit }
+.used { color: var(--faded-ink); background: none; border-style: dashed; font-weight: 400 }
+.used span { text-decoration: line-through }
+.used u { text-decoration: none }

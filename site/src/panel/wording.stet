@@ -1,0 +1,36 @@
+// What the signal box tells the player.
+import ../route { Refusal, Route }
+
+pub fn situation(route: Route) -> Text {
+  letters = route.next_letters()
+  if route.has_arrived() {
+    return "The track reaches the valley, and the line is clear!"
+  }
+
+  if route.is_dead_end() {
+    has_match = route.puzzle.words.any(word => route.refusal(word) is some(:blocked(_)))
+    why = if has_match { "that begins {letters} can reach a ledge" } else { "begins {letters}" }
+    return "Dead end! No unused word {why}. Take up some track, and try another way."
+  }
+
+  if route.words().is_empty() {
+    return "The train backs out over its last letters. Pick a word that begins {letters} and stops on a ledge, and zigzag on down to the valley."
+  }
+
+  "Pick a word that begins {letters} and stops on a ledge, or on the valley floor."
+}
+
+pub fn refusal(word: Str, why: Refusal, route: Route) -> Text {
+  match why {
+    :arrived => "The track has reached the valley already."
+    :unlisted => "{word} isn't on this line's list."
+    :used => "{word} is in the track already. Each word can be laid once."
+    :wrong_letters => "{word} doesn't begin {route.next_letters()}, which is the end of {route.last().word} read backward."
+    :blocked(:too_short) => "{word} is too short for the train to clear the switch."
+    :blocked(:edge(_)) => "{word} would run off the side of the cliff."
+    :blocked(:rock(spot)) if spot.depth > route.puzzle.cliff.valley_depth =>
+      "{word} is too long, and would dig into the valley floor."
+    :blocked(:rock(_)) => "{word} would run into rock."
+    :blocked(:no_ledge(_)) => "{word} would stop in midair. Every car needs a ledge under it."
+  }
+}

@@ -1,0 +1,11 @@
+// Helpers for the page tests.
+import test_tabs { BrowserTab, css }
+
+pub fn lay(tab: BrowserTab, words: Str) {
+  for word in words.words() { tab.click(word) }
+}
+
+// The letters on the cliff, from the summit down.
+pub fn track(tab: BrowserTab) -> Text { tab.texts(css(".plate")).join("") }
+
+pub fn message(tab: BrowserTab) -> Text { tab.texts(css(".signal-box p")).join("") }
