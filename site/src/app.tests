@@ -59,3 +59,31 @@ test "starting over leaves just the opening word" {
   tab.click("Start over")
   expect track(tab) == "WINTER" and tab.is_disabled("Take up") and tab.is_disabled("Start over")
 }
+
+test "pegs show which lengths reach a ledge, as far as the rock" {
+  tab = open_tab("/")
+  expect tab.texts(css(".peg")) == ["6"]
+  expect tab.attribute(css(".peg"), "transform") == "translate(260 120)"
+  lay(tab, "REWARD")
+  expect tab.texts(css(".peg")) == ["6", "8"]
+  lay(tab, "DRIFTING GNOCCHI")
+  expect tab.count(css(".peg")) == 0
+}
+
+test "pointing at a word outlines it, and marks the words whose letters would follow it" {
+  tab = open_tab("/")
+  tab.hover("REWARD")
+  expect tab.texts(css(".outline text")) == ["W", "A", "R", "D"] and tab.count(css(".cross")) == 0
+  expect tab.texts(css(".would-follow span")) == ["DRAGON", "DRIFTING", "DRIVER"]
+  tab.hover("YACHT")
+  expect tab.count(css(".outline")) == 0 and track(tab) == "WINTER"
+}
+
+test "even an outline stops short of rock" {
+  tab = open_tab("/")
+  lay(tab, "RESERVOIR")
+  tab.hover(css("h1"))
+  expect tab.texts(css(".outline text")) == ["S", "E", "R", "V"]
+  expect tab.attribute(css(".cross"), "transform") == "translate(156 160)"
+  expect tab.count(css(`.rock[transform="translate(156 160)"]`)) == 1
+}

@@ -16,7 +16,7 @@ fn winter_halt() -> Line {
     Ledge { depth: 11, from: 5, to: 6, has_passenger: true },
   ]
   rocks =
-    [(3, 8), (1, 4), (11, 6), (0, 13), (12, 14)].map(((column, depth)) => Spot { column, depth })
+    [(3, 8), (1, 4), (11, 4), (0, 13), (12, 9)].map(((column, depth)) => Spot { column, depth })
   words =
     "DRAGON DRIFTING DRIVER GNOCCHI GNOME NORTHERN RECIPE RELAY RESERVOIR REWARD YACHT YAWNING"
   puzzle = Puzzle {

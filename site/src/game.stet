@@ -10,6 +10,17 @@ pub var line: Line = charted.lines[0]
 pub var route: Route = charted.lines[0].start()
 pub var notice = Notice.nothing
 
+// The word that has the pointer or the focus.
+var pointed: Text? = none
+
+// The word that's outlined on the cliff. A finger can't point, so a refused word is shown too.
+pub live considered: Text? = match @notice {
+  :refused(word, _) if @pointed is none => word
+  else => @pointed
+}
+
+pub fn point_at(word: Text?) { @pointed = word }
+
 pub fn lay(word: Str) {
   @route.lay(word) catch refusal {
     @notice = :refused(word, refusal)
@@ -29,4 +40,7 @@ pub fn start_over() {
   track_changed()
 }
 
-fn track_changed() { @notice = :nothing }
+fn track_changed() {
+  @notice = :nothing
+  @pointed = none
+}

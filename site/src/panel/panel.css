@@ -11,7 +11,7 @@
 }
 
 hgroup { display: flex; align-items: baseline; justify-content: space-between; gap: 0.5rem }
-h2 { margin: 0; font-size: 1.45rem }
+h2 { margin: 0; font: 700 1.4rem var(--font-heading) }
 hgroup p { margin: 0; color: var(--faded-ink); white-space: nowrap }
 
 .tools { position: sticky; bottom: 0; display: flex; gap: 0.35rem; padding: 0.4rem 0 0.6rem; background: var(--paper) }

@@ -24,3 +24,4 @@ small { color: var(--faded-ink); font-size: 0.85em }
 .used { color: var(--faded-ink); background: none; border-style: dashed; font-weight: 400 }
 .used span { text-decoration: line-through }
 .used u { text-decoration: none }
+.would-follow { border-color: var(--girder); box-shadow: 0 0 0 1.5px var(--girder) }

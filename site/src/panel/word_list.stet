@@ -13,14 +13,23 @@ view Word(word: Str) {
   live cars = game.route.puzzle.cars
   live is_used = game.route.has_used(word)
   live is_next = not @is_used and spelling.follows(word, game.route.last().word, @cars)
+  live would_follow = game.considered is some(other)
+    and other != word
+    and not @is_used
+    and spelling.follows(word, other, @cars)
 
   <button
     class="plain word"
     class.used={@is_used}
     class.next={@is_next}
+    class.would-follow={@would_follow}
     aria-label={word}
     aria-description="{word.size} letters{if @is_used { ", laid already" } else { "" }}"
     on.click={game.lay(word)}
+    on.pointerenter={if not event.touch { game.point_at(word) }}
+    on.pointerleave={game.point_at(none)}
+    on.focus={game.point_at(word)}
+    on.blur={game.point_at(none)}
   >
     <span>{word[..word.size - @cars]}<u>{word[word.size - @cars..]}</u></span>
     <small>"{word.size}"</small>

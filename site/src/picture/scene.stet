@@ -2,6 +2,7 @@
 import ../game
 import ./geometry { Frame, ground }
 import ./scenery { Scenery }
+import ./survey { Outline, Pegs }
 import ./terrain { Rock, Shelf }
 import ./track { Track }
 
@@ -18,6 +19,8 @@ pub view Scene() {
     <Scenery seed={game.line.number} floor={ground(@face.valley_depth)}/>
     for i, ledge in @face.ledges key i { <Shelf ledge={ledge}/> }
     for i, spot in @face.rocks key i { <Rock spot={spot}/> }
+    <Pegs route={game.route}/>
     <Track route={game.route}/>
+    if game.considered is some(word) { <Outline route={game.route} word={word}/> }
   </svg>
 }

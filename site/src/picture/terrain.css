@@ -3,4 +3,3 @@
 .top { fill: var(--turf); stroke: #2b163330 }
 .crag { fill: #383343; stroke: #383343; stroke-width: 2.5; stroke-linejoin: round }
 .glint { fill: #6f6a7e }
-.crack { fill: none; stroke: #383343; stroke-width: 1.5; opacity: 0.5 }

@@ -24,7 +24,6 @@ pub view Rock(spot: Spot) {
   <g class="rock" transform={center(spot).translation()}>
     <g transform="scale({facing} 1)">
       <path class="shadow" d="M-26 8 H26 L17 30 L12 24 L2 46 L-7 27 L-14 34 Z"/>
-      <path class="crack" d="M-24 9 l-8 -4 l-6 5 M24 8 l8 3 l5 -6 M8 16 l3 9 l-4 7"/>
       <path class="crag" d="M-26 10 L-19 -12 L-12 -6 L-3 -22 L8 -8 L16 -15 L26 9 L10 18 L-11 17 Z"/>
       <path
         class="glint"
