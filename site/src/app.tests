@@ -1,4 +1,4 @@
-import test_tabs { css, open_tab }
+import test_tabs { BrowserTab, css, open_tab, wait }
 import ./playing { lay, message, track }
 
 with test_tabs
@@ -86,4 +86,44 @@ test "even an outline stops short of rock" {
   expect tab.texts(css(".outline text")) == ["S", "E", "R", "V"]
   expect tab.attribute(css(".cross"), "transform") == "translate(156 160)"
   expect tab.count(css(`.rock[transform="translate(156 160)"]`)) == 1
+}
+
+fn engine_place(tab: BrowserTab) -> Text? { tab.attribute(css(".engine"), "transform") }
+
+test "the train waits at the summit, reverses on each ledge, and ends in the valley" {
+  tab = open_tab("/")
+  lay(tab, "REWARD DRIFTING")
+  expect not tab.is_visible("Send the train")
+  lay(tab, "GNOCCHI")
+  expect tab.count(css(".car")) == 2 and engine_place(tab) == "translate(260 -20)"
+  tab.click("Send the train")
+  wait(1750ms)
+  expect engine_place(tab) == "translate(468 40)" and tab.texts(css(".current")) == ["WINTER"]
+  wait(2s)
+  expect engine_place(tab) == "translate(260 100)" and tab.texts(css(".current")) == ["REWARD"]
+  wait(6s)
+  expect engine_place(tab) == "translate(312 280)"
+  expect message(tab) == "The train is safe in the valley."
+}
+
+test "taking up track under a moving train sends it back to the summit" {
+  tab = open_tab("/")
+  lay(tab, "REWARD DRIFTING GNOCCHI")
+  tab.click("Send the train")
+  wait(7s)
+  tab.click("Take up")
+  wait(5s)
+  expect engine_place(tab) == "translate(260 -20)"
+  expect message(tab).starts_with("Pick a word that begins GN")
+}
+
+test "the camera follows the train, unless the player asks for less motion" {
+  is_reduced = each(true, false)
+  tab = open_tab("/")
+  tab.set_reduced_motion(is_reduced)
+  lay(tab, "REWARD DRIFTING GNOCCHI")
+  tab.click("Send the train")
+  wait(2s)
+  camera = tab.attribute(css(".camera"), "transform") else ""
+  expect camera.ends_with(if is_reduced { "scale(1)" } else { "scale(1.3)" })
 }

@@ -1,14 +1,23 @@
 // The game in progress, and all that a player can do to it.
 import ./charted
+import ./journey
 import ./line { Line }
 import ./route { Refusal, Route }
 
 // What the page has to say about the player's last move.
 pub type Notice = nothing | refused(word: Text, why: Refusal)
 
+pub type Phase = laying | riding | finished
+
 pub var line: Line = charted.lines[0]
 pub var route: Route = charted.lines[0].start()
 pub var notice = Notice.nothing
+pub var phase = Phase.laying
+
+// The seconds since the train left the summit.
+pub var ride_time = 0.0
+
+pub var is_motion_reduced = false
 
 // The word that has the pointer or the focus.
 var pointed: Text? = none
@@ -41,6 +50,34 @@ pub fn start_over() {
 }
 
 fn track_changed() {
+  @phase = :laying
+  @ride_time = 0.0
   @notice = :nothing
   @pointed = none
+}
+
+pub fn send_train() {
+  @is_motion_reduced = Window.matches_media("(prefers-reduced-motion: reduce)")
+  @ride_time = 0.0
+  @phase = :riding
+}
+
+task ride {
+  run while @phase == :riding
+
+  var last_frame = await Window.next_frame()
+  while @ride_time < journey.duration(@route) {
+    now = await Window.next_frame()
+
+    // A hidden tab gets no frames, and the train should wait until it's watched again.
+    @ride_time += min(now - last_frame, 100.0) / 1000.0
+    last_frame = now
+  }
+
+  end_ride()
+}
+
+pub fn end_ride() {
+  @ride_time = journey.duration(@route)
+  @phase = :finished
 }

@@ -1,6 +1,7 @@
 // Everything beside the picture.
 import icons { Icon }
 import ../game
+import ./ride { Ride }
 import ./signal_box { SignalBox }
 import ./word_list { WordList }
 
@@ -11,7 +12,7 @@ pub view Panel() {
       <p>"Line {game.line.number} · {game.line.puzzle.cars.with_noun("car", "cars")}"</p>
     </hgroup>
     <SignalBox/>
-    <WordList/>
+    if game.route.has_arrived() { <Ride/> } else { <WordList/> }
     <Tools/>
   </div>
 }

@@ -13,6 +13,8 @@
 
 .stop { background: #8f261b }
 p { margin: 0; font-size: 0.92rem; line-height: 1.35 }
+.clear { align-content: center; text-align: center }
+.clear p { font: 700 1.15rem/1.4 var(--font-heading) }
 .reversal { display: flex; align-items: center; gap: 0.6rem; white-space: nowrap }
 small { color: inherit; font-style: italic; opacity: 0.8 }
 .last-word { font-size: 1.1rem; font-weight: 700; letter-spacing: 0.05em }

@@ -5,11 +5,17 @@ import ./wording
 pub view SignalBox() {
   live route = game.route
   live message = match game.notice {
+    :nothing if game.phase == :riding => "The train is on its way down."
+    :nothing if game.phase == :finished => "The train is safe in the valley."
     :nothing => wording.situation(@route)
     :refused(word, why) => wording.refusal(word, why, @route)
   }
 
-  <section class="signal-box" class.stop={@route.is_dead_end() or game.notice is :refused(_, _)}>
+  <section
+    class="signal-box"
+    class.clear={@route.has_arrived()}
+    class.stop={@route.is_dead_end() or game.notice is :refused(_, _)}
+  >
     if not @route.has_arrived() {
       <Reversal word={@route.last().word} letters={@route.next_letters()}/>
     }

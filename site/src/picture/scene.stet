@@ -1,10 +1,23 @@
 // The whole picture, from back to front.
 import ../game
-import ./geometry { Frame, ground }
+import ../journey
+import ./geometry { Frame, Point, ground }
 import ./scenery { Scenery }
 import ./survey { Outline, Pegs }
 import ./terrain { Rock, Shelf }
 import ./track { Track }
+import ./train { Smoke, Train }
+
+// The camera closes in on the engine as it sets off, and draws back as it arrives. It zooms about
+// the engine itself, which therefore never leaves the frame.
+live camera = {
+  time = game.ride_time
+  closeness = journey.ease(min(time, journey.duration(game.route) - time) / 1.6)
+  zoom = if game.is_motion_reduced { 0.0 } else { 0.3 * closeness }
+  engine = train.pose(game.route, time, 0).point
+  shift = Point { x: -zoom * engine.x, y: -zoom * engine.y }
+  "{shift.translation()} scale({(1.0 + zoom).round_to(4)})"
+}
 
 pub view Scene() {
   live face = game.line.puzzle.cliff
@@ -16,11 +29,15 @@ pub view Scene() {
     role="img"
     aria-label="A cliff, with track that spells {game.route.slopes.map(slope => slope.word).join(", ")}"
   >
-    <Scenery seed={game.line.number} floor={ground(@face.valley_depth)}/>
-    for i, ledge in @face.ledges key i { <Shelf ledge={ledge}/> }
-    for i, spot in @face.rocks key i { <Rock spot={spot}/> }
-    <Pegs route={game.route}/>
-    <Track route={game.route}/>
-    if game.considered is some(word) { <Outline route={game.route} word={word}/> }
+    <g class="camera" transform={@camera}>
+      <Scenery seed={game.line.number} floor={ground(@face.valley_depth)}/>
+      for i, ledge in @face.ledges key i { <Shelf ledge={ledge}/> }
+      for i, spot in @face.rocks key i { <Rock spot={spot}/> }
+      <Pegs route={game.route}/>
+      <Track route={game.route}/>
+      if game.considered is some(word) { <Outline route={game.route} word={word}/> }
+      <Train route={game.route} time={game.ride_time}/>
+      if game.phase == :riding { <Smoke route={game.route} time={game.ride_time}/> }
+    </g>
   </svg>
 }

@@ -1,7 +1,7 @@
 path { fill: none; stroke-linejoin: round }
 .girder { stroke: var(--girder); stroke-width: 33; stroke-linecap: round }
-.sleepers { stroke: #6b4226; stroke-width: 6; stroke-dasharray: 6 4 }
-.rail { stroke: var(--rail, #2a2730); stroke-width: 2.5; stroke-linecap: round }
+.sleepers { stroke: #a06a3c; stroke-width: 6; stroke-dasharray: 6 4 }
+.rail { stroke: #e9edf0; stroke-width: 2.5; stroke-linecap: round }
 .buffer { stroke: var(--signal-red); stroke-width: 4; stroke-linecap: round }
 
 .plate circle { fill: var(--cream) }

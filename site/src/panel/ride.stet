@@ -1,0 +1,28 @@
+// The panel once the track has reached the valley.
+import icons { Icon }
+import ../game
+import ../journey
+
+pub view Ride() {
+  live leg = if game.phase == :riding {
+    some(journey.position(game.route, game.ride_time).leg)
+  } else {
+    none
+  }
+
+  if game.phase == :riding {
+    // This takes the other button's place, so it would get the second half of a double click.
+    <button class="go" autofocus on.click={if event.click_count < 2 { game.end_ride() }}>
+      <Icon name={icons.fast_forward}/>"Skip to the valley"
+    </button>
+  } else {
+    <button class="primary go" autofocus on.click={game.send_train()}>
+      <Icon name={icons.play}/>"Send the train"
+    </button>
+  }
+  <ol class="stops" aria-label="The route">
+    for number, slope in game.route.slopes key slope.word {
+      <li class.current={@leg == number}>{slope.word}</li>
+    }
+  </ol>
+}
