@@ -1,5 +1,5 @@
 import test_tabs { BrowserTab, css, open_tab, wait }
-import ./playing { lay, message, track }
+import ./playing { lay, message, ride, stamps, track }
 
 with test_tabs
 
@@ -103,7 +103,7 @@ test "the train waits at the summit, reverses on each ledge, and ends in the val
   expect engine_place(tab) == "translate(260 100)" and tab.texts(css(".current")) == ["REWARD"]
   wait(6s)
   expect engine_place(tab) == "translate(312 280)"
-  expect message(tab) == "The train is safe in the valley."
+  expect tab.is_visible("Safely down!")
 }
 
 test "taking up track under a moving train sends it back to the summit" {
@@ -126,4 +126,38 @@ test "the camera follows the train, unless the player asks for less motion" {
   wait(2s)
   camera = tab.attribute(css(".camera"), "transform") else ""
   expect camera.ends_with(if is_reduced { "scale(1)" } else { "scale(1.3)" })
+}
+
+test "the ticket counts the words and passengers, and has the stamps that they earn" {
+  (words, figures, earned) = each(
+    ("REWARD DRIFTING GNOCCHI", "3 words laid · 0 of 2 passengers", "Arrived, Express"),
+    ("REWARD DRIVER RESERVOIR", "3 words laid · 1 of 2 passengers", "Arrived, Express"),
+    ("REWARD DRIVER RELAY YAWNING", "4 words laid · 2 of 2 passengers", "Arrived, All aboard"),
+  )
+  tab = open_tab("/")
+  expect tab.texts(css(".stamp small"))
+    == ["Reach the valley", "Lay just 3 words", "Stop for 2 people"]
+  lay(tab, words)
+  ride(tab)
+  expect tab.texts(css(".ticket p")) == [figures] and stamps(tab) == earned
+}
+
+test "a passenger boards when the train stops, and one that it runs past is left" {
+  tab = open_tab("/")
+  lay(tab, "REWARD DRIVER RESERVOIR")
+  tab.click("Send the train")
+  wait(5s)
+  expect tab.count(css(".waiting")) == 2
+  wait(1s)
+  expect tab.count(css(".waiting")) == 1 and tab.count(css(".delivered")) == 0
+  wait(4s)
+  expect tab.attribute(css(".waiting"), "transform") == "translate(233 236)"
+  expect tab.count(css(".delivered")) == 1
+}
+
+test "a double click sends the train, and doesn't skip the ride" {
+  tab = open_tab("/")
+  lay(tab, "REWARD DRIVER RESERVOIR")
+  tab.double_click("Send the train")
+  expect message(tab) == "The train is on its way down."
 }

@@ -13,6 +13,7 @@ pub var line: Line = charted.lines[0]
 pub var route: Route = charted.lines[0].start()
 pub var notice = Notice.nothing
 pub var phase = Phase.laying
+pub live targets = @line.targets()
 
 // The seconds since the train left the summit.
 pub var ride_time = 0.0

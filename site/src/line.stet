@@ -1,5 +1,7 @@
 import ./puzzle { Puzzle }
 import ./route { Route }
+import ./solver
+import ./stamps { Targets }
 
 // The light that a line is seen in. The colors are in style.css.
 pub type Sky = frost | noon | canyon | dawn | dusk | night
@@ -8,3 +10,11 @@ pub type Sky = frost | noon | canyon | dawn | dusk | night
 pub data Line { number: Int, name: Text, sky: Sky, puzzle: Puzzle }
 
 pub fn Line.start(self) -> Route { Route.begin(@puzzle) else panic("the opening doesn't fit") }
+
+pub fn Line.targets(self) -> Targets {
+  lengths = solver.descents(@start()).map(descent => descent.words.size)
+  Targets {
+    fewest_words: lengths.min() else panic("there's no way down"),
+    passengers: @puzzle.cliff.ledges.count(ledge => ledge.has_passenger),
+  }
+}

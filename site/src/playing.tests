@@ -9,3 +9,10 @@ pub fn lay(tab: BrowserTab, words: Str) {
 pub fn track(tab: BrowserTab) -> Text { tab.texts(css(".plate")).join("") }
 
 pub fn message(tab: BrowserTab) -> Text { tab.texts(css(".signal-box p")).join("") }
+
+pub fn ride(tab: BrowserTab) {
+  tab.click("Send the train")
+  tab.click("Skip to the valley")
+}
+
+pub fn stamps(tab: BrowserTab) -> Text { tab.texts(css(".stamp.earned b")).join(", ") }

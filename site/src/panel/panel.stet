@@ -3,6 +3,8 @@ import icons { Icon }
 import ../game
 import ./ride { Ride }
 import ./signal_box { SignalBox }
+import ./stamp_card { StampCard }
+import ./ticket { Ticket }
 import ./word_list { WordList }
 
 pub view Panel() {
@@ -11,7 +13,12 @@ pub view Panel() {
       <h2>{game.line.name}</h2>
       <p>"Line {game.line.number} · {game.line.puzzle.cars.with_noun("car", "cars")}"</p>
     </hgroup>
-    <SignalBox/>
+    if game.phase == :finished {
+      <Ticket/>
+    } else {
+      <StampCard targets={game.targets} earned={[]}/>
+      <SignalBox/>
+    }
     if game.route.has_arrived() { <Ride/> } else { <WordList/> }
     <Tools/>
   </div>

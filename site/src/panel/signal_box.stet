@@ -6,7 +6,6 @@ pub view SignalBox() {
   live route = game.route
   live message = match game.notice {
     :nothing if game.phase == :riding => "The train is on its way down."
-    :nothing if game.phase == :finished => "The train is safe in the valley."
     :nothing => wording.situation(@route)
     :refused(word, why) => wording.refusal(word, why, @route)
   }

@@ -2,6 +2,7 @@
 import ../game
 import ../journey
 import ./geometry { Frame, Point, ground }
+import ./passengers { Passengers }
 import ./scenery { Scenery }
 import ./survey { Outline, Pegs }
 import ./terrain { Rock, Shelf }
@@ -36,6 +37,7 @@ pub view Scene() {
       <Pegs route={game.route}/>
       <Track route={game.route}/>
       if game.considered is some(word) { <Outline route={game.route} word={word}/> }
+      <Passengers route={game.route} time={game.ride_time}/>
       <Train route={game.route} time={game.ride_time}/>
       if game.phase == :riding { <Smoke route={game.route} time={game.ride_time}/> }
     </g>

@@ -1,0 +1,10 @@
+.legs { stroke: var(--ink); stroke-width: 3 }
+.coat, .head { stroke: #fff; stroke-width: 2; stroke-linejoin: round; paint-order: stroke }
+.scarf { fill: none; stroke: var(--brass); stroke-width: 3; stroke-linecap: round }
+.hat { fill: var(--ink) }
+
+@media (prefers-reduced-motion: no-preference) {
+  .cheering .person { animation: hop 280ms ease-out 12 alternate }
+}
+
+@keyframes hop { to { translate: 0 -6px } }
