@@ -11,8 +11,7 @@ pub view Ride() {
   }
 
   if game.phase == :riding {
-    // This takes the other button's place, so it would get the second half of a double click.
-    <button class="go" autofocus on.click={if event.click_count < 2 { game.end_ride() }}>
+    <button class="go" autofocus on.click={game.end_ride()}>
       <Icon name={icons.fast_forward}/>"Skip to the valley"
     </button>
   } else {
