@@ -10,16 +10,17 @@ pub fn Descent.of(route: Route) -> Descent {
 
 // Every descent that begins with this route.
 pub fn descents(route: Route) -> List<Descent> {
-  var trial = copy route, found = List<Descent>()
-  search(edit trial, edit found)
-  found
+  routes_from(route).filter(found => found.has_arrived()).map(Descent.of)
 }
 
-fn search(edit route: Route, edit found: List<Descent>) {
-  if route.has_arrived() { found.push(Descent.of(route)) }
+// This route, and every one that can be made by laying more words.
+pub fn routes_from(route: Route) -> List<Route> {
+  var found: List<Route> = [route]
   for word in route.ways_out() {
-    route.lay(word) catch _ { panic("a way out was refused") }
-    search(edit route, edit found)
-    route.take_up()
+    var longer = copy route
+    longer.lay(word) catch _ { panic("a way out was refused") }
+    found.append(routes_from(longer))
   }
+
+  found
 }

@@ -56,14 +56,18 @@ pub fn Draft.branch_from(self, slope: Slope, dictionary: Dictionary, edit rng: R
   none
 }
 
+// A list is dull if its words share a stem, or if too many begin alike.
+pub fn Draft.can_list(self, word: Str) -> Bool {
+  @words.count(other => other[0] == word[0]) < 5 + @cars
+    and not @words.any(
+      other => other.first_bytes(5) == word.first_bytes(5) or @overlap_too_far(word, other)
+    )
+}
+
 // No two listed words match in more letters than the train has cars, as WINTER and RETURN would for
 // two cars. So "exactly as many letters" is true however a player reads it.
-pub fn Draft.can_list(self, word: Str) -> Bool {
-  not @words.any(other => {
-    other == word
-      or spelling.follows(word, other, @cars + 1)
-      or spelling.follows(other, word, @cars + 1)
-  })
+fn Draft.overlap_too_far(self, a: Str, b: Str) -> Bool {
+  spelling.follows(a, b, @cars + 1) or spelling.follows(b, a, @cars + 1)
 }
 
 fn Draft.has_room_for(self, slope: Slope) -> Bool {
