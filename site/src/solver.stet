@@ -16,11 +16,21 @@ pub fn descents(route: Route) -> List<Descent> {
 // This route, and every one that can be made by laying more words.
 pub fn routes_from(route: Route) -> List<Route> {
   var found: List<Route> = [route]
-  for word in route.ways_out() {
-    var longer = copy route
-    longer.lay(word) catch _ { panic("a way out was refused") }
-    found.append(routes_from(longer))
-  }
-
+  for longer in one_word_on(route) { found.append(routes_from(longer)) }
   found
+}
+
+// The chance of getting down by guessing, for a player who looks ahead only for a dead end.
+pub fn luck(route: Route) -> F64 {
+  if route.has_arrived() { return 1.0 }
+  choices = one_word_on(route).filter(longer => not longer.is_dead_end())
+  if choices.is_empty() { 0.0 } else { choices.sum(luck) / F64(choices.size) }
+}
+
+fn one_word_on(route: Route) -> List<Route> {
+  route.ways_out().map(word => {
+    var longer = route
+    longer.lay(word) catch _ { panic("a way out was refused") }
+    longer
+  })
 }

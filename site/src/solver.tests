@@ -8,3 +8,4 @@ test "both ways down are found, and only the longer has the passenger" {
 }
 
 expect descents(sample_route(["REINDEER"])).is_empty()
+expect luck(sample_route([])) == 1.0 and luck(sample_route(["REINDEER"])) == 0.0

@@ -5,19 +5,14 @@ import ../spelling
 const text: Str = embed "dictionary.txt"
 
 // The words that suit one length of train, grouped by how they begin.
-pub type Dictionary { cars: Cars, groups: Map<Text, List<Text>> }
+pub type Dictionary { pub readonly words: List<Text>, cars: Cars, groups: Map<Text, List<Text>> }
 
 // It keeps the words that drop from two to six steps.
 pub fn Dictionary.new(cars: Cars) -> Dictionary {
-  var groups = Map<Text, List<Text>>()
-  for word in text.words() {
-    if 2 * cars < word.size <= 2 * cars + 5 { groups.get_or_insert(word[..cars], []).push(word) }
-  }
-
-  Dictionary { cars, groups }
+  suitable = text.words().list().filter(word => 2 * cars < word.size <= 2 * cars + 5)
+  words = suitable.map(word => Text(word))
+  Dictionary { words, cars, groups: words.group_by(word => Text(word[..cars])) }
 }
-
-pub fn Dictionary.words(self) -> List<Text> { @groups.values().flatten() }
 
 pub fn Dictionary.followers(self, word: Str) -> [Text] {
   @groups.get(spelling.reversed_ending(word, @cars)) else return []
@@ -31,6 +26,6 @@ test "the words are in capitals and in order, so none is there twice" {
 
 test "a word's followers are just those that the spelling rule allows" {
   dictionary = Dictionary(each(1, 2, 3))
-  allowed = dictionary.words().filter(word => spelling.follows(word, "WINTER", dictionary.cars))
+  allowed = dictionary.words.filter(word => spelling.follows(word, "WINTER", dictionary.cars))
   expect dictionary.followers("WINTER") == allowed and allowed.size > 5
 }

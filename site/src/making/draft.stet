@@ -58,7 +58,7 @@ pub fn Draft.branch_from(self, slope: Slope, dictionary: Dictionary, edit rng: R
 
 // A list is dull if its words share a stem, or if too many begin alike.
 pub fn Draft.can_list(self, word: Str) -> Bool {
-  @words.count(other => other[0] == word[0]) < 5 + @cars
+  @words.count(other => other[0] == word[0]) < 4 + 2 * @cars
     and not @words.any(
       other => other.first_bytes(5) == word.first_bytes(5) or @overlap_too_far(word, other)
     )

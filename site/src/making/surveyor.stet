@@ -12,7 +12,7 @@ pub data Recipe { cars: Cars, valley_depth: Int, words: Int }
 
 // This many of the words are saved for running into rock, or stopping in midair.
 const misfits = 5
-const most_descents = 6
+const most_luck = 0.5
 
 // The same recipe and seed always give the same puzzle.
 pub fn make_puzzle(recipe: Recipe, seed: Int) -> Puzzle {
@@ -31,7 +31,7 @@ pub fn make_puzzle(recipe: Recipe, seed: Int) -> Puzzle {
 }
 
 fn open_draft(recipe: Recipe, dictionary: Dictionary, edit rng: Rng) -> Draft? {
-  word = try rng.choice(dictionary.words())
+  word = try rng.choice(dictionary.words)
   if word.size < 2 * recipe.cars + 2 { return none }
   summit = Spot { column: rng.between(1, cliff.columns - word.size), depth: 0 }
   bare = Cliff { valley_depth: recipe.valley_depth, ledges: [], rocks: [] }
@@ -109,13 +109,13 @@ fn with_passengers(take puzzle: Puzzle, edit rng: Rng) -> Puzzle? {
   puzzle
 }
 
-// There's a choice from the start, few choices lead down, and rock is in the way of one. Words also
-// join up in ways that weren't planned, and those mustn't graze a rock either.
+// There's a choice from the start, guessing often fails, and rock is in the way of a word. Words
+// also join up in ways that weren't planned, and those mustn't graze a rock either.
 fn is_worth_playing(puzzle: Puzzle) -> Bool {
   start = Route.begin(puzzle) else return false
   routes = solver.routes_from(start)
   start.ways_out().size >= 2
-    and routes.count(route => route.has_arrived()) <= most_descents
+    and solver.luck(start) <= most_luck
     and routes.any(is_blocked_by_rock)
     and routes.all(route => puzzle.cliff.rocks.all(rock => is_clear_of(rock, route.last())))
 }
