@@ -22,7 +22,7 @@ test "a word goes on from the reversed letters, and the next ones light up" {
   expect track(tab) == "WINTERWARD"
   expect tab.attribute(css(".plate", text: "D"), "transform") == "translate(208 120)"
   expect tab.texts(css(".next-letters b")) == ["D", "R"]
-  expect tab.texts(css(".word.next span")) == ["DRAGON", "DRIFTING", "DRIVER"]
+  expect tab.texts(css(".word.next span")) == ["DREDGE", "DRIFTING", "DRIVER"]
   lay(tab, "DRIVER")
   expect tab.texts(css(".word.next span")) == ["RECIPE", "RELAY", "RESERVOIR"]
   expect tab.texts(css(".word.used span")) == ["DRIVER", "REWARD"]
@@ -47,8 +47,8 @@ test "a dead end is announced, until the track is taken up" {
   lay(tab, "RECIPE")
   expect message(tab).starts_with("Dead end! No unused word begins EP.")
   tab.click("Take up")
-  lay(tab, "REWARD DRAGON")
-  expect message(tab).starts_with("Dead end! No unused word that begins NO can reach a ledge.")
+  lay(tab, "REWARD DREDGE")
+  expect message(tab).starts_with("Dead end! No unused word that begins EG can reach a ledge.")
   tab.click("Take up")
   expect message(tab).starts_with("Pick a word that begins DR")
 }
@@ -74,7 +74,7 @@ test "pointing at a word outlines it, and marks the words whose letters would fo
   tab = open_tab("/")
   tab.hover("REWARD")
   expect tab.texts(css(".outline text")) == ["W", "A", "R", "D"] and tab.count(css(".cross")) == 0
-  expect tab.texts(css(".would-follow span")) == ["DRAGON", "DRIFTING", "DRIVER"]
+  expect tab.texts(css(".would-follow span")) == ["DREDGE", "DRIFTING", "DRIVER"]
   tab.hover("YACHT")
   expect tab.count(css(".outline")) == 0 and track(tab) == "WINTER"
 }

@@ -1,7 +1,7 @@
 // The game in progress, and all that a player can do to it.
-import ./charted
 import ./journey
 import ./line { Line }
+import ./network
 import ./route { Refusal, Route }
 
 // What the page has to say about the player's last move.
@@ -9,8 +9,8 @@ pub type Notice = nothing | refused(word: Text, why: Refusal)
 
 pub type Phase = laying | riding | finished
 
-pub var line: Line = charted.lines[0]
-pub var route: Route = charted.lines[0].start()
+pub var line: Line = network.find(1)
+pub var route: Route = network.find(1).start()
 pub var notice = Notice.nothing
 pub var phase = Phase.laying
 pub live targets = @line.targets()

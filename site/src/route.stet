@@ -66,9 +66,7 @@ pub fn Route.has_used(self, word: Str) -> Bool { @slopes.any(slope => slope.word
 pub fn Route.next_letters(self) -> Text { spelling.reversed_ending(@last().word, @puzzle.cars) }
 
 // Where this word would lie if it were laid next, whether or not it may be.
-pub fn Route.survey(self, word: Str) -> Slope {
-  Slope(word, @last().end(), @last().heading.opposite(), @puzzle.cars)
-}
+pub fn Route.survey(self, word: Str) -> Slope { @last().then(word, @puzzle.cars) }
 
 // Whether the word is an unused, listed one that can leave the end of the track.
 spec fn Route.can_leave_on(self, word: Str) -> Bool {

@@ -51,6 +51,11 @@ fn drop_at(index: Int, length: Int, cars: Cars) -> Int {
 // The buffer stop, under the last letter.
 pub fn Slope.end(self) -> Spot { @spots[@spots.size - 1] }
 
+// The slope that a word would make by backing out of this one.
+pub fn Slope.then(self, word: Str, cars: Cars) -> Slope {
+  Slope(word, @end(), @heading.opposite(), cars)
+}
+
 // The first thing that keeps a train from running down this slope and stopping at its end.
 pub fn Slope.obstacle(self, cliff: Cliff, cars: Cars) -> Obstacle? {
   claim (result is none) == @is_sound(cliff, cars)

@@ -7,10 +7,15 @@ const text: Str = embed "dictionary.txt"
 // The words that suit one length of train, grouped by how they begin.
 pub type Dictionary { pub readonly words: List<Text>, cars: Cars, groups: Map<Text, List<Text>> }
 
-// It keeps the words that drop from two to six steps.
+// It keeps the words that drop from two to six steps, and that a chain of others can follow.
 pub fn Dictionary.new(cars: Cars) -> Dictionary {
   suitable = text.words().list().filter(word => 2 * cars < word.size <= 2 * cars + 5)
-  words = suitable.map(word => Text(word))
+  var words = suitable.map(word => Text(word))
+  for _ in 0..3 {
+    beginnings = Set.of(words.map(word => Text(word[..cars])))
+    words.retain(word => beginnings.has(spelling.reversed_ending(word, cars)))
+  }
+
   Dictionary { words, cars, groups: words.group_by(word => Text(word[..cars])) }
 }
 

@@ -22,20 +22,21 @@ pub fn Draft.puzzle(self) -> Puzzle {
 pub fn Draft.is_in_valley(self, slope: Slope) -> Bool { slope.end().depth == @cliff.valley_depth }
 
 pub fn Draft.add(edit self, slope: Slope) {
-  @add_word_and_ledge(slope)
-  @slopes.push(slope)
-}
-
-// Adds a word that would reach a ledge, and a rock in its way, if there's room for one.
-pub fn Draft.add_blocked(edit self, slope: Slope) {
-  incline = slope.spots[@cars..max(@cars, slope.word.size - @cars - 1)]
-  rock = incline.last_where(spot => @has_room_for_rock(spot)) else return
-  @cliff.rocks.push(rock)
-  @add_word_and_ledge(slope)
-}
-
-fn Draft.add_word_and_ledge(edit self, slope: Slope) {
   @words.push(slope.word)
+  @slopes.push(slope)
+  @add_ledge_under(slope)
+}
+
+// Adds a word and a rock in its way, if there's room for one. A ledge behind makes it tempting.
+pub fn Draft.add_blocked(edit self, slope: Slope) {
+  incline = slope.spots[@cars..slope.word.size - @cars + 1]
+  rock = incline.first_where(spot => @has_room_for_rock(spot)) else return
+  @words.push(slope.word)
+  @cliff.rocks.push(rock)
+  if @has_room_for(slope) { @add_ledge_under(slope) }
+}
+
+fn Draft.add_ledge_under(edit self, slope: Slope) {
   ledge = @ledge_under(slope)
   if not @is_in_valley(slope) and not @cliff.ledges.has(ledge) { @cliff.ledges.push(ledge) }
 }
@@ -48,9 +49,8 @@ fn Draft.ledge_under(self, slope: Slope) -> Ledge {
 // Picks a new word that could leave the end of this slope.
 pub fn Draft.branch_from(self, slope: Slope, dictionary: Dictionary, edit rng: Rng) -> Slope? {
   for word in rng.sample(dictionary.followers(slope.word), 16) {
-    next = Slope(word, slope.end(), slope.heading.opposite(), @cars)
-    can_go_on = @is_in_valley(next) or not dictionary.followers(word).is_empty()
-    if can_go_on and @has_room_for(next) and @can_list(word) { return next }
+    next = slope.then(word, @cars)
+    if @has_room_for(next) and @can_list(word) { return next }
   }
 
   none
@@ -76,6 +76,7 @@ fn Draft.has_room_for(self, slope: Slope) -> Bool {
   ledge = @ledge_under(slope)
   ledge.depth <= @cliff.valley_depth - 3
     and @cliff.ledges.all(other => other == ledge or are_apart(other, ledge))
+    and not @cliff.rocks.any(rock => crowds(rock, ledge))
 }
 
 fn are_apart(a: Ledge, b: Ledge) -> Bool {
@@ -85,15 +86,19 @@ fn are_apart(a: Ledge, b: Ledge) -> Bool {
 
 // A rock is drawn bigger than its spot, and the train needs headroom, so rocks keep their distance.
 pub fn Draft.has_room_for_rock(self, rock: Spot) -> Bool {
-  2 < rock.depth < @cliff.valley_depth - 1
+  rock.is_on_cliff()
+    and 2 < rock.depth < @cliff.valley_depth - 1
     and @slopes.all(slope => is_clear_of(rock, slope))
     and @cliff.rocks.all(
       other => other.column != rock.column or (other.depth - rock.depth).abs() > 2
     )
-    and not @cliff.ledges.any(ledge => {
-      (ledge.from <= rock.column <= ledge.to and -2 <= rock.depth - ledge.depth <= 3)
-        or (ledge.from - 1 <= rock.column <= ledge.to + 1 and -1 <= rock.depth - ledge.depth <= 1)
-    })
+    and not @cliff.ledges.any(ledge => crowds(rock, ledge))
+}
+
+fn crowds(rock: Spot, ledge: Ledge) -> Bool {
+  across = max(ledge.from - rock.column, rock.column - ledge.to)
+  below = rock.depth - ledge.depth
+  (across <= 0 and -2 <= below <= 3) or (across == 1 and -1 <= below <= 1)
 }
 
 pub fn is_clear_of(rock: Spot, slope: Slope) -> Bool {

@@ -18,7 +18,7 @@ test "a blocked word has a ledge to aim for, and a rock in its way" {
   var draft = winter_draft()
   draft.add_blocked(Slope("RESERVOIR", Spot { column: 9, depth: 3 }, :left, 2))
   expect draft.cliff.ledges.last() == Ledge { depth: 9, from: 1, to: 2 }
-  expect draft.cliff.rocks == [Spot { column: 4, depth: 7 }]
+  expect draft.cliff.rocks == [Spot { column: 6, depth: 5 }]
 }
 
 expect winter_draft().can_list("REWARD")

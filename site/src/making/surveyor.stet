@@ -24,15 +24,16 @@ pub fn make_puzzle(recipe: Recipe, seed: Int) -> Puzzle {
     if not add_descent(edit draft, rng.below(2), dictionary, edit rng) { continue }
     add_sidings(edit draft, recipe.words - misfits, dictionary, edit rng)
     add_misfits(edit draft, recipe.words, dictionary, edit rng)
+    if draft.words.size <= recipe.words { continue }
     scatter_rocks(edit draft, edit rng)
     puzzle = with_passengers(draft.puzzle(), edit rng) else continue
-    if puzzle.words.size == recipe.words and is_worth_playing(puzzle) { return puzzle }
+    if is_worth_playing(puzzle) { return puzzle }
   }
 }
 
 fn open_draft(recipe: Recipe, dictionary: Dictionary, edit rng: Rng) -> Draft? {
   word = try rng.choice(dictionary.words)
-  if word.size < 2 * recipe.cars + 2 { return none }
+  if word.size < 2 * recipe.cars + 2 or dictionary.followers(word).size < 8 { return none }
   summit = Spot { column: rng.between(1, cliff.columns - word.size), depth: 0 }
   bare = Cliff { valley_depth: recipe.valley_depth, ledges: [], rocks: [] }
   var draft = Draft { cars: recipe.cars, cliff: bare }
@@ -75,11 +76,12 @@ fn add_misfits(edit draft: Draft, most_words: Int, dictionary: Dictionary, edit 
   for attempt in 0..80 {
     if draft.words.size > most_words { return }
     stop = draft.slopes[rng.below(draft.slopes.size)]
+    word = rng.choice(dictionary.followers(stop.word)) else continue
+    if not draft.can_list(word) { continue }
     if attempt < 60 and draft.cliff.rocks.size < 3 {
-      draft.add_blocked(draft.branch_from(stop, dictionary, edit rng) else continue)
+      draft.add_blocked(stop.then(word, draft.cars))
     } else {
-      word = rng.choice(dictionary.followers(stop.word)) else continue
-      if draft.can_list(word) { draft.words.push(word) }
+      draft.words.push(word)
     }
   }
 }

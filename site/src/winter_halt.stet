@@ -1,12 +1,9 @@
-// The lines on the railway's map, from easy to hard.
 import ./cliff { Cliff, Ledge, Spot }
 import ./line { Line }
 import ./puzzle { Puzzle }
 
-pub const lines: List<Line> = [winter_halt()]
-
 // The first line was laid out by hand, so that a few words show every rule.
-fn winter_halt() -> Line {
+pub fn winter_halt() -> Line {
   ledges: List<Ledge> = [
     Ledge { depth: 3, from: 8, to: 9 },
     Ledge { depth: 6, from: 4, to: 5 },
@@ -18,7 +15,7 @@ fn winter_halt() -> Line {
   rocks =
     [(3, 8), (1, 4), (11, 4), (0, 13), (12, 9)].map(((column, depth)) => Spot { column, depth })
   words =
-    "DRAGON DRIFTING DRIVER GNOCCHI GNOME NORTHERN RECIPE RELAY RESERVOIR REWARD YACHT YAWNING"
+    "DREDGE DRIFTING DRIVER EGGSHELL GNOCCHI GNOME RECIPE RELAY RESERVOIR REWARD YACHT YAWNING"
   puzzle = Puzzle {
     cars: 2,
     summit_column: 4,

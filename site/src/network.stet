@@ -1,0 +1,77 @@
+// All of the railway's lines. The first few are on the map, and the rest are found by their number.
+import ./line { Line, Sky }
+import ./making/surveyor { Recipe, make_puzzle }
+import ./slope { Cars }
+import ./winter_halt { winter_halt }
+
+pub const last_number = 999
+
+pub type LineNumber = Int where 1 <= it <= last_number
+
+// These follow the first line, from easy to hard. The seeds were picked for their words.
+table Charted   | title: Str       | sky: Sky | cars: Cars | valley_depth: Int | words: Int | seed: Int {
+  goat_steps    | "Goat Steps"     | :noon    | 1          | 20                | 15         | 2
+  larkrise      | "Larkrise"       | :dawn    | 2          | 20                | 18         | 13
+  copper_gulch  | "Copper Gulch"   | :canyon  | 1          | 25                | 21         | 21
+  evensong_edge | "Evensong Edge"  | :dusk    | 2          | 24                | 21         | 46
+  dragons_stair | "Dragon's Stair" | :frost   | 3          | 20                | 21         | 69
+  owl_leap      | "Owl Leap"       | :night   | 1          | 29                | 27         | 88
+  devils_elbow  | "Devil's Elbow"  | :canyon  | 2          | 28                | 27         | 112
+  midnight_mail | "Midnight Mail"  | :night   | 3          | 25                | 27         | 132
+}
+
+// What the map says about a line, which is known without making its puzzle.
+pub data Listing { key number: LineNumber, name: Text, sky: Sky, cars: Cars }
+
+pub const charted: List<Listing> = [listing_of(winter_halt())] + Charted.all.map(row => Listing {
+  number: row.number(),
+  name: row.title,
+  sky: row.sky,
+  cars: row.cars,
+})
+
+fn listing_of(found: Line) -> Listing {
+  Listing { number: found.number, name: found.name, sky: found.sky, cars: found.puzzle.cars }
+}
+
+fn Charted.number(self) -> LineNumber { Int(self) + 2 }
+
+fn charted_line(row: Charted) -> Line {
+  recipe = Recipe { cars: row.cars, valley_depth: row.valley_depth, words: row.words }
+  Line {
+    number: row.number(),
+    name: row.title,
+    sky: row.sky,
+    puzzle: make_puzzle(recipe, row.seed),
+  }
+}
+
+// Uncharted lines take these in turn.
+const recipes = [
+  Recipe { cars: 1, valley_depth: 27, words: 24 },
+  Recipe { cars: 2, valley_depth: 26, words: 24 },
+  Recipe { cars: 3, valley_depth: 21, words: 24 },
+]
+
+const landforms: List<Text> = ["Bluff", "Gorge", "Falls", "Pass", "Ridge", "Heights", "Drop"]
+
+pub fn find(number: LineNumber) -> Line {
+  if number == 1 { return winter_halt() }
+  if Charted.all.first_where(row => row.number() == number) is some(row) {
+    return charted_line(row)
+  }
+
+  puzzle = make_puzzle(recipes[(number - 1) % recipes.size], number)
+  name =
+    "{puzzle.opening[..1]}{puzzle.opening[1..].lower_ascii()} {landforms[number % landforms.size]}"
+  Line { number, name, sky: Sky.all[number / recipes.size % Sky.all.size], puzzle }
+}
+
+pub fn uncharted_numbers(cars: Cars) -> List<LineNumber> {
+  var numbers = List<LineNumber>()
+  for number in charted.size + 1..=last_number {
+    if recipes[(number - 1) % recipes.size].cars == cars { numbers.push(number) }
+  }
+
+  numbers
+}
