@@ -1,16 +1,22 @@
 // The game in progress, and all that a player can do to it.
+import storage
 import ./journey
 import ./line { Line }
+import ./logbook { Logbook }
 import ./network
 import ./route { Refusal, Route }
+import ./solver { Descent }
 
 // What the page has to say about the player's last move.
 pub type Notice = nothing | refused(word: Text, why: Refusal)
 
 pub type Phase = laying | riding | finished
 
+live saved = storage.slot("logbook", Logbook {})
+pub live log = @saved.value
+
 pub var line: Line = network.find(1)
-pub var route: Route = network.find(1).start()
+pub var route: Route = @log.track(@line)
 pub var notice = Notice.nothing
 pub var phase = Phase.laying
 pub live targets = @line.targets()
@@ -55,6 +61,8 @@ fn track_changed() {
   @ride_time = 0.0
   @notice = :nothing
   @pointed = none
+  (number, words) = (@line.number, @route.words())
+  @saved.change(it => it.save_track(number, words))
 }
 
 pub fn send_train() {
@@ -81,4 +89,6 @@ task ride {
 pub fn end_ride() {
   @ride_time = journey.duration(@route)
   @phase = :finished
+  (number, earned) = (@line.number, @targets.earned_by(Descent.of(@route)))
+  @saved.change(it => it.award(number, earned))
 }

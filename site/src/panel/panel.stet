@@ -16,7 +16,7 @@ pub view Panel() {
     if game.phase == :finished {
       <Ticket/>
     } else {
-      <StampCard targets={game.targets} earned={[]}/>
+      <StampCard targets={game.targets} earned={game.log.stamps(game.line.number)}/>
       <SignalBox/>
     }
     if game.route.has_arrived() { <Ride/> } else { <WordList/> }
