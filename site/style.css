@@ -14,6 +14,9 @@
   --signal-red: #bd3425;
 }
 
+button:not(.primary, .ghost, .plain) { background: #e9ddbf }
+button:not(.primary, .ghost, .plain, :disabled):hover { background: var(--rule) }
+
 /* Each line is seen under one of these skies. */
 .sky-frost {
   --zenith: #6ea9d8; --horizon: #e9f1f5; --peaks: #a3bbd6;

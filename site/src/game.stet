@@ -1,7 +1,8 @@
 // The game in progress, and all that a player can do to it.
+import router
 import storage
 import ./journey
-import ./line { Line }
+import ./line { Line, LineNumber }
 import ./logbook { Logbook }
 import ./network
 import ./route { Refusal, Route }
@@ -15,7 +16,7 @@ pub type Phase = laying | riding | finished
 live saved = storage.slot("logbook", Logbook {})
 pub live log = @saved.value
 
-pub var line: Line = network.find(1)
+pub var line: Line = network.find(number_in_address() else @log.last_line)
 pub var route: Route = @log.track(@line)
 pub var notice = Notice.nothing
 pub var phase = Phase.laying
@@ -34,6 +35,17 @@ pub live considered: Text? = match @notice {
   :refused(word, _) if @pointed is none => word
   else => @pointed
 }
+
+fn number_in_address() -> LineNumber? { LineNumber.of(try router.query("line")?.to_int()) }
+
+pub fn open(number: LineNumber) {
+  @line = network.find(number)
+  @route = @log.track(@line)
+  router.replace("?line={number}")
+  track_changed()
+}
+
+pub fn open_next() { open(LineNumber.of(@line.number + 1) else 1) }
 
 pub fn point_at(word: Text?) { @pointed = word }
 

@@ -1,7 +1,6 @@
 // What's kept from one visit to the next.
 import json { Json }
-import ./line { Line }
-import ./network { LineNumber }
+import ./line { Line, LineNumber }
 import ./route { Route }
 import ./stamps { Stamp }
 
@@ -18,7 +17,8 @@ pub fn Logbook.award(edit self, number: Int, earned: [Stamp]) {
   entry.stamps = Stamp.all.filter(stamp => entry.stamps.has(stamp) or earned.has(stamp))
 }
 
-pub fn Logbook.save_track(edit self, number: Int, words: [Text]) {
+pub fn Logbook.save_track(edit self, number: LineNumber, words: [Text]) {
+  @last_line = number
   @entries.get_or_insert(number, Entry {}).words = words
 }
 

@@ -1,12 +1,8 @@
 // All of the railway's lines. The first few are on the map, and the rest are found by their number.
-import ./line { Line, Sky }
+import ./line { Line, LineNumber, Sky, last_number }
 import ./making/surveyor { Recipe, make_puzzle }
 import ./slope { Cars }
 import ./winter_halt { winter_halt }
-
-pub const last_number = 999
-
-pub type LineNumber = Int where 1 <= it <= last_number
 
 // These follow the first line, from easy to hard. The seeds were picked for their words.
 table Charted   | title: Str       | sky: Sky | cars: Cars | valley_depth: Int | words: Int | seed: Int {

@@ -14,6 +14,13 @@ pub view Ride() {
     <button class="go" autofocus on.click={game.end_ride()}>
       <Icon name={icons.fast_forward}/>"Skip to the valley"
     </button>
+  } else if game.phase == :finished {
+    <div class="choices">
+      <button class="go" on.click={game.send_train()}><Icon name={icons.play}/>"Ride again"</button>
+      <button class="primary go" autofocus on.click={game.open_next()}>
+        "Next line"<Icon name={icons.arrow_right}/>
+      </button>
+    </div>
   } else {
     <button class="primary go" autofocus on.click={game.send_train()}>
       <Icon name={icons.play}/>"Send the train"

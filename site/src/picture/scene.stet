@@ -25,6 +25,7 @@ pub view Scene() {
   live frame = Frame.around(@face)
 
   <svg
+    key={game.line.number}
     class="sky-{game.line.sky.name}"
     viewBox="{@frame.left} {@frame.top} {@frame.width} {@frame.height}"
     role="img"

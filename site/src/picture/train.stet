@@ -33,13 +33,17 @@ pub view Train(route: Route, time: F64) {
     Pose { point, degrees } = pose(route, time, car)
     <g class="car" class.engine={car == 0} transform={point.translation()}>
       <g transform="rotate({degrees.round_to(1)})">
-        <path class="chassis" d="M-27 -8 H27"/>
-        if car == 0 { <Engine/> } else { <Coach/> }
-        <Wheel x={-13} turn={point.x * 9.0}/>
-        <Wheel x={13} turn={point.x * 9.0}/>
+        <Car is_engine={car == 0} wheel_turn={point.x * 9.0}/>
       </g>
     </g>
   }
+}
+
+pub view Car(is_engine: Bool, wheel_turn: F64 = 0.0) {
+  <path class="chassis" d="M-27 -8 H27"/>
+  if is_engine { <Engine/> } else { <Coach/> }
+  <Wheel x={-13} turn={wheel_turn}/>
+  <Wheel x={13} turn={wheel_turn}/>
 }
 
 view Engine() {

@@ -1,0 +1,65 @@
+// The dialog in which a line is chosen.
+import ../game
+import ../line { LineNumber, last_number }
+import ../network { Listing }
+import ../panel/stamp_card { Seal }
+import ../picture/train { Car }
+import ../slope { Cars }
+import ../stamps { Stamp }
+import ./poster { Poster }
+
+const trains: List<Cars> = [1, 2, 3]
+
+pub view LineMap(on.close) {
+  fn choose(number: LineNumber) {
+    game.open(number)
+    on.close()
+  }
+
+  fn choose_uncharted(cars: Cars) {
+    numbers = network.uncharted_numbers(cars).filter(number => number != game.line.number)
+    choose(numbers[Random.below(numbers.size)])
+  }
+
+  <Poster title="Choose a line" on.close={on.close()}>
+    <div class="postcards">
+      for listing in network.charted {
+        <Postcard listing={listing} on.choose={choose(listing.number)}/>
+      }
+    </div>
+    <div class="uncharted">
+      <p>"Or try one of {last_number - network.charted.size} uncharted cliffs, with"</p>
+      for cars in trains {
+        <button on.click={choose_uncharted(cars)}>{cars.with_noun("car", "cars")}</button>
+      }
+    </div>
+  </Poster>
+}
+
+view Postcard(listing: Listing, on.choose) {
+  live earned = game.log.stamps(listing.number)
+
+  <button
+    class="plain postcard sky-{listing.sky.name}"
+    aria-label={listing.name}
+    aria-description="{listing.cars.with_noun("car", "cars")}, {@earned.size} of 3 stamps"
+    aria-current={listing.number == game.line.number}
+    on.click={on.choose()}
+  >
+    <svg viewBox="0 0 240 90" aria-hidden="true">
+      <path class="peaks" d="M0 60 L38 16 L70 52 L112 24 L150 58 L200 10 L240 52 V90 H0 Z"/>
+      <path class="stone" d="M-5 64 L245 84 V95 H-5 Z"/>
+      <g transform="translate(120 72) rotate(4.6)">
+        for car in 0..listing.cars {
+          <g transform="translate({26 * (listing.cars - 1) - 52 * car} 0)">
+            <Car is_engine={car == 0}/>
+          </g>
+        }
+      </g>
+    </svg>
+    <b>"{listing.number}. {listing.name}"</b>
+    <span class="seals">
+      for stamp in Stamp.all { <Seal stamp={stamp} is_earned={@earned.has(stamp)}/> }
+    </span>
+  </button>
+}

@@ -1,0 +1,52 @@
+import test_tabs { css, open_tab, wait }
+import ./playing { lay, ride, stamps, track }
+
+with test_tabs
+
+test "each line keeps its own track and stamps, and the map shows them" {
+  tab = open_tab("/")
+  lay(tab, "REWARD DRIFTING GNOCCHI")
+  ride(tab)
+  tab.click("Next line")
+  expect tab.is_visible("Line 2 · 1 car") and track(tab) == "SHELTER" and stamps(tab) == ""
+  expect tab.count(css(".car")) == 1
+  tab.click("Lines")
+  expect tab.count(css(".postcard")) == 9 and tab.count(css(".postcard .inked")) == 2
+  tab.click(css(`[aria-label="Winter Halt"]`))
+  expect track(tab) == "WINTERWARDIFTINGOCCHI" and stamps(tab) == "Arrived, Express"
+}
+
+test "a three-car train backs over three letters" {
+  tab = open_tab("/?line=6")
+  expect tab.count(css(".car")) == 3 and tab.texts(css(".next-letters b")) == ["R", "E", "G"]
+  lay(tab, "REGIONAL LANYARD DRAGONS SNOWBOARD DRAMATIC CITIZENS")
+  expect track(tab) == "STRANGERIONALYARDGONSWBOARDMATICIZENS"
+  ride(tab)
+  expect stamps(tab) == "Arrived, All aboard"
+}
+
+test "changing lines during a ride stamps neither" {
+  tab = open_tab("/")
+  lay(tab, "REWARD DRIFTING GNOCCHI")
+  tab.click("Send the train")
+  wait(5s)
+  tab.click("Lines")
+  tab.click("Larkrise")
+  wait(10s)
+  tab.click("Lines")
+  expect track(tab) == "RAVINE" and tab.count(css(".inked")) == 0
+}
+
+test "an uncharted line can be shared by its address, and is there at the next visit" {
+  tab = open_tab("/")
+  tab.click("Lines")
+  tab.click("3 cars")
+  words = tab.texts(css(".word"))
+  expect tab.count(css(".car")) == 3 and words.size == 24
+  expect open_tab(tab.address(), browser: "friend").texts(css(".word")) == words
+  expect open_tab("/").texts(css(".word")) == words
+}
+
+test "an address that names no line opens the first" {
+  expect track(open_tab("/?line={each("0", "1000", "two")}")) == "WINTER"
+}
