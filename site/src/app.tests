@@ -161,3 +161,15 @@ test "a double click sends the train, and doesn't skip the ride" {
   tab.double_click("Send the train")
   expect message(tab) == "The train is on its way down."
 }
+
+test "a hint names the next word, or how far to go back, for the stamp that's missing" {
+  tab = open_tab("/")
+  tab.click("Hint")
+  expect message(tab) == "To reach the valley, lay REWARD next."
+  expect tab.texts(css(".hinted span")) == ["REWARD"]
+  lay(tab, "REWARD DRIFTING GNOCCHI")
+  ride(tab)
+  tab.click("Take up")
+  tab.click("Hint")
+  expect message(tab) == "For the All aboard stamp, take up 1 word and lay DRIVER instead."
+}

@@ -1,6 +1,7 @@
 // The game in progress, and all that a player can do to it.
 import router
 import storage
+import ./hints { Hint }
 import ./journey
 import ./line { Line, LineNumber }
 import ./logbook { Logbook }
@@ -9,7 +10,7 @@ import ./route { Refusal, Route }
 import ./solver { Descent }
 
 // What the page has to say about the player's last move.
-pub type Notice = nothing | refused(word: Text, why: Refusal)
+pub type Notice = nothing | refused(word: Text, why: Refusal) | hint(Hint)
 
 pub type Phase = laying | riding | finished
 
@@ -66,6 +67,10 @@ pub fn take_up() {
 pub fn start_over() {
   @route = @line.start()
   track_changed()
+}
+
+pub fn ask_for_hint() {
+  @notice = :hint(hints.hint(@line, @route, @log.stamps(@line.number)) else return)
 }
 
 fn track_changed() {

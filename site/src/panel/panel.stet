@@ -34,5 +34,8 @@ view Tools() {
     <button disabled={@is_bare} on.click={game.start_over()}>
       <Icon name={icons.rotate_ccw}/>"Start over"
     </button>
+    if not game.route.has_arrived() {
+      <button on.click={game.ask_for_hint()}><Icon name={icons.lightbulb}/>"Hint"</button>
+    }
   </div>
 }

@@ -7,6 +7,7 @@ pub view SignalBox() {
   live message = match game.notice {
     :nothing if game.phase == :riding => "The train is on its way down."
     :nothing => wording.situation(@route)
+    :hint(advice) => wording.hint(advice)
     :refused(word, why) => wording.refusal(word, why, @route)
   }
 

@@ -25,3 +25,4 @@ small { color: var(--faded-ink); font-size: 0.85em }
 .used span { text-decoration: line-through }
 .used u { text-decoration: none }
 .would-follow { border-color: var(--girder); box-shadow: 0 0 0 1.5px var(--girder) }
+.hinted, .hinted:hover { color: var(--cream); background: var(--girder) }

@@ -1,4 +1,5 @@
 // What the signal box tells the player.
+import ../hints { Hint }
 import ../route { Refusal, Route }
 
 pub fn situation(route: Route) -> Text {
@@ -33,4 +34,15 @@ pub fn refusal(word: Str, why: Refusal, route: Route) -> Text {
     :blocked(:rock(_)) => "{word} would run into rock."
     :blocked(:no_ledge(_)) => "{word} would stop in midair. Every car needs a ledge under it."
   }
+}
+
+pub fn hint(advice: Hint) -> Text {
+  goal = if advice.stamp == :arrived {
+    "To reach the valley"
+  } else {
+    "For the {advice.stamp.title} stamp"
+  }
+
+  if advice.take_up == 0 { return "{goal}, lay {advice.word} next." }
+  "{goal}, take up {advice.take_up.with_noun("word", "words")} and lay {advice.word} instead."
 }

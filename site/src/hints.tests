@@ -1,0 +1,25 @@
+import ./network
+import ./solver { Descent }
+
+test "from anywhere on a charted line, following the hints earns the missing stamp" {
+  set_time_limit(120s)
+  opened = network.find(network.charted[each(0..9)].number)
+  missing = each(0..3)
+  for start in solver.routes_from(opened.start()) {
+    var route = copy start
+    while hint(opened, route, Stamp.all[..missing]) is some(advice) {
+      for _ in 0..advice.take_up { route.take_up() }
+      route.lay(advice.word)
+    }
+
+    expect route.has_arrived() and opened.targets().awards(Stamp.all[missing], Descent.of(route))
+  }
+}
+
+test "a first-time player is told to take up track only if it can't reach the valley" {
+  opened = network.find(network.charted[each(0..9)].number)
+  for route in solver.routes_from(opened.start()) {
+    goes_back = hint(opened, route, []) is some(advice) and advice.take_up > 0
+    expect goes_back == solver.descents(route).is_empty()
+  }
+}
