@@ -22,6 +22,6 @@ h1 span {
 
 main { display: grid; grid-template: minmax(0, 1fr) / minmax(0, 1fr) clamp(21rem, 36vw, 29rem) }
 .stage { position: relative; overflow: hidden }
-header button { color: inherit }
+header button { color: inherit; background: none }
 header button:hover { background: #ffffff22 }
 header button:focus-visible { outline-color: var(--brass) }

@@ -2,6 +2,7 @@ import icons { Icon }
 import ./dialogs/line_map { LineMap }
 import ./panel/panel { Panel }
 import ./picture/scene { Scene }
+import ./sound
 
 view Page() {
   var shows_map = false
@@ -10,6 +11,14 @@ view Page() {
     <header>
       <h1>"Switchback " <span>"Spelling Railway"</span></h1>
       <button class="ghost" on.click={@shows_map = true}><Icon name={icons.map}/>"Lines"</button>
+      <button
+        class="ghost icon"
+        aria-label="Sound"
+        aria-pressed={sound.is_on}
+        on.click={sound.toggle()}
+      >
+        <Icon name={if sound.is_on { icons.volume_2 } else { icons.volume_x }}/>
+      </button>
     </header>
     <main>
       <div class="stage"><Scene/></div>

@@ -1,5 +1,5 @@
 import test_tabs { BrowserTab, css, open_tab, wait }
-import ./playing { lay, message, ride, stamps, track }
+import ./playing { lay, message, open_muted, ride, stamps, track }
 
 with test_tabs
 
@@ -91,7 +91,7 @@ test "even an outline stops short of rock" {
 fn engine_place(tab: BrowserTab) -> Text? { tab.attribute(css(".engine"), "transform") }
 
 test "the train waits at the summit, reverses on each ledge, and ends in the valley" {
-  tab = open_tab("/")
+  tab = open_muted()
   lay(tab, "REWARD DRIFTING")
   expect not tab.is_visible("Send the train")
   lay(tab, "GNOCCHI")
@@ -107,7 +107,7 @@ test "the train waits at the summit, reverses on each ledge, and ends in the val
 }
 
 test "taking up track under a moving train sends it back to the summit" {
-  tab = open_tab("/")
+  tab = open_muted()
   lay(tab, "REWARD DRIFTING GNOCCHI")
   tab.click("Send the train")
   wait(7s)
@@ -143,7 +143,7 @@ test "the ticket counts the words and passengers, and has the stamps that they e
 }
 
 test "a passenger boards when the train stops, and one that it runs past is left" {
-  tab = open_tab("/")
+  tab = open_muted()
   lay(tab, "REWARD DRIVER RESERVOIR")
   tab.click("Send the train")
   wait(5s)

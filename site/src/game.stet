@@ -8,6 +8,7 @@ import ./logbook { Logbook }
 import ./network
 import ./route { Refusal, Route }
 import ./solver { Descent }
+import ./sound
 
 // What the page has to say about the player's last move.
 pub type Notice = nothing | refused(word: Text, why: Refusal) | hint(Hint)
@@ -53,9 +54,11 @@ pub fn point_at(word: Text?) { @pointed = word }
 pub fn lay(word: Str) {
   @route.lay(word) catch refusal {
     @notice = :refused(word, refusal)
+    sound.thud()
     return
   }
 
+  sound.hammer_in(word.size - @line.puzzle.cars)
   track_changed()
 }
 
@@ -86,6 +89,7 @@ pub fn send_train() {
   @is_motion_reduced = Window.matches_media("(prefers-reduced-motion: reduce)")
   @ride_time = 0.0
   @phase = :riding
+  sound.whistle()
 }
 
 task ride {
@@ -106,6 +110,7 @@ task ride {
 pub fn end_ride() {
   @ride_time = journey.duration(@route)
   @phase = :finished
+  sound.station_bell()
   (number, earned) = (@line.number, @targets.earned_by(Descent.of(@route)))
   @saved.change(it => it.award(number, earned))
 }

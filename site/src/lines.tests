@@ -1,5 +1,5 @@
 import test_tabs { css, open_tab, wait }
-import ./playing { lay, ride, stamps, track }
+import ./playing { lay, open_muted, ride, stamps, track }
 
 with test_tabs
 
@@ -26,7 +26,7 @@ test "a three-car train backs over three letters" {
 }
 
 test "changing lines during a ride stamps neither" {
-  tab = open_tab("/")
+  tab = open_muted()
   lay(tab, "REWARD DRIFTING GNOCCHI")
   tab.click("Send the train")
   wait(5s)

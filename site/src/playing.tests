@@ -1,5 +1,12 @@
 // Helpers for the page tests.
-import test_tabs { BrowserTab, css }
+import test_tabs { BrowserTab, css, open_tab }
+
+// Sound needs Chromium, where a whole ride takes many times as long as in the simulated browser.
+pub fn open_muted() -> BrowserTab {
+  tab = open_tab("/")
+  tab.click("Sound")
+  tab
+}
 
 pub fn lay(tab: BrowserTab, words: Str) {
   for word in words.words() { tab.click(word) }

@@ -39,3 +39,11 @@ test "the game can be played when nothing can be saved" {
   ride(tab)
   expect stamps(tab) == "Arrived, Express"
 }
+
+test "sound that's turned off stays off" {
+  tab = open_tab("/")
+  expect tab.attribute("Sound", "aria-pressed") == "true"
+  tab.click("Sound")
+  tab.reload()
+  expect tab.attribute("Sound", "aria-pressed") == "false"
+}
