@@ -1,16 +1,22 @@
 import icons { Icon }
+import ./dialogs/help { Help }
 import ./dialogs/line_map { LineMap }
+import ./keys
 import ./panel/panel { Panel }
 import ./picture/scene { Scene }
 import ./sound
 
 view Page() {
   var shows_map = false
+  var shows_help = false
 
-  <div class="app light">
+  <div class="app light" on.keydown={keys.press(event)}>
     <header>
       <h1>"Switchback " <span>"Spelling Railway"</span></h1>
       <button class="ghost" on.click={@shows_map = true}><Icon name={icons.map}/>"Lines"</button>
+      <button class="ghost icon" aria-label="Help" on.click={@shows_help = true}>
+        <Icon name={icons.circle_question_mark}/>
+      </button>
       <button
         class="ghost icon"
         aria-label="Sound"
@@ -24,6 +30,7 @@ view Page() {
       <div class="stage"><Scene/></div>
       <Panel/>
     </main>
+    if @shows_help { <Help on.close={@shows_help = false}/> }
     if @shows_map { <LineMap on.close={@shows_map = false}/> }
   </div>
 }

@@ -173,3 +173,23 @@ test "a hint names the next word, or how far to go back, for the stamp that's mi
   tab.click("Hint")
   expect message(tab) == "For the All aboard stamp, take up 1 word and lay DRIVER instead."
 }
+
+test "a whole line can be played from the keyboard" {
+  tab = open_tab("/")
+  for key in "right enter backspace".words() { tab.press(key) }
+  expect track(tab) == "WINTER"
+  for key in "left enter right right enter h".words() { tab.press(key) }
+  expect message(tab) == "To reach the valley, lay GNOCCHI next."
+  for key in "right enter".words() { tab.press(key) }
+  expect track(tab) == "WINTERWARDIFTINGOCCHI" and tab.is_focused("Send the train")
+}
+
+test "keys don't reach the game while the help is open" {
+  tab = open_tab("/")
+  lay(tab, "RECIPE")
+  tab.click("Help")
+  expect tab.is_visible("Back out.")
+  tab.press("backspace")
+  tab.press("escape")
+  expect track(tab) == "WINTERCIPE"
+}
