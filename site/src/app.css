@@ -25,3 +25,14 @@ main { display: grid; grid-template: minmax(0, 1fr) / minmax(0, 1fr) clamp(21rem
 header button { color: inherit; background: none }
 header button:hover { background: #ffffff22 }
 header button:focus-visible { outline-color: var(--brass) }
+
+/* The cliff stays in view while the words scroll under it. */
+@media (orientation: portrait) {
+  main { grid-template: min(96vw, 45dvh) minmax(0, 1fr) / minmax(0, 1fr) }
+}
+
+@media (width < 36rem) {
+  header { padding: 0.15rem 0.4rem 0.15rem 0.7rem }
+  h1 { font-size: 1.15rem; line-height: 1.1 }
+  h1 span { display: block; margin: 0; font-size: 0.58rem }
+}

@@ -16,3 +16,9 @@ hgroup p { margin: 0; color: var(--faded-ink); white-space: nowrap }
 
 .tools { position: sticky; bottom: 0; display: flex; gap: 0.35rem; padding: 0.4rem 0 0.6rem; background: var(--paper) }
 .tools button { flex: 1; white-space: nowrap }
+
+@media (width < 36rem) or (height < 32rem) {
+  .panel { gap: 0.45rem; padding: 0.45rem 0.55rem 0 }
+  h2 { font-size: 1.1rem }
+  .tools { padding: 0.25rem 0 }
+}

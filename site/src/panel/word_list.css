@@ -26,3 +26,11 @@ small { color: var(--faded-ink); font-size: 0.85em }
 .used u { text-decoration: none }
 .would-follow { border-color: var(--girder); box-shadow: 0 0 0 1.5px var(--girder) }
 .hinted, .hinted:hover { color: var(--cream); background: var(--girder) }
+
+@media (width < 36rem) or (height < 32rem) {
+  .words { grid-template-columns: repeat(auto-fill, minmax(6.9rem, 1fr)); gap: 0.3rem }
+  .word { padding: 0 0.3rem; font-size: 0.74rem }
+
+  /* Only a few rows show on a phone, so the words that could be next come first. */
+  .next { order: -1 }
+}

@@ -1,5 +1,4 @@
-// The line's words. They keep their places all through a game, and those that could be next light
-// up.
+// The line's words. Those that begin with the right letters turn gold.
 import ../game
 import ../spelling
 
