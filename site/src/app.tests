@@ -193,3 +193,34 @@ test "keys don't reach the game while the help is open" {
   tab.press("escape")
   expect track(tab) == "WINTERCIPE"
 }
+
+// Tries every word from every place that the track can reach.
+fn check_warnings(tab: BrowserTab) {
+  if tab.is_visible("Send the train") {
+    expect tab.count(css(".dead-end")) == 0
+    return
+  }
+
+  (before, warns) = (track(tab), message(tab).starts_with("Dead end!"))
+  expect warns == (tab.count(css(".dead-end")) == 1)
+  var ways_out = 0
+  for word in tab.texts(css(".word span")) {
+    tab.click(word)
+    if track(tab) == before { continue }
+    ways_out += 1
+    check_warnings(tab)
+    tab.click("Take up")
+  }
+
+  expect warns == (ways_out == 0)
+}
+
+test "the page warns of a dead end just where no word's button lays any track" {
+  set_time_limit(120s)
+  check_warnings(open_muted())
+}
+
+test "the page stands up to clicking at random" {
+  set_time_limit(120s)
+  open_muted().run_random_steps(80)
+}

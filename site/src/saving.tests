@@ -1,4 +1,4 @@
-import test_tabs { open_tab }
+import test_tabs { css, open_tab }
 import ./playing { lay, ride, stamps, track }
 
 with test_tabs
@@ -17,7 +17,9 @@ test "stamps add up over rides, even in two tabs at once" {
   lay(second, "REWARD DRIVER RELAY YAWNING")
   expect stamps(first) == ""
   ride(first)
+  expect first.count(css(".more")) == 1
   ride(second)
+  expect second.count(css(".more")) == 0
   first.reload()
   expect stamps(first) == "Arrived, Express, All aboard"
 }

@@ -40,7 +40,7 @@ view Example() {
 
   <svg
     class="sky-noon"
-    viewBox="150 -28 380 200"
+    viewBox="150 -34 380 214"
     role="img"
     aria-label="WINTER runs right, and REWARD runs back from its R and E"
   >

@@ -14,3 +14,4 @@ li {
 }
 
 .current { background: var(--brass) }
+.more { margin: 0; color: var(--faded-ink); font-size: 0.85rem; text-align: center }

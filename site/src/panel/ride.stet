@@ -2,6 +2,7 @@
 import icons { Icon }
 import ../game
 import ../journey
+import ../stamps { Stamp }
 
 pub view Ride() {
   live leg = if game.phase == :riding {
@@ -25,6 +26,9 @@ pub view Ride() {
     <button class="primary go" autofocus on.click={game.send_train()}>
       <Icon name={icons.play}/>"Send the train"
     </button>
+  }
+  if game.phase == :finished and game.log.stamps(game.line.number).size < Stamp.all.size {
+    <p class="more">"Another way down would earn another stamp."</p>
   }
   <ol class="stops" aria-label="The route">
     for number, slope in game.route.slopes key slope.word {

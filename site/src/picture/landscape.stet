@@ -22,7 +22,7 @@ pub data Pine { foot: Point, scale: F64 }
 pub fn Landscape.new(seed: Int, floor: F64) -> Landscape {
   var rng = random.new(seed)
   Landscape {
-    far_range: mountains(edit rng, -125.0, floor),
+    far_range: mountains(edit rng, -92.0, floor),
     near_range: mountains(edit rng, floor * 0.4, floor),
     face: face(edit rng, floor),
     strata: strata(edit rng, floor),

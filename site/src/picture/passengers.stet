@@ -24,10 +24,10 @@ view Passenger(route: Route, time: F64, ledge: Ledge, number: Int) {
     </g>
   } else if time >= journey.duration(route) {
     end = route.last().end()
-    x = center(end).x - F64(route.last().heading.step * (26 + 26 * number))
+    x = center(end).x - F64(route.last().heading.step * (26 + 52 * number))
     <g
       class="delivered cheering"
-      transform={Point { x, y: ground(end.depth) + 34.0 }.translation()}
+      transform={Point { x, y: ground(end.depth) + 26.0 }.translation()}
     >
       <Person number={number}/>
     </g>

@@ -4,6 +4,7 @@ import ../journey
 import ./geometry { Frame, Point, ground }
 import ./passengers { Passengers }
 import ./scenery { Scenery }
+import ./signs { DeadEndSign, Fireworks }
 import ./survey { Outline, Pegs }
 import ./terrain { Rock, Shelf }
 import ./track { Track }
@@ -33,12 +34,17 @@ pub view Scene() {
   >
     <g class="camera" transform={@camera}>
       <Scenery seed={game.line.number} floor={ground(@face.valley_depth)}/>
-      for i, ledge in @face.ledges key i { <Shelf ledge={ledge}/> }
+      for i, ledge in @face.ledges key i {
+        is_missed = ledge.depth <= game.route.last().end().depth and not game.route.calls_at(ledge)
+        <Shelf ledge={ledge} is_missed={is_missed}/>
+      }
       for i, spot in @face.rocks key i { <Rock spot={spot}/> }
       <Pegs route={game.route}/>
       <Track route={game.route}/>
       if game.considered is some(word) { <Outline route={game.route} word={word}/> }
       <Passengers route={game.route} time={game.ride_time}/>
+      if game.route.is_dead_end() { <DeadEndSign slope={game.route.last()}/> }
+      if game.phase == :finished { <Fireworks slope={game.route.last()}/> }
       <Train route={game.route} time={game.ride_time}/>
       if game.phase == :riding { <Smoke route={game.route} time={game.ride_time}/> }
     </g>

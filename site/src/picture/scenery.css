@@ -19,3 +19,11 @@
 .wall { fill: color-mix(in srgb, #fbe9c6 75%, var(--shaded-stone)) }
 .roof { fill: #a8432f }
 .panes { fill: var(--panes, #4a4048) }
+
+@media (prefers-reduced-motion: no-preference) {
+  .spray { animation: fall 900ms linear infinite }
+  .cloud { animation: drift 40s ease-in-out infinite alternate }
+}
+
+@keyframes fall { to { stroke-dashoffset: -80 } }
+@keyframes drift { to { translate: 140px 0 } }

@@ -31,9 +31,12 @@ fn course(slope: Slope) -> Text { path_through(slope.spots.map(center)) }
 view Rail(slope: Slope) {
   step = slope.heading.step
 
+  // The rail runs on past the end letters, under the outermost wheels.
+  rail = "{path_through([center(slope.spots[0])])} h{step * -20} {course(slope)} h{step * 26}"
+
   <g class="rails" transform="translate(0 {-plate_radius})">
-    <path class="sleepers" d="{course(slope)} h{step * 26}"/>
-    <path class="rail" transform="translate(0 -3)" d="{course(slope)} h{step * 26}"/>
+    <path class="sleepers" d={rail}/>
+    <path class="rail" transform="translate(0 -3)" d={rail}/>
     <path
       class="buffer"
       transform="{center(slope.end()).translation()} scale({step} 1)"

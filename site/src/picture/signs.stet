@@ -1,0 +1,27 @@
+// What's put up at the end of the track, when it can't go on or has no need to.
+import ../slope { Slope }
+import ./geometry { center }
+
+pub view DeadEndSign(slope: Slope) {
+  <g class="dead-end" transform={center(slope.end()).translation()}>
+    <path d="M0 -19 V-36"/>
+    <rect x="-47" y="-59" width="94" height="25" rx="4"/>
+    <text y="-41">"DEAD END"</text>
+  </g>
+}
+
+// They go off toward the middle of the cliff, from wherever the train has stopped.
+pub view Fireworks(slope: Slope) {
+  end = center(slope.end())
+  middle = (end.x + geometry.right_edge) / 3.0
+
+  for i, (x, y) in [(-220.0, 150.0), (200.0, 210.0), (-110.0, 280.0), (240.0, 110.0), (60.0, 330.0)]
+      key i {
+    <g transform="translate({middle + x} {end.y - y})" stroke="hsl({45 + i * 75} 100% 78%)">
+      <g class="firework" style.animation-delay="{i * 280}ms">
+        <circle r="50" pathLength="16" stroke-width="22"/>
+        <circle r="22" pathLength="8" stroke-width="10" stroke="#fff"/>
+      </g>
+    </g>
+  }
+}
