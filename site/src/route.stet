@@ -49,6 +49,8 @@ spec fn backs_out_of(next: Slope, previous: Slope, cars: Cars) -> Bool {
 
 // This is none if the opening word doesn't fit its own cliff.
 pub fn Route.begin(puzzle: Puzzle) -> Route? {
+  claim (result is not none) == puzzle.opening_slope().is_sound(puzzle.cliff, puzzle.cars)
+
   opening = puzzle.opening_slope()
   if opening.obstacle(puzzle.cliff, puzzle.cars) is not none { return none }
   Route { puzzle, slopes: [opening] }
@@ -68,12 +70,14 @@ pub fn Route.next_letters(self) -> Text { spelling.reversed_ending(@last().word,
 // Where this word would lie if it were laid next, whether or not it may be.
 pub fn Route.survey(self, word: Str) -> Slope { @last().then(word, @puzzle.cars) }
 
-// Whether the word is an unused, listed one that can leave the end of the track.
+// Whether the word is an unused, listed one that can leave the end of the track. It's written
+// without the tests that `refusal` makes, so that a slip in one of those can't hide here too.
 spec fn Route.can_leave_on(self, word: Str) -> Bool {
-  not @has_arrived()
+  @last().end().depth < @puzzle.cliff.valley_depth
     and @puzzle.words.has(word)
     and every slope in @slopes { slope.word != word }
-    and spelling.follows(word, @last().word, @puzzle.cars)
+    and word.size >= @puzzle.cars
+    and every car in 0..@puzzle.cars { word[car] == @last().word[@last().word.size - 1 - car] }
     and @survey(word).is_sound(@puzzle.cliff, @puzzle.cars)
 }
 
