@@ -9,7 +9,7 @@ table Charted   | title: Str       | sky: Sky | cars: Cars | valley_depth: Int |
   goat_steps    | "Goat Steps"     | :noon    | 1          | 20                | 15         | 2
   larkrise      | "Larkrise"       | :dawn    | 2          | 20                | 18         | 13
   copper_gulch  | "Copper Gulch"   | :canyon  | 1          | 25                | 21         | 21
-  evensong_edge | "Evensong Edge"  | :dusk    | 2          | 24                | 21         | 46
+  evensong_edge | "Evensong Edge"  | :dusk    | 2          | 24                | 21         | 50
   dragons_stair | "Dragon's Stair" | :frost   | 3          | 20                | 21         | 69
   owl_leap      | "Owl Leap"       | :night   | 1          | 29                | 27         | 88
   devils_elbow  | "Devil's Elbow"  | :canyon  | 2          | 28                | 27         | 112

@@ -35,7 +35,7 @@ test "on every line, each stamp can be earned, overlaps are exact, and track is 
 // surveyor changes what they mean.
 test "a line's number goes on meaning the same puzzle" {
   expect charted.map(listing => find(listing.number).puzzle.opening).join(" ")
-    == "WINTER SHELTER RAVINE ZEBRA SONNET STRANGER DANGLED FALCON TERMINAL"
+    == "WINTER SHELTER RAVINE ZEBRA DROPLETS STRANGER DANGLED FALCON TERMINAL"
 }
 
 test "an uncharted line has the train that was asked for" {
