@@ -49,8 +49,8 @@ These are **only tested:**
 - How steeply a word falls.
 - That the page draws the track, shows the right letters, and warns just at a dead end. One test
   tries every word from every place that can be reached on the first line.
-- On all 999 lines, that each stamp can be earned, and that no track passes close enough to a rock
-  to seem to cross it.
+- On all 999 lines, that each stamp can be earned, and that no letter can be laid just above or below
+  a rock, where it would seem to cross it.
 - The hints, the stamps, the train's ride, saving, the keys and the phone's layout. No test listens
   to the sounds.
 

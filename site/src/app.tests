@@ -224,3 +224,14 @@ test "the page stands up to clicking at random" {
   set_time_limit(120s)
   open_muted().run_random_steps(80)
 }
+
+test "the girder and the rail run through the letters, and a ledge is as wide as its columns" {
+  tab = open_muted()
+  lay(tab, "REWARD")
+  course = "M468 60 L416 60 L364 80 L312 100 L260 120 L208 120"
+  expect tab.count(css(".girder")) == 2 and tab.count(css(".girder[d='{course}']")) == 1
+  expect tab.count(css(".rail[d='M468 60 h20 {course} h-26']")) == 1
+  expect tab.attribute(css(`.ledge[transform="translate(174 136)"] .top`), "width") == "120"
+  expect tab.texts(css(".last-word")) == ["REWARD"] and tab.texts(css(".last-word u")) == ["RD"]
+  expect tab.texts(css(".word.next u")) == ["GE", "NG", "ER"]
+}
