@@ -1,6 +1,6 @@
 // The track that has been laid so far. No other file can make or change a Route, so all the track
 // on the page keeps the claims below.
-import ./cliff { Ledge }
+import ./cliff { Ledge, Spot }
 import ./puzzle { Puzzle }
 import ./slope { Cars, Obstacle, Slope }
 import ./spelling
@@ -14,11 +14,25 @@ pub type Route { pub readonly puzzle: Puzzle, pub readonly slopes: List<Slope> }
   claim every slope in @slopes { is_unbroken(slope) and ends_level(slope, @puzzle.cars) }
   // Each word starts with as many reversed letters as the train has cars.
   claim every i in 1..@slopes.size { backs_out_of(@slopes[i], @slopes[i - 1], @puzzle.cars) }
+  // The track begins with the puzzle's opening, and each later word runs on from the one before.
+  claim opens(@slopes[0], @puzzle)
+  claim every i in 1..@slopes.size {
+    @slopes[i].runs_from(@slopes[i - 1].end(), @slopes[i].heading, @puzzle.cars)
+  }
+  // Every word takes the train lower, so it never stops on the same ledge twice.
+  claim every i in 0..@slopes.size {
+    every j in 0..i { @slopes[j].end().depth < @slopes[i].end().depth }
+  }
   // Every word after the opening comes from the list, and none is used twice.
   claim every i in 1..@slopes.size { @puzzle.words.has(@slopes[i].word) }
   claim every i in 0..@slopes.size {
     every j in 0..i { @slopes[i].word != @slopes[j].word }
   }
+
+spec fn opens(slope: Slope, puzzle: Puzzle) -> Bool {
+  slope.word == puzzle.opening
+    and slope.runs_from(Spot { column: puzzle.summit_column, depth: 0 }, :right, puzzle.cars)
+}
 
 // Track has no gaps by which to jump over a rock, and never climbs.
 spec fn is_unbroken(slope: Slope) -> Bool {
@@ -50,6 +64,9 @@ spec fn backs_out_of(next: Slope, previous: Slope, cars: Cars) -> Bool {
 // This is none if the opening word doesn't fit its own cliff.
 pub fn Route.begin(puzzle: Puzzle) -> Route? {
   claim (result is not none) == puzzle.opening_slope().is_sound(puzzle.cliff, puzzle.cars)
+  claim if result is some(route) {
+    identical(route.puzzle, puzzle) and route.slopes.size == 1 and opens(route.slopes[0], puzzle)
+  }
 
   opening = puzzle.opening_slope()
   if opening.obstacle(puzzle.cliff, puzzle.cars) is not none { return none }

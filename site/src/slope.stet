@@ -31,9 +31,7 @@ pub data Slope { word: Text, heading: Heading, spots: List<Spot> } where spots.s
 pub type Obstacle = too_short | rock(Spot) | edge(Spot) | no_ledge(Spot)
 
 pub fn Slope.new(word: Str, start: Spot, heading: Heading, cars: Cars) -> Slope {
-  claim result.word == word and result.heading == heading
-  claim every i, spot in result.spots { spot.column == start.column + heading.step * i }
-  claim every i, spot in result.spots { spot.depth == start.depth + drop_at(i, word.size, cars) }
+  claim result.word == word and result.runs_from(start, heading, cars)
 
   spots = List.filled_by(word.size, i => Spot {
     column: start.column + heading.step * i,
@@ -43,13 +41,35 @@ pub fn Slope.new(word: Str, start: Spot, heading: Heading, cars: Cars) -> Slope 
   Slope { word, heading, spots }
 }
 
+// Where each letter of a word belongs, as in the picture above. It's written without `drop_at` and
+// `step`, so that a slip in one of those can't hide here too.
+pub spec fn Slope.runs_from(self, start: Spot, heading: Heading, cars: Cars) -> Bool {
+  @heading == heading
+    and every i, spot in @spots {
+      spot.column == if heading == :right { start.column + i } else { start.column - i }
+    }
+    and every i, spot in @spots {
+      if i < cars or @spots.size < 2 * cars {
+        spot.depth == start.depth
+      } else if i < @spots.size - cars {
+        spot.depth == start.depth + i - cars + 1
+      } else {
+        spot.depth == start.depth + @spots.size - 2 * cars + 1
+      }
+    }
+}
+
 // How far a letter lies below the first letter of its word.
 fn drop_at(index: Int, length: Int, cars: Cars) -> Int {
   max(0, min(index, length - cars) - (cars - 1))
 }
 
 // The buffer stop, under the last letter.
-pub fn Slope.end(self) -> Spot { @spots[@spots.size - 1] }
+pub fn Slope.end(self) -> Spot {
+  claim @spots.last() == result
+
+  @spots[@spots.size - 1]
+}
 
 // The slope that a word would make by backing out of this one.
 pub fn Slope.then(self, word: Str, cars: Cars) -> Slope {
