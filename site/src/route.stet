@@ -73,23 +73,58 @@ pub fn Route.begin(puzzle: Puzzle) -> Route? {
   Route { puzzle, slopes: [opening] }
 }
 
-pub fn Route.last(self) -> read Slope { @slopes[@slopes.size - 1] }
+pub fn Route.last(self) -> read Slope {
+  claim @slopes.last() == result
 
-pub fn Route.has_arrived(self) -> Bool { @last().end().depth == @puzzle.cliff.valley_depth }
+  @slopes[@slopes.size - 1]
+}
+
+pub fn Route.has_arrived(self) -> Bool {
+  claim result == any slope in @slopes { slope.end().depth >= @puzzle.cliff.valley_depth }
+
+  @last().end().depth == @puzzle.cliff.valley_depth
+}
 
 // The words that the player has laid, which leaves out the opening.
-pub fn Route.words(self) -> List<Text> { @slopes[1..].map(slope => slope.word) }
+pub fn Route.words(self) -> List<Text> {
+  claim result.size == @slopes.size - 1
+  claim every i, word in result { word == @slopes[i + 1].word }
+
+  @slopes[1..].map(slope => slope.word)
+}
 
 pub fn Route.has_used(self, word: Str) -> Bool { @slopes.any(slope => slope.word == word) }
 
-pub fn Route.next_letters(self) -> Text { spelling.reversed_ending(@last().word, @puzzle.cars) }
+// How the player is told that the next word has to begin. Only an ASCII letter is a single byte.
+pub fn Route.next_letters(self) -> Text {
+  spec ending = @last().word
+  spec is_ascii = every letter in ending.bytes { letter < 128 }
+  claim if is_ascii {
+    result.size == @puzzle.cars
+      and every car in 0..@puzzle.cars { result[car] == ending[ending.size - 1 - car] }
+  }
+
+  // The prompt never steers anyone away from a word that would be accepted.
+  claim if is_ascii {
+    every word: Text {
+      if @can_leave_on(word) { word.starts_with(result) }
+    }
+  }
+
+  spelling.reversed_ending(@last().word, @puzzle.cars)
+}
 
 // Where this word would lie if it were laid next, whether or not it may be.
-pub fn Route.survey(self, word: Str) -> Slope { @last().then(word, @puzzle.cars) }
+pub fn Route.survey(self, word: Str) -> Slope {
+  claim result.word == word and result.heading != @last().heading
+  claim result.runs_from(@last().end(), result.heading, @puzzle.cars)
+
+  @last().then(word, @puzzle.cars)
+}
 
 // Whether the word is an unused, listed one that can leave the end of the track. It's written
 // without the tests that `refusal` makes, so that a slip in one of those can't hide here too.
-spec fn Route.can_leave_on(self, word: Str) -> Bool {
+pub spec fn Route.can_leave_on(self, word: Str) -> Bool {
   @last().end().depth < @puzzle.cliff.valley_depth
     and @puzzle.words.has(word)
     and every slope in @slopes { slope.word != word }
@@ -126,7 +161,12 @@ pub fn Route.take_up(edit self) {
   if @slopes.size > 1 { @slopes.truncate(@slopes.size - 1) }
 }
 
-pub fn Route.ways_out(self) -> List<Text> { @puzzle.words.filter(word => @refusal(word) is none) }
+pub fn Route.ways_out(self) -> List<Text> {
+  claim every word: Text { result.has(word) == @can_leave_on(word) }
+  claim result.is_empty() == (@has_arrived() or @is_dead_end())
+
+  @puzzle.words.filter(word => @refusal(word) is none)
+}
 
 pub fn Route.is_dead_end(self) -> Bool {
   claim result == (not @has_arrived() and every word in @puzzle.words { not @can_leave_on(word) })
@@ -139,9 +179,29 @@ pub fn Route.is_dead_end(self) -> Bool {
   not @has_arrived() and @puzzle.words.all(word => @refusal(word) is not none)
 }
 
+// Whether some word has its last letter on this ledge, written without `calls_at` or `holds`.
+pub spec fn Route.stops_on(self, ledge: Ledge) -> Bool {
+  any slope in @slopes {
+    slope.end().depth == ledge.depth and ledge.from <= slope.end().column <= ledge.to
+  }
+}
+
+pub spec fn Route.leaves_nobody(self) -> Bool {
+  every ledge in @puzzle.cliff.ledges { not ledge.has_passenger or @stops_on(ledge) }
+}
+
 // Whether the train stops on this ledge. Running past it doesn't count.
-pub fn Route.calls_at(self, ledge: Ledge) -> Bool { @slopes.any(slope => ledge.holds(slope.end())) }
+pub fn Route.calls_at(self, ledge: Ledge) -> Bool {
+  claim result == @stops_on(ledge)
+
+  @slopes.any(slope => ledge.holds(slope.end()))
+}
 
 pub fn Route.passengers(self) -> Int {
+  claim result == @puzzle.cliff.ledges.count(ledge => ledge.has_passenger and @stops_on(ledge))
+
+  // The count is full just when nobody has been left waiting.
+  claim (result == @puzzle.cliff.ledges.count(ledge => ledge.has_passenger)) == @leaves_nobody()
+
   @puzzle.cliff.ledges.count(ledge => ledge.has_passenger and @calls_at(ledge))
 }
