@@ -1,5 +1,6 @@
 import ./puzzle { Puzzle }
 import ./route { Route }
+import ./slope
 import ./solver
 import ./stamps { Targets }
 
@@ -13,9 +14,38 @@ pub type Sky = frost | noon | canyon | dawn | dusk | night
 // One of the railway's lines, which is a puzzle and its setting.
 pub data Line { number: LineNumber, name: Text, sky: Sky, puzzle: Puzzle }
 
-pub fn Line.start(self) -> Route { Route.begin(@puzzle) else panic("the opening doesn't fit") }
+pub fn Line.start(self) -> Route {
+  claim result.puzzle == @puzzle and result.slopes.size == 1
+  claim every other: Route {
+    if other.puzzle == @puzzle { solver.continues(other, result) }
+  }
+
+  start = Route.begin(@puzzle) else panic("the opening doesn't fit")
+  prove every other: Route {
+    if other.puzzle == @puzzle { other.slopes[0] == start.slopes[0] }
+  } by {
+    slope.has_one_place(other.slopes[0], start.slopes[0], start.slopes[0].spots[0], @puzzle.cars)
+  }
+
+  start
+}
+
+pub spec fn Line.is_solved_by(self, route: Route) -> Bool {
+  route.puzzle == @puzzle and route.has_arrived()
+}
 
 pub fn Line.targets(self) -> Targets {
+  // Some way down has just the Express stamp's number of words, and none has fewer.
+  claim any route: Route {
+    @is_solved_by(route) and route.slopes.size - 1 == result.fewest_words
+  }
+
+  claim every route: Route {
+    if @is_solved_by(route) { route.slopes.size - 1 >= result.fewest_words }
+  }
+
+  claim result.passengers == @puzzle.cliff.ledges.count(ledge => ledge.has_passenger)
+
   lengths = solver.descents(@start()).map(descent => descent.words.size)
   Targets {
     fewest_words: lengths.min() else panic("there's no way down"),

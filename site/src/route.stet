@@ -122,15 +122,22 @@ pub fn Route.survey(self, word: Str) -> Slope {
   @last().then(word, @puzzle.cars)
 }
 
-// Whether the word is an unused, listed one that can leave the end of the track. It's written
-// without the tests that `refusal` makes, so that a slip in one of those can't hide here too.
-pub spec fn Route.can_leave_on(self, word: Str) -> Bool {
-  @last().end().depth < @puzzle.cliff.valley_depth
+// Whether the slope spells an unused, listed word, and can leave the end of the track. It's written
+// without the code that `refusal` uses, so that a slip in that can't hide here too.
+pub spec fn Route.can_add(self, next: Slope) -> Bool {
+  (word, previous, cars) = (next.word, @last(), @puzzle.cars)
+  previous.end().depth < @puzzle.cliff.valley_depth
     and @puzzle.words.has(word)
     and every slope in @slopes { slope.word != word }
-    and word.size >= @puzzle.cars
-    and every car in 0..@puzzle.cars { word[car] == @last().word[@last().word.size - 1 - car] }
-    and @survey(word).is_sound(@puzzle.cliff, @puzzle.cars)
+    and word.size >= cars
+    and every car in 0..cars { word[car] == previous.word[previous.word.size - 1 - car] }
+    and next.heading != previous.heading
+    and next.runs_from(previous.end(), next.heading, cars)
+    and next.is_sound(@puzzle.cliff, cars)
+}
+
+pub spec fn Route.can_leave_on(self, word: Str) -> Bool {
+  any next: Slope { next.word == word and @can_add(next) }
 }
 
 pub fn Route.refusal(self, word: Str) -> Refusal? {
@@ -140,7 +147,15 @@ pub fn Route.refusal(self, word: Str) -> Refusal? {
   if not @puzzle.words.has(word) { return :unlisted }
   if @has_used(word) { return :used }
   if not spelling.follows(word, @last().word, @puzzle.cars) { return :wrong_letters }
-  :blocked(try @survey(word).obstacle(@puzzle.cliff, @puzzle.cars))
+  surveyed = @survey(word)
+  prove every next: Slope {
+    if next.word == word and @can_add(next) { next == surveyed }
+  } by {
+    slope.has_one_place(next, surveyed, @last().end(), @puzzle.cars)
+  }
+
+  prove @can_add(surveyed) == surveyed.is_sound(@puzzle.cliff, @puzzle.cars)
+  :blocked(try surveyed.obstacle(@puzzle.cliff, @puzzle.cars))
 }
 
 pub fn Route.lay(edit self, word: Str) {

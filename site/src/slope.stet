@@ -108,3 +108,10 @@ pub spec fn Slope.is_sound(self, ground: Cliff, cars: Cars) -> Bool {
       }
     }
 }
+
+// There's only one way for a word to run from a given spot in a given direction.
+pub proof fn has_one_place(a: Slope, b: Slope, start: Spot, cars: Cars) {
+  require a.word == b.word, a.runs_from(start, a.heading, cars), b.runs_from(start, a.heading, cars)
+
+  claim a == b
+}

@@ -1,22 +1,73 @@
 // Finds the ways down a cliff by trying every word, through the same rules as the player's.
 import ./route { Route }
+import ./slope
 
 // A way to the valley, and how many passengers it picks up.
 pub data Descent { words: List<Text>, passengers: Int }
 
+pub spec fn Descent.records(self, route: Route) -> Bool {
+  @words.size == route.slopes.size - 1
+    and every i, word in @words { word == route.slopes[i + 1].word }
+    and @passengers
+      == route.puzzle.cliff.ledges.count(ledge => ledge.has_passenger and route.stops_on(ledge))
+}
+
 pub fn Descent.of(route: Route) -> Descent {
+  claim result.records(route)
+
   Descent { words: route.words(), passengers: route.passengers() }
+}
+
+// Whether `longer` is on the same puzzle, and begins with all of this route's track.
+pub spec fn continues(longer: Route, route: Route) -> Bool {
+  longer.puzzle == route.puzzle
+    and longer.slopes.size >= route.slopes.size
+    and every i in 0..route.slopes.size { longer.slopes[i] == route.slopes[i] }
 }
 
 // Every descent that begins with this route.
 pub fn descents(route: Route) -> List<Descent> {
+  claim every descent in result {
+    any other: Route {
+      continues(other, route) and other.has_arrived() and descent.records(other)
+    }
+  }
+
+  claim every other: Route {
+    if continues(other, route) and other.has_arrived() {
+      any descent in result { descent.records(other) }
+    }
+  }
+
   routes_from(route).filter(found => found.has_arrived()).map(Descent.of)
 }
 
 // This route, and every one that can be made by laying more words.
 pub fn routes_from(route: Route) -> List<Route> {
+  claim every found in result { continues(found, route) }
+
+  // No track that keeps the rules is missed.
+  claim every other: Route {
+    if continues(other, route) { result.has(other) }
+  }
+
   var found: List<Route> = [route]
-  for longer in one_word_on(route) { found.append(routes_from(longer)) }
+  choices = one_word_on(route)
+  for at, longer in choices {
+    invariant found.has(route)
+    invariant every other: Route {
+      every i in 0..at {
+        if continues(other, choices[i]) { found.has(other) }
+      }
+    }
+
+    found.append(routes_from(longer))
+  }
+
+  prove every other: Route {
+    if continues(other, route) and other.slopes.size == route.slopes.size { other == route }
+  }
+
   found
 }
 
@@ -28,9 +79,44 @@ pub fn luck(route: Route) -> F64 {
 }
 
 fn one_word_on(route: Route) -> List<Route> {
-  route.ways_out().map(word => {
-    var longer = route
-    longer.lay(word) catch _ { panic("a way out was refused") }
-    longer
-  })
+  claim every longer in result { continues(longer, route) }
+  claim every other: Route {
+    if continues(other, route) and other.slopes.size > route.slopes.size {
+      any longer in result { continues(other, longer) }
+    }
+  }
+
+  prove every other: Route {
+    if continues(other, route) and other.slopes.size > route.slopes.size {
+      route.can_add(other.slopes[route.slopes.size])
+    }
+  }
+
+  route.ways_out().map(word => with_word(route, word))
+}
+
+fn with_word(route: Route, word: Str) -> Route {
+  claim continues(result, route)
+  claim every other: Route {
+    if continues(other, route) and other.slopes.get(route.slopes.size)?.word == word {
+      continues(other, result)
+    }
+  }
+
+  var longer = route
+  longer.lay(word) catch _ { panic("a way out was refused") }
+  prove every other: Route {
+    if continues(other, route) and other.slopes.get(route.slopes.size)?.word == word {
+      other.slopes[route.slopes.size] == longer.last()
+    }
+  } by {
+    slope.has_one_place(
+      other.slopes[route.slopes.size],
+      longer.last(),
+      route.last().end(),
+      route.puzzle.cars,
+    )
+  }
+
+  longer
 }
