@@ -1,13 +1,46 @@
+import ./plain_rules { is_on }
 import ./solver
 import ./spelling
-import ./stamps { Stamp }
+import ./stamps { Stamp, Targets }
+
+// The answers here come from the plain rules, and not from the solver that picked the puzzle.
+fn check_against_plain_rules(found: Line) {
+  puzzle = found.puzzle
+  (places, routes) = (plain_rules.places(puzzle), solver.routes_from(found.start()))
+  expect routes.map(route => route.words()) == places.map(place => place.words)
+  for i, place in places {
+    route = routes[i]
+    expect route.slopes.map(slope => slope.spots) == place.legs
+    expect route.next_letters() == place.next_letters(puzzle)
+    expect route.is_dead_end() == place.is_dead_end(puzzle)
+    expect route.passengers() == place.passengers(puzzle)
+
+    // The train never stands astride two ledges, where just one of them would count as a stop.
+    train = route.last().spots.last_items(puzzle.cars)
+    for ledge in puzzle.cliff.ledges {
+      expect train.any(spot => is_on(spot, ledge)) == train.all(spot => is_on(spot, ledge))
+    }
+  }
+
+  ways_down = places.filter(place => place.is_in_valley(puzzle))
+  fewest_words = ways_down.map(place => place.words.size).min() else panic("there's no way down")
+  passengers = puzzle.cliff.ledges.count(ledge => ledge.has_passenger)
+  expect found.targets() == Targets { fewest_words, passengers }
+  expect ways_down.any(place => place.passengers(puzzle) == passengers)
+}
 
 fn check_line(number: LineNumber) {
   found = find(number)
+  check_against_plain_rules(found)
   (puzzle, targets) = (found.puzzle, found.targets())
   descents = solver.descents(found.start())
   expect found.number == number and targets.passengers >= 2
   expect Stamp.all.all(stamp => descents.any(descent => targets.awards(stamp, descent)))
+
+  // The rules count bytes, and the page draws a plate for each.
+  for word in puzzle.words + [puzzle.opening] {
+    expect word.bytes.all(letter => letter is 'A'..='Z')
+  }
 
   // No word could follow another with more reversed letters than there are cars.
   for word in puzzle.words {

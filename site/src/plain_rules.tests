@@ -1,0 +1,86 @@
+// The rules once more, as a slow player would follow them with a pencil. Other tests take their
+// answers from here, so it reads a puzzle's fields and calls none of the game's functions.
+import ./cliff { Ledge, Spot }
+import ./puzzle { Puzzle }
+
+// Where a player stands after laying `words`. `legs` has the spots of the opening and of each word.
+pub data Place { words: List<Text>, legs: List<List<Spot>> }
+
+// Every place that can be reached. Each comes before those that go on from it.
+pub fn places(puzzle: Puzzle) -> List<Place> {
+  summit = Spot { column: puzzle.summit_column, depth: 0 }
+  places_from(puzzle, Place { words: [], legs: [walk(summit, 1, puzzle.opening.size, puzzle.cars)] })
+}
+
+fn places_from(puzzle: Puzzle, place: Place) -> List<Place> {
+  var found: List<Place> = [place]
+  for word in place.ways_out(puzzle) {
+    legs = place.legs + [place.next_leg(puzzle, word.size)]
+    found.append(places_from(puzzle, Place { words: place.words + [word], legs }))
+  }
+
+  found
+}
+
+// A step is level if both of its letters are under the train, before it leaves or after it stops.
+fn walk(start: Spot, across: Int, length: Int, cars: Int) -> List<Spot> {
+  var leg: List<Spot> = [start], spot = start
+  for letter in 1..length {
+    spot.column += across
+    if letter >= cars and letter <= length - cars { spot.depth += 1 }
+    leg.push(spot)
+  }
+
+  leg
+}
+
+pub fn Place.end(self) -> Spot { @legs.last()?.last() else panic("there's no track") }
+
+pub fn Place.next_leg(self, puzzle: Puzzle, length: Int) -> List<Spot> {
+  walk(@end(), if @legs.size % 2 == 0 { 1 } else { -1 }, length, puzzle.cars)
+}
+
+pub fn is_on(spot: Spot, ledge: Ledge) -> Bool {
+  spot.depth == ledge.depth and spot.column >= ledge.from and spot.column <= ledge.to
+}
+
+pub fn Place.fits(self, puzzle: Puzzle, length: Int) -> Bool {
+  (leg, face) = (@next_leg(puzzle, length), puzzle.cliff)
+  length >= 2 * puzzle.cars
+    and leg.all(spot => 0 <= spot.column <= 12 and spot.depth <= face.valley_depth)
+    and not leg.any(spot => face.rocks.has(spot))
+    and leg.last_items(puzzle.cars).all(
+      spot => spot.depth == face.valley_depth or face.ledges.any(ledge => is_on(spot, ledge))
+    )
+}
+
+pub fn Place.next_letters(self, puzzle: Puzzle) -> Text {
+  word = @words.last() else puzzle.opening
+  var letters = ""
+  for back in 1..=puzzle.cars { letters.push(word[word.size - back]) }
+  letters
+}
+
+// The unused words that begin with the right letters, whether or not they fit.
+pub fn Place.matches(self, puzzle: Puzzle) -> List<Text> {
+  letters = @next_letters(puzzle)
+  puzzle.words.filter(
+    word => word.starts_with(letters) and word != puzzle.opening and not @words.has(word)
+  )
+}
+
+pub fn Place.ways_out(self, puzzle: Puzzle) -> List<Text> {
+  @matches(puzzle).filter(word => @fits(puzzle, word.size))
+}
+
+pub fn Place.is_in_valley(self, puzzle: Puzzle) -> Bool { @end().depth == puzzle.cliff.valley_depth }
+
+pub fn Place.is_dead_end(self, puzzle: Puzzle) -> Bool {
+  not @is_in_valley(puzzle) and @ways_out(puzzle).is_empty()
+}
+
+pub fn Place.passengers(self, puzzle: Puzzle) -> Int {
+  puzzle.cliff.ledges.count(
+    ledge => ledge.has_passenger and @legs.any(leg => is_on(leg[leg.size - 1], ledge))
+  )
+}
