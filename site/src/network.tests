@@ -1,3 +1,4 @@
+import ./pegs
 import ./plain_rules { is_on }
 import ./solver
 import ./spelling
@@ -14,6 +15,8 @@ fn check_against_plain_rules(found: Line) {
     expect route.next_letters() == place.next_letters(puzzle)
     expect route.is_dead_end() == place.is_dead_end(puzzle)
     expect route.passengers() == place.passengers(puzzle)
+    marked = pegs.ahead_of(route).filter(peg => peg.has_ledge)
+    expect marked.map(peg => peg.length) == place.lengths_that_fit(puzzle)
 
     // The train never stands astride two ledges, where just one of them would count as a stop.
     train = route.last().spots.last_items(puzzle.cars)

@@ -9,7 +9,10 @@ pub data Place { words: List<Text>, legs: List<List<Spot>> }
 // Every place that can be reached. Each comes before those that go on from it.
 pub fn places(puzzle: Puzzle) -> List<Place> {
   summit = Spot { column: puzzle.summit_column, depth: 0 }
-  places_from(puzzle, Place { words: [], legs: [walk(summit, 1, puzzle.opening.size, puzzle.cars)] })
+  places_from(puzzle, Place {
+    words: [],
+    legs: [walk(summit, 1, puzzle.opening.size, puzzle.cars)],
+  })
 }
 
 fn places_from(puzzle: Puzzle, place: Place) -> List<Place> {
@@ -49,9 +52,8 @@ pub fn Place.fits(self, puzzle: Puzzle, length: Int) -> Bool {
   length >= 2 * puzzle.cars
     and leg.all(spot => 0 <= spot.column <= 12 and spot.depth <= face.valley_depth)
     and not leg.any(spot => face.rocks.has(spot))
-    and leg.last_items(puzzle.cars).all(
-      spot => spot.depth == face.valley_depth or face.ledges.any(ledge => is_on(spot, ledge))
-    )
+    and leg.last_items(puzzle.cars)
+      .all(spot => spot.depth == face.valley_depth or face.ledges.any(ledge => is_on(spot, ledge)))
 }
 
 pub fn Place.next_letters(self, puzzle: Puzzle) -> Text {
@@ -73,7 +75,9 @@ pub fn Place.ways_out(self, puzzle: Puzzle) -> List<Text> {
   @matches(puzzle).filter(word => @fits(puzzle, word.size))
 }
 
-pub fn Place.is_in_valley(self, puzzle: Puzzle) -> Bool { @end().depth == puzzle.cliff.valley_depth }
+pub fn Place.is_in_valley(self, puzzle: Puzzle) -> Bool {
+  @end().depth == puzzle.cliff.valley_depth
+}
 
 pub fn Place.is_dead_end(self, puzzle: Puzzle) -> Bool {
   not @is_in_valley(puzzle) and @ways_out(puzzle).is_empty()
@@ -82,5 +86,12 @@ pub fn Place.is_dead_end(self, puzzle: Puzzle) -> Bool {
 pub fn Place.passengers(self, puzzle: Puzzle) -> Int {
   puzzle.cliff.ledges.count(
     ledge => ledge.has_passenger and @legs.any(leg => is_on(leg[leg.size - 1], ledge))
+  )
+}
+
+// The lengths that should be marked on the cliff.
+pub fn Place.lengths_that_fit(self, puzzle: Puzzle) -> List<Int> {
+  List.filled_by(14, length => length).filter(
+    length => @fits(puzzle, length) and puzzle.words.any(word => word.size >= length)
   )
 }

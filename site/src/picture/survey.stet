@@ -1,28 +1,11 @@
 // Chalk marks that show where the next word could go.
 import ../cliff { Spot }
+import ../pegs
 import ../route { Route }
 import ./geometry { center, path_through }
 
-// The place where a word of this length would level out.
-data Peg { key length: Int, spot: Spot, has_ledge: Bool }
-
-fn pegs(route: Route) -> List<Peg> {
-  cars = route.puzzle.cars
-  longest = route.puzzle.words.map(word => word.size).max() else 0
-  var found = List<Peg>()
-  for length in 2 * cars + 1..=longest {
-    slope = route.survey("-".repeat(length))
-    obstacle = slope.obstacle(route.puzzle.cliff, cars)
-    if obstacle is none or obstacle is some(:no_ledge(_)) {
-      found.push(Peg { length, spot: slope.spots[length - cars], has_ledge: obstacle is none })
-    }
-  }
-
-  found
-}
-
 pub view Pegs(route: Route) {
-  marks = pegs(route)
+  marks = pegs.ahead_of(route)
   switch = route.last().spots[route.last().word.size - route.puzzle.cars]
 
   <path class="chalk" d={path_through([center(switch)] + marks.map(peg => center(peg.spot)))}/>

@@ -1,0 +1,66 @@
+// The length marks, which show how long the next word can be.
+import ./cliff { Spot }
+import ./route { Route }
+import ./slope { Slope }
+
+// The place where a word of this length would level out.
+pub data Peg { key length: Int, spot: Spot, has_ledge: Bool }
+
+// Whether a train could run along this slope from the end of the track, whatever it spells.
+spec fn fits(next: Slope, route: Route) -> Bool {
+  next.heading != route.last().heading
+    and next.runs_from(route.last().end(), next.heading, route.puzzle.cars)
+    and next.is_sound(route.puzzle.cliff, route.puzzle.cars)
+}
+
+spec fn Peg.is_truthful(self, route: Route) -> Bool {
+  not @has_ledge or any next: Slope {
+    fits(next, route)
+      and next.word.size == @length
+      and next.spots[@length - route.puzzle.cars] == @spot
+  }
+}
+
+spec fn marks(pegs: [Peg], length: Int) -> Bool {
+  any peg in pegs { peg.has_ledge and peg.length == length }
+}
+
+// There's a peg for each length that stays clear of rock, up to the longest word's.
+pub fn ahead_of(route: Route) -> List<Peg> {
+  claim every peg in result { peg.is_truthful(route) }
+
+  // Someone who only tries the marked lengths misses no word that could be laid.
+  claim every next: Slope {
+    if route.can_add(next) { marks(result, next.word.size) }
+  }
+
+  longest = route.puzzle.words.map(word => word.size).max() else 0
+  var found = List<Peg>()
+  for length in 2 * route.puzzle.cars..longest + 1 {
+    invariant every next: Slope {
+      if fits(next, route) and next.word.size < length { marks(found, next.word.size) }
+    }
+
+    if peg_for(route, length) is some(peg) { found.push(peg) }
+  }
+
+  found
+}
+
+fn peg_for(route: Route, length: Int) -> Peg? {
+  claim if result is some(peg) { peg.length == length and peg.is_truthful(route) }
+  claim every next: Slope {
+    if fits(next, route) and next.word.size == length { result is some(peg) and peg.has_ledge }
+  }
+
+  cars = route.puzzle.cars
+  blank = route.survey("-".repeat(length))
+  prove every next: Slope {
+    if fits(next, route) and next.word.size == length { next.spots == blank.spots }
+  }
+
+  prove fits(blank, route) == blank.is_sound(route.puzzle.cliff, cars)
+  obstacle = blank.obstacle(route.puzzle.cliff, cars)
+  if obstacle is not none and obstacle is not some(:no_ledge(_)) { return none }
+  Peg { length, spot: blank.spots[length - cars], has_ledge: obstacle is none }
+}
