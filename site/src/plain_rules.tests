@@ -91,7 +91,7 @@ pub fn Place.passengers(self, puzzle: Puzzle) -> Int {
 
 // The lengths that should be marked on the cliff.
 pub fn Place.lengths_that_fit(self, puzzle: Puzzle) -> List<Int> {
-  List.filled_by(14, length => length).filter(
-    length => @fits(puzzle, length) and puzzle.words.any(word => word.size >= length)
-  )
+  List
+    .filled_by(14, length => length)
+    .filter(length => @fits(puzzle, length) and puzzle.words.any(word => word.size >= length))
 }

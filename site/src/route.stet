@@ -12,6 +12,7 @@ pub type Route { pub readonly puzzle: Puzzle, pub readonly slopes: List<Slope> }
   // Track never crosses rock, and the train only reverses with a ledge under every car.
   claim every slope in @slopes { slope.is_sound(@puzzle.cliff, @puzzle.cars) }
   claim every slope in @slopes { is_unbroken(slope) and ends_level(slope, @puzzle.cars) }
+  claim every slope in @slopes { slope.word.size <= cliff.columns }
   // Each word starts with as many reversed letters as the train has cars.
   claim every i in 1..@slopes.size { backs_out_of(@slopes[i], @slopes[i - 1], @puzzle.cars) }
   // The track begins with the puzzle's opening, and each later word runs on from the one before.
