@@ -2,8 +2,8 @@
 import test_tabs { BrowserTab, css, open_tab }
 
 // Sound needs Chromium, where a whole ride takes many times as long as in the simulated browser.
-pub fn open_muted() -> BrowserTab {
-  tab = open_tab("/")
+pub fn open_muted(address: Str = "/") -> BrowserTab {
+  tab = open_tab(address)
   tab.click("Sound")
   tab
 }

@@ -1,0 +1,127 @@
+// Reads the page back against the plain rules, with a train of each length.
+import test_tabs { BrowserTab, css, wait }
+import ./cliff { Spot }
+import ./network
+import ./plain_rules { Place }
+import ./playing { lay, message, open_muted, stamps, track }
+import ./puzzle { Puzzle }
+
+with test_tabs
+
+fn open_line(cars: Int) -> (BrowserTab, Puzzle) {
+  listing = network.charted.first_where(listing => listing.cars == cars) else panic("no such line")
+  (open_muted("/?line={listing.number}"), network.find(listing.number).puzzle)
+}
+
+// Part of a selector, for what's drawn on this spot.
+fn at(spot: Spot) -> Text {
+  "[transform='translate({52 * spot.column} {20 * spot.depth})']"
+}
+
+fn check_warning(tab: BrowserTab, puzzle: Puzzle, place: Place) {
+  signs = if place.is_dead_end(puzzle) { 1 } else { 0 }
+  expect tab.count(css(".dead-end")) == signs and tab.count(css(".signal-box.stop")) == signs
+  expect tab.count(css(".dead-end{at(place.end())}")) == signs
+  expect tab.is_visible("Send the train") == place.is_in_valley(puzzle)
+
+  (said, letters) = (message(tab), place.next_letters(puzzle))
+  expect said.contains("Dead end") == place.is_dead_end(puzzle)
+  if place.is_in_valley(puzzle) {
+    expect said.starts_with("The track reaches the valley")
+  } else if place.matches(puzzle).is_empty() {
+    expect said.starts_with("Dead end! No unused word begins {letters}.")
+  } else if place.is_dead_end(puzzle) {
+    expect said.starts_with("Dead end! No unused word that begins {letters} can reach a ledge.")
+  } else {
+    expect said.contains("Pick a word that begins {letters} and")
+  }
+}
+
+fn check_marks(tab: BrowserTab, puzzle: Puzzle, place: Place) {
+  lengths = place.lengths_that_fit(puzzle)
+  expect tab.texts(css(".peg")) == lengths.map(length => "{length}")
+  for length in lengths {
+    spot = place.next_leg(puzzle, length)[length - puzzle.cars]
+    expect tab.texts(css(".peg{at(spot)}")) == ["{length}"]
+  }
+}
+
+fn check_letters(tab: BrowserTab, puzzle: Puzzle, place: Place) {
+  plates = place.legs[place.legs.size - 1].flat_map(spot => tab.texts(css(".plate{at(spot)}")))
+  expect plates.join("") == (place.words.last() else puzzle.opening)
+  expect tab.count(css(".plate.shared")) == place.legs.size * puzzle.cars
+  if place.is_in_valley(puzzle) { return }
+  expect tab.texts(css(".next-letters b")).join("") == place.next_letters(puzzle)
+  expect tab.texts(css(".word.next span")) == place.matches(puzzle)
+}
+
+test "wherever the track can reach, the page has the right warning, length marks and letters" {
+  set_time_limit(5m)
+  (tab, puzzle) = open_line(each(1, 2, 3))
+  places = plain_rules.places(puzzle)
+
+  // The line has both kinds of dead end.
+  dead_ends = places.filter(place => place.is_dead_end(puzzle))
+  expect 0 < dead_ends.count(place => place.matches(puzzle).is_empty()) < dead_ends.size
+
+  var laid = 0
+  for place in places {
+    if place.words.last() is some(word) {
+      for _ in place.words.size..=laid { tab.press("backspace") }
+      tab.click(word)
+      laid = place.words.size
+    }
+
+    check_warning(tab, puzzle, place)
+    check_marks(tab, puzzle, place)
+    check_letters(tab, puzzle, place)
+
+    // A gold word that doesn't fit lays nothing, and neither raises nor lowers the sign.
+    (before, signs) = (track(tab), tab.count(css(".dead-end")))
+    for word in tab.texts(css(".word.next span")) {
+      if place.fits(puzzle, word.size) { continue }
+      tab.click(word)
+      expect track(tab) == before and tab.count(css(".dead-end")) == signs
+    }
+  }
+}
+
+test "the rocks and ledges are drawn where the rules have them" {
+  (tab, puzzle) = open_line(each(1, 2, 3))
+  expect tab.count(css(".rock")) == puzzle.cliff.rocks.size
+  expect tab.count(css(".ledge")) == puzzle.cliff.ledges.size
+  for rock in puzzle.cliff.rocks { expect tab.count(css(".rock{at(rock)}")) == 1 }
+  for ledge in puzzle.cliff.ledges {
+    top = css(".ledge[transform='translate({52 * ledge.from - 34} {20 * ledge.depth + 16})'] .top")
+    expect tab.attribute(top, "width") == "{52 * (ledge.to - ledge.from) + 68}"
+  }
+}
+
+// A car is drawn a step above its letter.
+fn stands_on(tab: BrowserTab, spots: [Spot]) -> Bool {
+  tab.count(css(".car")) == spots.size
+    and spots.all(spot => tab.count(css(".car{at(Spot { ..spot, depth: spot.depth - 1 })}")) == 1)
+}
+
+test "every car is drawn on the ledge at each reversal, and the stamps come only at the end" {
+  set_time_limit(5m)
+  (tab, puzzle) = open_line(each(1, 2, 3))
+  ways_down = plain_rules.places(puzzle).filter(place => place.is_in_valley(puzzle))
+  fullest = ways_down.max_by(place => place.passengers(puzzle)) else panic("there's no way down")
+  lay(tab, fullest.words.join(" "))
+  expect stands_on(tab, fullest.legs[0][..puzzle.cars])
+  tab.set_frame_rate(20)
+  tab.click("Send the train")
+  for leg in fullest.legs {
+    // This looks in the middle of the train's half second of rest.
+    wait(750ms + 250ms * (leg.size - puzzle.cars))
+    expect stands_on(tab, leg.last_items(puzzle.cars)) and stamps(tab) == ""
+    wait(250ms)
+  }
+
+  wait(250ms)
+  expect tab.count(css(".waiting")) == 0
+  expect tab.count(css(".delivered")) == fullest.passengers(puzzle)
+  tab.reload()
+  expect stamps(tab) == "Arrived, All aboard"
+}
