@@ -3,29 +3,31 @@ import router
 import storage
 import ./hints { Hint }
 import ./journey
-import ./line { Line, LineNumber }
+import ./line { LineNumber }
 import ./logbook { Logbook }
 import ./network
-import ./route { Refusal, Route }
-import ./solver { Descent }
+import ./play { Play }
+import ./route { Refusal }
 import ./sound
 
 // What the page has to say about the player's last move.
 pub type Notice = nothing | refused(word: Text, why: Refusal) | hint(Hint)
 
-pub type Phase = laying | riding | finished
-
 live saved = storage.slot("logbook", Logbook {})
 pub live log = @saved.value
 
-pub var line: Line = network.find(number_in_address() else @log.last_line)
-pub var route: Route = @log.track(@line)
-pub var notice = Notice.nothing
-pub var phase = Phase.laying
-pub live targets = @line.targets()
+var current: Play = resume(number_in_address() else @log.last_line)
+pub live line = @current.line
+pub live targets = @current.targets
+pub live route = @current.route
+pub live phase = @current.phase
+pub live stamps = @current.stamps()
 
-// The seconds since the train left the summit.
-pub var ride_time = 0.0
+pub var notice = Notice.nothing
+
+// The seconds since the train was sent. It changes at every frame, so it has a var of its own.
+var elapsed = 0.0
+pub live ride_time = @current.ride_time(@elapsed)
 
 pub var is_motion_reduced = false
 
@@ -40,9 +42,13 @@ pub live considered: Text? = match @notice {
 
 fn number_in_address() -> LineNumber? { LineNumber.of(try router.query("line")?.to_int()) }
 
+fn resume(number: LineNumber) -> Play {
+  opened = network.find(number)
+  Play(opened, @log.track(opened))
+}
+
 pub fn open(number: LineNumber) {
-  @line = network.find(number)
-  @route = @log.track(@line)
+  @current = resume(number)
   router.replace("?line={number}")
   track_changed()
 }
@@ -52,7 +58,7 @@ pub fn open_next() { open(LineNumber.of(@line.number + 1) else 1) }
 pub fn point_at(word: Text?) { @pointed = word }
 
 pub fn lay(word: Str) {
-  @route.lay(word) catch refusal {
+  @current.lay(word) catch refusal {
     @notice = :refused(word, refusal)
     sound.thud()
     return
@@ -63,12 +69,12 @@ pub fn lay(word: Str) {
 }
 
 pub fn take_up() {
-  @route.take_up()
+  @current.take_up()
   track_changed()
 }
 
 pub fn start_over() {
-  @route = @line.start()
+  @current.start_over()
   track_changed()
 }
 
@@ -77,8 +83,6 @@ pub fn ask_for_hint() {
 }
 
 fn track_changed() {
-  @phase = :laying
-  @ride_time = 0.0
   @notice = :nothing
   @pointed = none
   (number, words) = (@line.number, @route.words())
@@ -86,9 +90,9 @@ fn track_changed() {
 }
 
 pub fn send_train() {
+  if not @current.send_train() { return }
   @is_motion_reduced = Window.matches_media("(prefers-reduced-motion: reduce)")
-  @ride_time = 0.0
-  @phase = :riding
+  @elapsed = 0.0
   sound.whistle()
 }
 
@@ -96,11 +100,11 @@ task ride {
   run while @phase == :riding
 
   var last_frame = await Window.next_frame()
-  while @ride_time < journey.duration(@route) {
+  while @elapsed < journey.duration(@route) {
     now = await Window.next_frame()
 
     // A hidden tab gets no frames, and the train should wait until it's watched again.
-    @ride_time += min(now - last_frame, 100.0) / 1000.0
+    @elapsed += min(now - last_frame, 100.0) / 1000.0
     last_frame = now
   }
 
@@ -108,9 +112,8 @@ task ride {
 }
 
 pub fn end_ride() {
-  @ride_time = journey.duration(@route)
-  @phase = :finished
+  if not @current.end_ride() { return }
   sound.station_bell()
-  (number, earned) = (@line.number, @targets.earned_by(Descent.of(@route)))
+  (number, earned) = (@line.number, @stamps)
   @saved.change(it => it.award(number, earned))
 }

@@ -2,7 +2,7 @@ import ./puzzle { Puzzle }
 import ./route { Route }
 import ./slope
 import ./solver
-import ./stamps { Targets }
+import ./stamps { Stamp, Targets }
 
 pub const last_number = 999
 
@@ -34,17 +34,30 @@ pub spec fn Line.is_solved_by(self, route: Route) -> Bool {
   route.puzzle == @puzzle and route.has_arrived()
 }
 
+// What each stamp is for, in the player's terms, without the solver or the targets.
+pub spec fn Line.rewards(self, route: Route, stamp: Stamp) -> Bool {
+  @is_solved_by(route) and match stamp {
+    :arrived => true
+    :express => every other: Route {
+      if @is_solved_by(other) { route.slopes.size <= other.slopes.size }
+    }
+    :all_aboard => route.leaves_nobody()
+  }
+}
+
+// Some way down has just the Express stamp's number of words, and none has fewer.
+pub spec fn Line.has_targets(self, targets: Targets) -> Bool {
+  any route: Route {
+    @is_solved_by(route) and route.slopes.size - 1 == targets.fewest_words
+  }
+    and every route: Route {
+      if @is_solved_by(route) { route.slopes.size - 1 >= targets.fewest_words }
+    }
+    and targets.passengers == @puzzle.cliff.ledges.count(ledge => ledge.has_passenger)
+}
+
 pub fn Line.targets(self) -> Targets {
-  // Some way down has just the Express stamp's number of words, and none has fewer.
-  claim any route: Route {
-    @is_solved_by(route) and route.slopes.size - 1 == result.fewest_words
-  }
-
-  claim every route: Route {
-    if @is_solved_by(route) { route.slopes.size - 1 >= result.fewest_words }
-  }
-
-  claim result.passengers == @puzzle.cliff.ledges.count(ledge => ledge.has_passenger)
+  claim @has_targets(result)
 
   lengths = solver.descents(@start()).map(descent => descent.words.size)
   Targets {

@@ -24,6 +24,8 @@ pub fn Logbook.save_track(edit self, number: LineNumber, words: [Text]) {
 
 // Saved words are laid again through the rules, so a stale or edited save can't break them.
 pub fn Logbook.track(self, opened: Line) -> Route {
+  claim result.puzzle == opened.puzzle
+
   var route = opened.start()
   entry = @entries.get(opened.number) else return route
   for word in entry.words {

@@ -12,6 +12,6 @@ pub view Ticket() {
     <p>
       "{@descent.words.size} words laid · {@descent.passengers} of {game.targets.passengers} passengers"
     </p>
-    <StampCard targets={game.targets} earned={game.targets.earned_by(@descent)}/>
+    <StampCard targets={game.targets} earned={game.stamps}/>
   </section>
 }
