@@ -1,10 +1,14 @@
 import icons { Icon }
 import ./dialogs/help { Help }
 import ./dialogs/line_map { LineMap }
+import ./game
 import ./keys
 import ./panel/panel { Panel }
 import ./picture/scene { Scene }
 import ./sound
+
+// Nothing else writes to the browser's storage, where it could get around the logbook's claims.
+claim never uses Storage.set except [game.save_track, game.save_stamps, sound.toggle]
 
 view Page() {
   var shows_map = false

@@ -117,6 +117,16 @@ test "taking up track under a moving train sends it back to the summit" {
   expect message(tab).starts_with("Pick a word that begins GN")
 }
 
+test "riding again starts from the summit" {
+  tab = open_muted()
+  lay(tab, "REWARD DRIFTING GNOCCHI")
+  tab.click("Send the train")
+  wait(9s)
+  tab.click("Ride again")
+  wait(1750ms)
+  expect engine_place(tab) == "translate(468 40)"
+}
+
 test "the camera follows the train, unless the player asks for less motion" {
   is_reduced = each(true, false)
   tab = open_tab("/")

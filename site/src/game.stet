@@ -13,7 +13,7 @@ import ./sound
 // What the page has to say about the player's last move.
 pub type Notice = nothing | refused(word: Text, why: Refusal) | hint(Hint)
 
-live saved = storage.slot("logbook", Logbook {})
+live saved = storage.slot("logbook", Logbook())
 pub live log = @saved.value
 
 var current: Play = resume(number_in_address() else @log.last_line)
@@ -85,8 +85,7 @@ pub fn ask_for_hint() {
 fn track_changed() {
   @notice = :nothing
   @pointed = none
-  (number, words) = (@line.number, @route.words())
-  @saved.change(it => it.save_track(number, words))
+  save_track(@line.number, @route.words())
 }
 
 pub fn send_train() {
@@ -114,6 +113,12 @@ task ride {
 pub fn end_ride() {
   if not @current.end_ride() { return }
   sound.station_bell()
-  (number, earned) = (@line.number, @stamps)
-  @saved.change(it => it.award(number, earned))
+  save_stamps(@current)
 }
+
+// These two change the newest logbook, and never replace it, so another tab's stamps are kept.
+fn save_track(number: LineNumber, words: [Text]) {
+  @saved.change(it => it.save_track(number, words))
+}
+
+fn save_stamps(finished: Play) { @saved.change(it => it.award(finished)) }

@@ -1,5 +1,5 @@
-import test_tabs { css, open_tab }
-import ./playing { lay, ride, stamps, track }
+import test_tabs { css, open_tab, wait }
+import ./playing { lay, open_muted, ride, stamps, track }
 
 with test_tabs
 
@@ -40,6 +40,45 @@ test "the game can be played when nothing can be saved" {
   lay(tab, "REWARD DRIFTING GNOCCHI")
   ride(tab)
   expect stamps(tab) == "Arrived, Express"
+}
+
+test "stamps that couldn't be saved outlast their ticket, and are saved once there's room" {
+  tab = open_muted()
+  tab.set_storage_full(true)
+  lay(tab, "REWARD DRIFTING GNOCCHI")
+  ride(tab)
+  tab.click("Start over")
+  expect stamps(tab) == "Arrived, Express"
+  tab.set_storage_full(false)
+  lay(tab, "REWARD")
+  tab.reload()
+  expect stamps(tab) == "Arrived, Express"
+}
+
+test "a ride that's cut short earns nothing" {
+  tab = open_muted()
+  lay(tab, "REWARD DRIFTING GNOCCHI")
+  tab.click("Send the train")
+  wait(2s)
+  way = each("Take up", "Start over", "reload")
+  if way == "reload" { tab.reload() } else { tab.click(way) }
+  wait(10s)
+  tab.reload()
+  expect tab.count(css(".stamp")) == 3 and stamps(tab) == ""
+}
+
+test "a save from the first version keeps its stamps through a ride that earns fewer" {
+  tab = open_muted()
+  winter = `[1,{"words":["REWARD"],"stamps":["arrived","express","all_aboard"]}]`
+  goat = `[2,{"words":[],"stamps":["arrived"]}]`
+  tab.store(:local, "logbook", `{"last_line":1,"entries":[` + "{winter},{goat}" + `]}`)
+  tab.reload()
+  lay(tab, "DRIFTING GNOCCHI")
+  ride(tab)
+  expect stamps(tab) == "Arrived, Express"
+  tab.click("Start over")
+  expect stamps(tab) == "Arrived, Express, All aboard"
+  expect stamps(open_tab("/?line=2")) == "Arrived"
 }
 
 test "sound that's turned off stays off" {
