@@ -69,6 +69,8 @@ pub fn lay(word: Str) {
 }
 
 pub fn take_up() {
+  // Saving bare track that hasn't changed would erase what another tab has laid.
+  if @route.words().is_empty() { return }
   @current.take_up()
   track_changed()
 }

@@ -24,6 +24,28 @@ test "stamps add up over rides, even in two tabs at once" {
   expect stamps(first) == "Arrived, Express, All aboard"
 }
 
+test "Backspace with nothing to take up leaves another tab's track alone" {
+  (first, second) = (open_muted(), open_tab("/"))
+  lay(first, "REWARD DRIVER")
+  second.press("backspace")
+  first.reload()
+  expect track(first) == "WINTERWARDIVER"
+}
+
+test "two trains that run at once on different lines both get their stamps" {
+  (first, second) = (open_muted("/?line=1"), open_tab("/?line=6"))
+  lay(first, "REWARD DRIFTING GNOCCHI")
+  lay(second, "REGIONAL LANYARD DRAGONS SNOWBOARD DRAMATIC CITIZENS")
+  for tab in [first, second] {
+    tab.set_frame_rate(10)
+    tab.click("Send the train")
+  }
+
+  wait(20s)
+  for tab in [first, second] { tab.reload() }
+  expect stamps(first) == "Arrived, Express" and stamps(second) == "Arrived, All aboard"
+}
+
 test "an edited save is laid only as far as the rules allow" {
   tab = open_tab("/")
   tab.store(:local, "logbook", `{"entries":[[1,{"words":["REWARD","YACHT","DRIVER"]}]]}`)
