@@ -6,13 +6,40 @@ import ./stamps { Stamp }
 // To earn the stamp, take up this many words and then lay this one.
 pub data Hint { stamp: Stamp, take_up: Int, word: Text }
 
+// Whether `goal` has the words that the hint leaves in place, and then the one that it names.
+spec fn Hint.leads_to(self, goal: Route, route: Route) -> Bool {
+  kept = route.slopes.size - @take_up
+  1 <= kept <= route.slopes.size
+    and kept < goal.slopes.size
+    and every i in 1..kept { goal.slopes[i].word == route.slopes[i].word }
+    and goal.slopes[kept].word == @word
+}
+
 // Aims for the first stamp that's missing, and keeps as much of the track as it can. It's none if
 // the route earns that stamp as it is.
 pub fn hint(opened: Line, route: Route, earned: [Stamp]) -> Hint? {
+  // A hint never sends the player where its stamp can't be earned.
+  claim if result is some(advice) {
+    any goal: Route {
+      opened.rewards(goal, advice.stamp) and advice.leads_to(goal, route)
+    }
+  }
+
   stamp = Stamp.all.first_where(stamp => not earned.has(stamp)) else :arrived
   (targets, laid) = (opened.targets(), route.words())
   descents = solver.descents(opened.start()).filter(descent => targets.awards(stamp, descent))
   nearest = try descents.max_by(descent => descent.words.common_prefix(laid).size)
   kept = nearest.words.common_prefix(laid).size
-  Hint { stamp, take_up: laid.size - kept, word: try nearest.words.get(kept) }
+  found = Hint { stamp, take_up: laid.size - kept, word: try nearest.words.get(kept) }
+
+  prove targets.awards(stamp, nearest)
+  prove any goal: Route { opened.is_solved_by(goal) and nearest.records(goal) }
+  prove kept <= laid.size and every i in 0..kept { nearest.words[i] == laid[i] }
+  prove every goal: Route {
+    if opened.is_solved_by(goal) and nearest.records(goal) {
+      opened.rewards(goal, stamp) and found.leads_to(goal, route)
+    }
+  }
+
+  found
 }

@@ -10,6 +10,8 @@ pub spec fn Descent.records(self, route: Route) -> Bool {
     and every i, word in @words { word == route.slopes[i + 1].word }
     and @passengers
       == route.puzzle.cliff.ledges.count(ledge => ledge.has_passenger and route.stops_on(ledge))
+    and (@passengers == route.puzzle.cliff.ledges.count(ledge => ledge.has_passenger))
+      == route.leaves_nobody()
 }
 
 pub fn Descent.of(route: Route) -> Descent {
