@@ -33,8 +33,6 @@ pub fn hint(opened: Line, route: Route, earned: [Stamp]) -> Hint? {
   found = Hint { stamp, take_up: laid.size - kept, word: try nearest.words.get(kept) }
 
   prove targets.awards(stamp, nearest)
-  prove any goal: Route { opened.is_solved_by(goal) and nearest.records(goal) }
-  prove kept <= laid.size and every i in 0..kept { nearest.words[i] == laid[i] }
   prove every goal: Route {
     if opened.is_solved_by(goal) and nearest.records(goal) {
       opened.rewards(goal, stamp) and found.leads_to(goal, route)

@@ -1,6 +1,5 @@
 import ./puzzle { Puzzle }
 import ./route { Route }
-import ./slope
 import ./solver
 import ./stamps { Stamp, Targets }
 
@@ -20,14 +19,7 @@ pub fn Line.start(self) -> Route {
     if other.puzzle == @puzzle { solver.continues(other, result) }
   }
 
-  start = Route.begin(@puzzle) else panic("the opening doesn't fit")
-  prove every other: Route {
-    if other.puzzle == @puzzle { other.slopes[0] == start.slopes[0] }
-  } by {
-    slope.has_one_place(other.slopes[0], start.slopes[0], start.slopes[0].spots[0], @puzzle.cars)
-  }
-
-  start
+  Route.begin(@puzzle) else panic("the opening doesn't fit")
 }
 
 pub spec fn Line.is_solved_by(self, route: Route) -> Bool {

@@ -6,16 +6,10 @@ import ./slope { Slope }
 // The place where a word of this length would level out.
 pub data Peg { key length: Int, spot: Spot, has_ledge: Bool }
 
-// Whether a train could run along this slope from the end of the track, whatever it spells.
-spec fn fits(next: Slope, route: Route) -> Bool {
-  next.heading != route.last().heading
-    and next.runs_from(route.last().end(), next.heading, route.puzzle.cars)
-    and next.is_sound(route.puzzle.cliff, route.puzzle.cars)
-}
-
+// A number is drawn only where a word of that length would reach solid ground.
 spec fn Peg.is_truthful(self, route: Route) -> Bool {
   not @has_ledge or any next: Slope {
-    fits(next, route)
+    route.has_room_for(next)
       and next.word.size == @length
       and next.spots[@length - route.puzzle.cars] == @spot
   }
@@ -38,7 +32,7 @@ pub fn ahead_of(route: Route) -> List<Peg> {
   var found = List<Peg>()
   for length in 2 * route.puzzle.cars..longest + 1 {
     invariant every next: Slope {
-      if fits(next, route) and next.word.size < length { marks(found, next.word.size) }
+      if route.has_room_for(next) and next.word.size < length { marks(found, next.word.size) }
     }
 
     if peg_for(route, length) is some(peg) { found.push(peg) }
@@ -50,16 +44,17 @@ pub fn ahead_of(route: Route) -> List<Peg> {
 fn peg_for(route: Route, length: Int) -> Peg? {
   claim if result is some(peg) { peg.length == length and peg.is_truthful(route) }
   claim every next: Slope {
-    if fits(next, route) and next.word.size == length { result is some(peg) and peg.has_ledge }
+    if route.has_room_for(next) and next.word.size == length {
+      result is some(peg) and peg.has_ledge
+    }
   }
 
   cars = route.puzzle.cars
   blank = route.survey("-".repeat(length))
   prove every next: Slope {
-    if fits(next, route) and next.word.size == length { next.spots == blank.spots }
+    if route.has_room_for(next) and next.word.size == length { next.spots == blank.spots }
   }
 
-  prove fits(blank, route) == blank.is_sound(route.puzzle.cliff, cars)
   obstacle = blank.obstacle(route.puzzle.cliff, cars)
   if obstacle is not none and obstacle is not some(:no_ledge(_)) { return none }
   Peg { length, spot: blank.spots[length - cars], has_ledge: obstacle is none }

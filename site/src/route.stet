@@ -123,18 +123,23 @@ pub fn Route.survey(self, word: Str) -> Slope {
   @last().then(word, @puzzle.cars)
 }
 
-// Whether the slope spells an unused, listed word, and can leave the end of the track. It's written
-// without the code that `refusal` uses, so that a slip in that can't hide here too.
-pub spec fn Route.can_add(self, next: Slope) -> Bool {
-  (word, previous, cars) = (next.word, @last(), @puzzle.cars)
-  previous.end().depth < @puzzle.cliff.valley_depth
-    and @puzzle.words.has(word)
+// These four say when a word can leave the end of the track. They're written without the code that
+// `refusal` uses, so that a slip in that can't hide here too.
+spec fn Route.can_spell(self, word: Str) -> Bool {
+  @puzzle.words.has(word)
     and every slope in @slopes { slope.word != word }
-    and word.size >= cars
-    and every car in 0..cars { word[car] == previous.word[previous.word.size - 1 - car] }
-    and next.heading != previous.heading
-    and next.runs_from(previous.end(), next.heading, cars)
-    and next.is_sound(@puzzle.cliff, cars)
+    and word.size >= @puzzle.cars
+    and every car in 0..@puzzle.cars { word[car] == @last().word[@last().word.size - 1 - car] }
+}
+
+pub spec fn Route.has_room_for(self, next: Slope) -> Bool {
+  next.heading != @last().heading
+    and next.runs_from(@last().end(), next.heading, @puzzle.cars)
+    and next.is_sound(@puzzle.cliff, @puzzle.cars)
+}
+
+pub spec fn Route.can_add(self, next: Slope) -> Bool {
+  @last().end().depth < @puzzle.cliff.valley_depth and @can_spell(next.word) and @has_room_for(next)
 }
 
 pub spec fn Route.can_leave_on(self, word: Str) -> Bool {
@@ -155,6 +160,7 @@ pub fn Route.refusal(self, word: Str) -> Refusal? {
     slope.has_one_place(next, surveyed, @last().end(), @puzzle.cars)
   }
 
+  prove @can_spell(surveyed.word)
   prove @can_add(surveyed) == surveyed.is_sound(@puzzle.cliff, @puzzle.cars)
   :blocked(try surveyed.obstacle(@puzzle.cliff, @puzzle.cars))
 }

@@ -66,10 +66,6 @@ pub fn routes_from(route: Route) -> List<Route> {
     found.append(routes_from(longer))
   }
 
-  prove every other: Route {
-    if continues(other, route) and other.slopes.size == route.slopes.size { other == route }
-  }
-
   found
 }
 
