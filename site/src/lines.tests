@@ -1,5 +1,7 @@
 import test_tabs { css, open_tab, wait }
-import ./playing { lay, open_muted, ride, stamps, track }
+import ./network
+import ./plain_rules
+import ./playing { lay, message, open_muted, ride, stamps, track }
 
 with test_tabs
 
@@ -23,6 +25,24 @@ test "a three-car train backs over three letters" {
   expect track(tab) == "STRANGERIONALYARDGONSWBOARDMATICIZENS"
   ride(tab)
   expect stamps(tab) == "Arrived, All aboard"
+}
+
+test "a hint aims for a stamp that this line is missing" {
+  tab = open_muted("/?line=6")
+  tab.store(:local, "logbook", `{"entries":[[6,{"stamps":["arrived","express"]}]]}`)
+  tab.click("Hint")
+  expect message(tab) == "For the All aboard stamp, lay REGIONAL next."
+}
+
+test "the last line leads back to the first" {
+  puzzle = network.find(999).puzzle
+  way_down = plain_rules.places(puzzle).first_where(place => place.is_in_valley(puzzle))
+    else panic("there's no way down")
+  tab = open_muted("/?line=999")
+  lay(tab, way_down.words.join(" "))
+  ride(tab)
+  tab.click("Next line")
+  expect tab.is_visible("Line 1 · 2 cars") and track(tab) == "WINTER"
 }
 
 test "changing lines during a ride stamps neither" {

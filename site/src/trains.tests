@@ -38,6 +38,11 @@ fn check_warning(tab: BrowserTab, puzzle: Puzzle, place: Place) {
 }
 
 fn check_marks(tab: BrowserTab, puzzle: Puzzle, place: Place) {
+  // The chalk line starts at the switch, under the car that's farthest from the buffer.
+  switch = place.next_leg(puzzle, puzzle.cars)[puzzle.cars - 1]
+  chalk = tab.attribute(css(".chalk"), "d") else panic("there's no chalk line")
+  expect chalk.cut_text(" L").0 == "M{52 * switch.column} {20 * switch.depth}"
+
   lengths = place.lengths_that_fit(puzzle)
   expect tab.texts(css(".peg")) == lengths.map(length => "{length}")
   for length in lengths {
@@ -83,6 +88,18 @@ test "wherever the track can reach, the page has the right warning, length marks
       tab.click(word)
       expect track(tab) == before and tab.count(css(".dead-end")) == signs
     }
+  }
+}
+
+test "pointing at a word outlines just its new letters, and marks the words that would follow" {
+  (tab, puzzle) = open_line(each(1, 2, 3))
+  for place in plain_rules.places(puzzle) {
+    [word] = place.words else continue
+    tab.hover(word)
+    expect tab.texts(css(".outline text")).join("") == word[puzzle.cars..]
+    expect tab.texts(css(".outline g{at(place.end())}")) == [word[word.size - 1..]]
+    expect tab.texts(css(".word[aria-label='{word}'] u")) == [word[word.size - puzzle.cars..]]
+    expect tab.texts(css(".would-follow span")) == place.matches(puzzle)
   }
 }
 
