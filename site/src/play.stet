@@ -79,7 +79,8 @@ pub fn Play.end_ride(edit self) -> Bool {
 
 // The moment of the journey to draw, when the train was last sent this many seconds ago.
 pub fn Play.ride_time(self, elapsed: F64) -> F64 {
-  claim if not @route.has_arrived() { result == 0.0 }
+  claim if @phase == :riding { identical(result, elapsed) }
+  claim if @phase == :laying or not @route.has_arrived() { result == 0.0 }
 
   match @phase {
     :laying => 0.0

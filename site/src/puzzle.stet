@@ -5,5 +5,8 @@ import ./slope { Cars, Slope }
 pub data Puzzle { cars: Cars, summit_column: Int, opening: Text, words: List<Text>, cliff: Cliff }
 
 pub fn Puzzle.opening_slope(self) -> Slope {
+  claim result.word == @opening
+  claim result.runs_from(Spot { column: @summit_column, depth: 0 }, :right, @cars)
+
   Slope(@opening, Spot { column: @summit_column, depth: 0 }, :right, @cars)
 }

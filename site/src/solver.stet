@@ -5,6 +5,7 @@ import ./slope
 // A way to the valley, and how many passengers it picks up.
 pub data Descent { words: List<Text>, passengers: Int }
 
+// The descent has this route's words and passengers, and its count is full only if nobody is left.
 pub spec fn Descent.records(self, route: Route) -> Bool {
   @words.size == route.slopes.size - 1
     and every i, word in @words { word == route.slopes[i + 1].word }
