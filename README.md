@@ -30,29 +30,65 @@ It's written in Stet, whose pages are experimental, and it has been tried only i
 
 ## The rules that it keeps
 
-These are **proved** for any cliff and any list of words, in route.stet and slope.stet. A proof says
-nothing about a call that panics.
+These are **proved** for any cliff, any list of words, and trains of one to three cars.
 
+The track (route.stet and slope.stet):
+
+- It begins with the puzzle's opening, from the summit to the right.
 - Each word after the opening starts with the previous word's last letters reversed, one for each
   car. It lies on those same letters, and heads the other way.
 - No letter of track is on rock, under the valley floor or off the side of the cliff, and the track
   has no gaps.
-- Every word ends level, with a ledge or the valley floor under each car.
+- A word is level for a train's length at each end, and falls a step at each letter in between. It
+  ends with a ledge or the valley floor under each car.
 - Each word after the opening is from the list, and no word is laid twice.
 - Until the valley is reached, a word is accepted whenever it keeps those rules and is at least twice
   as long as the train. A refused word changes nothing.
 - The track is at a dead end exactly when it's short of the valley and no unused listed word can be
   laid.
 
-These are **only tested:**
+The advice (route.stet, pegs.stet, solver.stet, line.stet and hints.stet):
 
-- How steeply a word falls.
-- That the page draws the track, shows the right letters, and warns just at a dead end. One test
-  tries every word from every place that can be reached on the first line.
-- On all 999 lines, that each stamp can be earned, and that no letter can be laid just above or below
-  a rock, where it would seem to cross it.
-- The hints, the stamps, the train's ride, saving, the keys and the phone's layout. No test listens
-  to the sounds.
+- The letters that you're asked for are the last word's, reversed, as long as that word is in ASCII.
+- Every word that can be laid has its length marked, and every marked length has a clear run to a
+  ledge or the valley.
+- The solver misses no way down. Some way has just the Express target's words, and none has fewer.
+- A hint's word is on a way down that earns the stamp that it names.
+
+The ride and the stamps (play.stet, journey.stet and logbook.stet):
+
+- The train can be sent exactly when the track has reached the valley. Changing the track puts it
+  back at the summit.
+- No car is placed beyond either end of its word by more than a rounding, unless its place is NaN.
+- Stamps are given only when a ride ends or is skipped, and only for that line. It gets Arrived,
+  Express just if no way down is shorter, and All aboard just if it stopped for every passenger.
+- Neither saving track nor giving a stamp takes a stamp out of the logbook, or changes another
+  line's track.
+- Saved words are laid again in order, up to the first that the rules refuse.
+
+**Where the proofs stop.** They say nothing about a call that panics or never ends, or about what a
+view draws. Some indexes and sums are checked only as the page runs, and so is that a line's opening
+fits and that it has a way down. The claims about stamps cover the logbook, and not the browser's
+storage. The compiler checks that only `save_track` and `save_stamps` in game.stet, and the Sound
+button, write there, but what they write is only tested. A save that can't be read counts as empty,
+and a browser can lose one of two saves that are made within milliseconds.
+
+These are **only tested,** many of them against plain_rules.tests, a second version of the rules that
+calls none of the game's functions:
+
+- That the page draws the track, rocks, ledges, letters and length marks, and warns just at a dead
+  end. A test visits every place that can be reached on one line for each length of train.
+- That the train moves smoothly along the rail, and rests with every car on the ledge at each
+  reversal. A test watches every way down the first 30 lines, and another reads three rides from the
+  page.
+- On all 999 lines, that each stamp can be earned, that the words are in capitals, and that no letter
+  can be laid just above or below a rock, where it would seem to cross it.
+- That each of the 999 numbers goes on meaning the same puzzle. numbering.tests has their
+  fingerprints, and `stet test --js site/src/numbering.tests` checks them as JavaScript too.
+- That a hint is given, aims for a missing stamp, and gets there if you keep following it.
+- The reason that's given for a refusal, and the outline of a word that's pointed at.
+- That the buttons and keys make the right moves, saving, and the phone's layout. No test listens to
+  the sounds.
 
 ## Where the brief was open
 
@@ -71,8 +107,8 @@ These are **only tested:**
 | | |
 |-|-|
 | cliff, slope, spelling, puzzle, route | The rules |
-| solver, stamps, hints, journey, logbook | What's worked out from them, with no vars or views |
-| line, network, winter_halt, making/ | The lines. A change to the dictionary or the surveyor changes what a line's number means |
+| solver, stamps, hints, pegs, journey, play, logbook | What's worked out from them, with no vars or views |
+| line, network, winter_halt, making/ | The lines. A change to the dictionary or the surveyor changes what a line's number means, and fails numbering.tests |
 | game, keys, sound | The state, and what changes it |
 | app, picture/, panel/, dialogs/ | The views |
 
