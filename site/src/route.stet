@@ -153,6 +153,8 @@ pub fn Route.refusal(self, word: Str) -> Refusal? {
   if not @puzzle.words.has(word) { return :unlisted }
   if @has_used(word) { return :used }
   if not spelling.follows(word, @last().word, @puzzle.cars) { return :wrong_letters }
+  prove @can_spell(word)
+
   surveyed = @survey(word)
   prove every next: Slope {
     if next.word == word and @can_add(next) { next == surveyed }
@@ -160,7 +162,6 @@ pub fn Route.refusal(self, word: Str) -> Refusal? {
     slope.has_one_place(next, surveyed, @last().end(), @puzzle.cars)
   }
 
-  prove @can_spell(surveyed.word)
   prove @can_add(surveyed) == surveyed.is_sound(@puzzle.cliff, @puzzle.cars)
   :blocked(try surveyed.obstacle(@puzzle.cliff, @puzzle.cars))
 }

@@ -6,6 +6,12 @@ pub fn reversed_ending(word: Str, cars: Int) -> Text {
 }
 
 pub fn follows(word: Str, previous: Str, cars: Int) -> Bool {
+  // Without this, the proof of `Route.refusal` takes a long search.
+  claim result
+    == (word.size >= cars
+      and previous.size >= cars
+      and every car in 0..cars { word[car] == previous[previous.size - 1 - car] })
+
   word.size >= cars
     and previous.size >= cars
     and every i in 0..cars { word[i] == previous[previous.size - 1 - i] }
