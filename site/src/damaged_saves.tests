@@ -1,0 +1,30 @@
+// A save may have been edited by hand, or written by another version of the page.
+import test_tabs { BrowserTab }
+import ./playing { lay, message, open_muted, stamps, track }
+
+with test_tabs
+
+fn open_with_save(save: Str) -> BrowserTab {
+  tab = open_muted("/?line=1")
+  tab.store(:local, "logbook", save)
+  tab.reload()
+  tab
+}
+
+test "an unknown stamp on one line doesn't cost another line its stamps and track" {
+  winter = `[1,{"words":["REWARD"],"stamps":["arrived","express"]}]`
+  tab = open_with_save(`{"entries":[[2,{"stamps":["night_owl"]}],` + winter + `]}`)
+  lay(tab, "DRIVER")
+  tab.reload()
+  expect stamps(tab) == "Arrived, Express" and track(tab) == "WINTERWARDIVER"
+}
+
+test "the player is told if none of a save can be read, and a copy of it is kept" {
+  save = each(`{"entries":[[1,{"stamps":["arrived"]}]`, `{"entries":7}`, "[]")
+  tab = open_with_save(save)
+  expect message(tab).starts_with("Your saved game couldn't be read")
+  lay(tab, "REWARD")
+  expect tab.stored(:local, "logbook.unread") == save
+  tab.reload()
+  expect message(tab).starts_with("Pick a word that begins DR")
+}
