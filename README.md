@@ -70,8 +70,8 @@ The ride and the stamps (play.stet, journey.stet and logbook.stet):
 view draws. Some indexes and sums are checked only as the page runs, and so is that a line's opening
 fits and that it has a way down. The claims about stamps cover the logbook, and not the browser's
 storage. The compiler checks that only `save_track` and `save_stamps` in game.stet, and the Sound
-button, write there, but what they write is only tested. A save that can't be read counts as empty,
-and a browser can lose one of two saves that are made within milliseconds.
+button, write there, but what they write is only tested, and so is reading it back. A browser can
+lose one of two saves that are made within milliseconds.
 
 These are **only tested,** many of them against plain_rules.tests, a second version of the rules that
 calls none of the game's functions:
@@ -101,6 +101,9 @@ calls none of the game's functions:
 - Track may run in front of a ledge without stopping. Only the dark crags block it.
 - Stamps are given when a ride ends or is skipped. If two tabs play one line, all their stamps are
   kept, along with the track that was changed last.
+- A damaged save keeps every stamp that can be read, and each track up to its first bad word. If it
+  isn't JSON, or has no list of entries, the page says so and starts afresh. The browser then keeps
+  the old text under `logbook.unread`.
 
 ## The code, in site/src
 

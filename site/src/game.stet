@@ -10,10 +10,10 @@ import ./play { Play }
 import ./route { Refusal }
 import ./sound
 
-// What the page has to say about the player's last move.
-pub type Notice = nothing | refused(word: Text, why: Refusal) | hint(Hint)
+// What the page has to say about the player's last move, or about their save.
+pub type Notice = nothing | unreadable_save | refused(word: Text, why: Refusal) | hint(Hint)
 
-live saved = storage.slot("logbook", Logbook())
+live saved = storage.slot("logbook", Logbook(), from_text: logbook.read_save)
 pub live log = @saved.value
 
 var current: Play = resume(number_in_address() else @log.last_line)
@@ -23,7 +23,7 @@ pub live route = @current.route
 pub live phase = @current.phase
 pub live stamps = @current.stamps()
 
-pub var notice = Notice.nothing
+pub var notice: Notice = if @saved.is_unreadable { :unreadable_save } else { :nothing }
 
 // The seconds since the train was sent. It changes at every frame, so it has a var of its own.
 var elapsed = 0.0
