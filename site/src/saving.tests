@@ -32,6 +32,14 @@ test "Backspace with nothing to take up leaves another tab's track alone" {
   expect track(first) == "WINTERWARDIVER"
 }
 
+test "a click in a tab that was left open doesn't erase the track that another has laid since" {
+  (left_open, newer) = (open_muted(), open_tab("/"))
+  lay(newer, "REWARD DRIVER RELAY")
+  lay(left_open, "REWARD")
+  newer.reload()
+  expect track(newer) == "WINTERWARDIVERLAY"
+}
+
 test "two trains that run at once on different lines both get their stamps" {
   (first, second) = (open_muted("/?line=1"), open_tab("/?line=6"))
   lay(first, "REWARD DRIFTING GNOCCHI")
