@@ -1,3 +1,4 @@
+import random
 import test_tabs { css, open_tab, wait }
 import ./playing { lay, open_muted, ride, stamps, track }
 
@@ -38,6 +39,51 @@ test "a click in a tab that was left open doesn't erase the track that another h
   lay(left_open, "REWARD")
   newer.reload()
   expect track(newer) == "WINTERWARDIVERLAY"
+}
+
+type Move = lay_next | backspace | start_over | ride | reopen | reload
+
+test "whichever of two tabs makes a move, both show the track that all the moves have made" {
+  set_time_limit(120s)
+  way_down = ["REWARD", "DRIVER", "RELAY", "YAWNING"]
+  tabs = [open_muted(), open_tab("/")]
+  var rng = random.new(each(0..3)), laid = 0
+  for _ in 0..40 {
+    tab = tabs[rng.below(2)]
+
+    // Most moves lay a word, so that the track often reaches the valley.
+    match Move.all.get(rng.below(2 * Move.all.size)) else :lay_next {
+      :lay_next => if laid < way_down.size {
+        tab.click(way_down[laid])
+        laid += 1
+      }
+      :backspace => {
+        tab.press("backspace")
+        laid = max(laid - 1, 0)
+      }
+      :start_over => if laid > 0 {
+        tab.click("Start over")
+        laid = 0
+      }
+      :ride => if tab.is_visible("Send the train") { ride(tab) }
+      :reopen => {
+        tab.click("Lines")
+        tab.click(css(`[aria-label="Winter Halt"]`))
+      }
+      :reload => tab.reload()
+    }
+
+    letters = "WINTER" + way_down[..laid].map(word => word[2..]).join("")
+    for shown in tabs { expect track(shown) == letters }
+  }
+}
+
+test "a tab that was asleep has the newest track when it's shown again" {
+  tab = open_muted()
+  tab.hide()
+  tab.store(:local, "logbook", `{"entries":[[1,{"words":["REWARD"]}]]}`, is_heard: false)
+  tab.show()
+  expect track(tab) == "WINTERWARD"
 }
 
 test "two trains that run at once on different lines both get their stamps" {
