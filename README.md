@@ -99,8 +99,9 @@ calls none of the game's functions:
   A route that's doomed but can still go on gets no warning, though a hint will say to go back.
 - The engine counts as a car. The opening word is laid for you, and doesn't count toward a stamp.
 - Track may run in front of a ledge without stopping. Only the dark crags block it.
-- Stamps are given when a ride ends or is skipped. If two tabs play one line, all their stamps are
-  kept, along with the track that was changed last.
+- Stamps are given when a ride ends or is skipped.
+- Two tabs on one line share its track and stamps, so changing the track in one stops a ride in the
+  other.
 - A damaged save keeps every stamp that can be read, and each track up to its first bad word. If it
   isn't JSON, or has no list of entries, the page says so and starts afresh. The browser then keeps
   the old text under `logbook.unread`.

@@ -13,7 +13,9 @@ import ./sound
 // What the page has to say about the player's last move, or about their save.
 pub type Notice = nothing | unreadable_save | refused(word: Text, why: Refusal) | hint(Hint)
 
-live saved = storage.slot("logbook", Logbook(), from_text: logbook.read_save)
+live saved =
+  storage.slot("logbook", Logbook(), from_text: logbook.read_save, on.outside_change: catch_up())
+
 pub live log = @saved.value
 
 var current: Play = resume(number_in_address() else @log.last_line)
@@ -47,6 +49,26 @@ fn resume(number: LineNumber) -> Play {
   Play(opened, @log.track(opened))
 }
 
+// Each move saves the whole track, so a tab that fell behind would erase what another has laid.
+fn catch_up() {
+  // If the save has been cleared, the track on the screen is the only copy.
+  book = @saved.found else return
+  opened = @line
+  newest = book.track(opened)
+  if newest == @route { return }
+  @current = Play(opened, newest)
+  @notice = :nothing
+}
+
+// A tab that the browser has put to sleep isn't told of other tabs' saves.
+task catch_up_on_waking {
+  loop {
+    await Window.wait_for(["visibilitychange"])
+    @saved.read_again()
+    catch_up()
+  }
+}
+
 pub fn open(number: LineNumber) {
   @current = resume(number)
   router.replace("?line={number}")
@@ -69,7 +91,6 @@ pub fn lay(word: Str) {
 }
 
 pub fn take_up() {
-  // Saving bare track that hasn't changed would erase what another tab has laid.
   if @route.words().is_empty() { return }
   @current.take_up()
   track_changed()

@@ -15,10 +15,11 @@ test "the track is still there after a reload, without what was taken up" {
 test "stamps add up over rides, even in two tabs at once" {
   (first, second) = (open_tab("/"), open_tab("/"))
   lay(first, "REWARD DRIFTING GNOCCHI")
-  lay(second, "REWARD DRIVER RELAY YAWNING")
   expect stamps(first) == ""
   ride(first)
   expect first.count(css(".more")) == 1
+  second.click("Start over")
+  lay(second, "REWARD DRIVER RELAY YAWNING")
   ride(second)
   expect second.count(css(".more")) == 0
   first.reload()
@@ -26,11 +27,11 @@ test "stamps add up over rides, even in two tabs at once" {
 }
 
 test "Backspace with nothing to take up leaves another tab's track alone" {
-  (first, second) = (open_muted(), open_tab("/"))
-  lay(first, "REWARD DRIVER")
-  second.press("backspace")
-  first.reload()
-  expect track(first) == "WINTERWARDIVER"
+  tab = open_muted()
+  tab.store(:local, "logbook", `{"entries":[[1,{"words":["REWARD","DRIVER"]}]]}`, is_heard: false)
+  tab.press("backspace")
+  tab.reload()
+  expect track(tab) == "WINTERWARDIVER"
 }
 
 test "a click in a tab that was left open doesn't erase the track that another has laid since" {
@@ -86,6 +87,23 @@ test "a tab that was asleep has the newest track when it's shown again" {
   expect track(tab) == "WINTERWARD"
 }
 
+test "a ride goes on when another tab saves, unless that changes its track" {
+  (first, second) = (open_muted(), open_tab("/"))
+  lay(first, "REWARD DRIFTING GNOCCHI")
+  first.click("Send the train")
+  ride(second)
+  expect first.is_visible("Skip to the valley")
+  second.click("Take up")
+  expect not first.is_visible("Skip to the valley") and track(first) == "WINTERWARDIFTING"
+}
+
+test "clearing the browser's storage leaves the track on the screen" {
+  tab = open_muted()
+  lay(tab, "REWARD")
+  tab.store(:local, "logbook", none)
+  expect track(tab) == "WINTERWARD"
+}
+
 test "two trains that run at once on different lines both get their stamps" {
   (first, second) = (open_muted("/?line=1"), open_tab("/?line=6"))
   lay(first, "REWARD DRIFTING GNOCCHI")
@@ -129,6 +147,16 @@ test "stamps that couldn't be saved outlast their ticket, and are saved once the
   lay(tab, "REWARD")
   tab.reload()
   expect stamps(tab) == "Arrived, Express"
+}
+
+test "track that couldn't be saved is still there when its tab is shown again" {
+  tab = open_muted()
+  lay(tab, "REWARD")
+  tab.set_storage_full(true)
+  lay(tab, "DRIVER")
+  tab.hide()
+  tab.show()
+  expect track(tab) == "WINTERWARDIVER"
 }
 
 test "a ride that's cut short earns nothing" {
