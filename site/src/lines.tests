@@ -67,6 +67,14 @@ test "an uncharted line can be shared by its address, and is there at the next v
   expect open_tab("/").texts(css(".word")) == words
 }
 
+test "a reload stays on its line, though another tab has played a different one since" {
+  (first, second) = (open_muted(), open_tab("/?line=6"))
+  lay(first, "REWARD")
+  lay(second, "REGIONAL")
+  first.reload()
+  expect track(first) == "WINTERWARD"
+}
+
 test "an address that names no line opens the first" {
   expect track(open_tab("/?line={each("0", "1000", "two")}")) == "WINTER"
 }
