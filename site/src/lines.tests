@@ -75,6 +75,19 @@ test "a reload stays on its line, though another tab has played a different one 
   expect track(first) == "WINTERWARD"
 }
 
+test "however a line was reached, its address opens that line in another browser" {
+  tab = open_muted()
+  tab.store(:local, "logbook", `{"last_line":6}`)
+  tab.visit(each("/", "/?line=0", "/?line=two", "/?line=3"))
+  if each(false, true) {
+    tab.click("Lines")
+    tab.click("Goat Steps")
+  }
+
+  friend = open_tab(tab.address(), browser: "friend")
+  expect friend.texts(css("hgroup")) == tab.texts(css("hgroup")) and tab.count(css("hgroup")) == 1
+}
+
 test "an address that names no line opens the first" {
   expect track(open_tab("/?line={each("0", "1000", "two")}")) == "WINTER"
 }
