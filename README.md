@@ -19,7 +19,8 @@ valley, **Send the train**. The keys are ←, →, Enter, Backspace and H.
 
 Each line has three stamps: for arriving, for using the fewest words, and for stopping for every
 passenger. Nine lines are on the map, with trains of one to three cars, and 990 more are made from
-their numbers. An address such as `?line=404` shares one. Your browser keeps your track and stamps.
+their numbers. The page's address, such as `?line=404`, shares the one that you're on. Your browser
+keeps your track and stamps.
 
 It's written in Stet, whose pages are experimental, and it has been tried only in Chromium.
 

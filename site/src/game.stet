@@ -44,6 +44,13 @@ pub live considered: Text? = match @notice {
 
 fn number_in_address() -> LineNumber? { LineNumber.of(try router.query("line")?.to_int()) }
 
+// The address always names the line, so that it's the one that gets reloaded or shared.
+task name_line_in_address {
+  restart on @line.number
+
+  router.replace("?line={@line.number}")
+}
+
 fn resume(number: LineNumber) -> Play {
   opened = network.find(number)
   Play(opened, @log.track(opened))
@@ -71,7 +78,6 @@ task catch_up_on_waking {
 
 pub fn open(number: LineNumber) {
   @current = resume(number)
-  router.replace("?line={number}")
   track_changed()
 }
 
