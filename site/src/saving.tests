@@ -87,6 +87,28 @@ test "a tab that was asleep has the newest track when it's shown again" {
   expect track(tab) == "WINTERWARD"
 }
 
+test "a move isn't undone by a save on another line that the tab hadn't yet heard of" {
+  (button, letters) =
+    each(("RELAY", "WINTERWARDIVERLAY"), ("Take up", "WINTERWARD"), ("Start over", "WINTER"))
+  tab = open_muted()
+  lay(tab, "REWARD DRIVER")
+  save = `{"entries":[[1,{"words":["REWARD","DRIVER"]}],[2,{"stamps":["arrived"]}]]}`
+  tab.store(:local, "logbook", save, is_heard: false)
+  tab.click(button)
+  expect track(tab) == letters
+  tab.reload()
+  expect track(tab) == letters and stamps(open_tab("/?line=2")) == "Arrived"
+}
+
+test "a ride gets its stamps, though another tab has just taken up its track" {
+  tab = open_muted()
+  lay(tab, "REWARD DRIFTING GNOCCHI")
+  tab.store(:local, "logbook", `{"entries":[[1,{"words":["REWARD"]}]]}`, is_heard: false)
+  ride(tab)
+  tab.reload()
+  expect stamps(tab) == "Arrived, Express" and track(tab) == "WINTERWARD"
+}
+
 test "a ride goes on when another tab saves, unless that changes its track" {
   (first, second) = (open_muted(), open_tab("/"))
   lay(first, "REWARD DRIFTING GNOCCHI")
