@@ -115,6 +115,9 @@ fn track_changed() {
   @notice = :nothing
   @pointed = none
   save_track(@line.number, @route.words())
+
+  // If saving came upon another tab's save, that has just put the track back to before this move.
+  catch_up()
 }
 
 pub fn send_train() {
