@@ -32,3 +32,41 @@ test "on a small laptop, the word that an arrow key picks isn't behind the butto
 test "the cliff still shows when the page is zoomed to four times its size" {
   expect open_sized(320, 256).bounding_box(css(".stage")).width >= 200.0
 }
+
+fn is_in_window(tab: BrowserTab, selector: Str, width: Int, height: Int) -> Bool {
+  box = tab.bounding_box(css(selector))
+  0.0 <= box.x <= F64(width) - box.width and 0.0 <= box.y <= F64(height) - box.height
+}
+
+test "in a window of any shape, the cliff has room and nothing covers the word that has the focus" {
+  set_time_limit(120s)
+
+  // The last three are too small for everything to be in sight at once.
+  (width, height, shows_all) = each(
+    (1366, 600, true),
+    (1024, 520, true),
+    (600, 620, true),
+    (768, 1024, true),
+    (320, 568, true),
+    (568, 260, true),
+    (320, 256, false),
+    (320, 340, false),
+    (640, 200, false),
+  )
+  tab = open_sized(width, height)
+  stage = tab.bounding_box(css(".stage"))
+  expect min(stage.width, stage.height) >= 200.0
+  expect not tab.overflows_horizontally(css("html"))
+    and not tab.overflows_horizontally(css(".panel"))
+
+  // This goes down all 27 words and back, and then round the gold ones.
+  tab.focus("DEPUTIES")
+  for key in ("tab ".repeat(26) + "shift+tab ".repeat(26) + "right ".repeat(5)).words() {
+    tab.press(key)
+    expect is_in_window(tab, ".word:focus", width, height)
+    expect is_above(tab, ".signal-box", ".word:focus") and is_above(tab, ".word:focus", ".tools")
+    if shows_all {
+      expect is_above(tab, "header", ".signal-box p") and is_in_window(tab, ".stage", width, height)
+    }
+  }
+}
