@@ -36,3 +36,9 @@ header button:focus-visible { outline-color: var(--brass) }
   h1 { font-size: 1.15rem; line-height: 1.1 }
   h1 span { display: block; margin: 0; font-size: 0.58rem }
 }
+
+/* Zoomed far in, there's no room for the cliff and the words at once, so the whole page scrolls. */
+@media (height < 16rem) or ((width < 34rem) and (height < 28rem)) {
+  .app { height: auto }
+  main { grid-template: 100dvh auto / minmax(0, 1fr) }
+}

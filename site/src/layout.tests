@@ -1,5 +1,7 @@
 // What the player needs has to be in sight, and not just somewhere in the page.
 import test_tabs { BrowserTab, css }
+import ./network
+import ./plain_rules
 import ./playing { open_muted }
 
 with test_tabs
@@ -27,6 +29,14 @@ test "on a small laptop, the word that an arrow key picks isn't behind the butto
   tab = open_sized(1024, 600)
   tab.press("right")
   expect is_above(tab, ".word:focus", ".tools")
+}
+
+test "on a phone on its side, Send the train isn't behind the signal box" {
+  (tab, puzzle) = (open_sized(568, 260), network.find(8).puzzle)
+  ways_down = plain_rules.places(puzzle).filter(place => place.is_in_valley(puzzle))
+  longest = ways_down.max_by(place => place.words.size) else panic("there's no way down")
+  for word in longest.words { tab.press_in(word, "enter") }
+  expect is_above(tab, ".signal-box", ".go") and is_above(tab, ".go", ".tools")
 }
 
 test "the cliff still shows when the page is zoomed to four times its size" {

@@ -1,5 +1,5 @@
 .choices { display: grid; grid-template-columns: 1fr 1fr; gap: 0.35rem }
-.go { width: 100%; min-height: 3rem; font-size: 1.1rem; font-weight: 700 }
+.go { width: 100%; min-height: 3rem; font-size: 1.1rem; font-weight: 700; scroll-margin-block: var(--clearance) }
 
 .stops { display: flex; flex-wrap: wrap; justify-content: center; gap: 0.35rem; margin: 0; padding: 0; list-style: none }
 

@@ -14,6 +14,7 @@
   font-size: 0.86rem;
   font-weight: 700;
   cursor: pointer;
+  scroll-margin-block: var(--clearance);
 }
 
 u { text-decoration-color: #b07d10; text-decoration-thickness: 2px; text-underline-offset: 0.22em }
