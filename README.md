@@ -80,7 +80,7 @@ calls none of the game's functions:
 - That the page draws the track, rocks, ledges, letters and length marks, and warns just at a dead
   end. A test visits every place that can be reached on one line for each length of train.
 - That the train moves smoothly along the rail, and rests with every car on the ledge at each
-  reversal. A test watches every way down the first 30 lines, and another reads three rides from the
+  reversal. A test watches every way down all 999 lines, and another reads three rides from the
   page.
 - On all 999 lines, that each stamp can be earned, that the words are in capitals, and that no letter
   can be laid just above or below a rock, where it would seem to cross it.

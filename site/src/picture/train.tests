@@ -63,7 +63,7 @@ fn check_ride(opened: Line, place: Place) {
 
 test "every car stays on the rail, and the whole train stands on the ledge at each reversal" {
   set_time_limit(120s)
-  opened = network.find(each(1..=30))
+  opened = network.find(each(1..=line.last_number))
   ways_down = plain_rules.places(opened.puzzle).filter(place => place.is_in_valley(opened.puzzle))
   expect not ways_down.is_empty()
   for place in ways_down { check_ride(opened, place) }
