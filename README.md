@@ -19,8 +19,8 @@ valley, **Send the train**. The keys are ←, →, Enter, Backspace and H.
 
 Each line has three stamps: for arriving, for using the fewest words, and for stopping for every
 passenger. Nine lines are on the map, with trains of one to three cars, and 990 more are made from
-their numbers. The page's address, such as `?line=404`, shares the one that you're on. Your browser
-keeps your track and stamps.
+their numbers. The page's address, such as `?line=404`, shares the one that you're on. Your
+browser keeps your track and stamps.
 
 It's written in Stet, whose pages are experimental, and it has been tried only in Chromium.
 
@@ -28,6 +28,18 @@ It's written in Stet, whose pages are experimental, and it has been tried only i
     stet test           # some of the tests need Chromium
     stet prove
     stet release        # writes the site to site/dist
+
+## Questions for the owner
+
+- **Is a ledge rock?** Track may run in front of a ledge without stopping, and only the dark crags
+  block it. On 666 of the 999 lines, some way down cuts across a ledge, as RESERVOIR does on line 1.
+  Forbidding that would change those puzzles.
+- **Should the map list the uncharted lines that have been played?** Their track and stamps are
+  kept, but the way back to one is to type its number into the address.
+- **Should track that's taken up be recoverable?** Start over, or a held Backspace, clears a line's
+  track without asking. The alternative is a Redo button.
+- **Should saves outlast a killed browser?** Stet has an area of storage that does, but existing
+  saves would have to be moved to it.
 
 ## The rules that it keeps
 
@@ -58,8 +70,8 @@ The advice (route.stet, pegs.stet, solver.stet, line.stet and hints.stet):
 
 The ride and the stamps (play.stet, journey.stet and logbook.stet):
 
-- The train can be sent exactly when the track has reached the valley. Changing the track puts it
-  back at the summit.
+- The train can be sent exactly when the track has reached the valley. Changing the track ends the
+  ride, and puts its clock back to zero.
 - No car is placed beyond either end of its word by more than a rounding, unless its place is NaN.
 - Stamps are given only when a ride ends or is skipped, and only for that line. It gets Arrived,
   Express just if no way down is shorter, and All aboard just if it stopped for every passenger.
@@ -72,24 +84,26 @@ view draws. Some indexes and sums are checked only as the page runs, and so is t
 fits and that it has a way down. The claims about stamps cover the logbook, and not the browser's
 storage. The compiler checks that only `save_track` and `save_stamps` in game.stet, and the Sound
 button, write there, but what they write is only tested, and so is reading it back. A browser can
-lose one of two saves that are made within milliseconds.
+lose one of two saves that are made within milliseconds, and one that's killed can lose a minute of
+them. If a save fails the page says so, and if another tab then saves, the first can't until it's
+reloaded.
 
 These are **only tested,** many of them against plain_rules.tests, a second version of the rules that
 calls none of the game's functions:
 
 - That the page draws the track, rocks, ledges, letters and length marks, and warns just at a dead
   end. A test visits every place that can be reached on one line for each length of train.
-- That the train moves smoothly along the rail, and rests with every car on the ledge at each
-  reversal. A test watches every way down all 999 lines, and another reads three rides from the
-  page.
+- That the train waits at the summit, moves smoothly along the rail, and rests with every car on the
+  ledge at each reversal, and that a ride ends by itself only in the valley. A test watches every
+  way down all 999 lines, and another reads three rides from the page.
 - On all 999 lines, that each stamp can be earned, that the words are in capitals, and that no letter
   can be laid just above or below a rock, where it would seem to cross it.
 - That each of the 999 numbers goes on meaning the same puzzle. numbering.tests has their
   fingerprints, and `stet test --js site/src/numbering.tests` checks them as JavaScript too.
 - That a hint is given, aims for a missing stamp, and gets there if you keep following it.
 - The reason that's given for a refusal, and the outline of a word that's pointed at.
-- That the buttons and keys make the right moves, saving, and the phone's layout. No test listens to
-  the sounds.
+- That the buttons and keys make the right moves, saving, damaged saves, two tabs, the address, and
+  the layout in windows of nine shapes. No test listens to the sounds.
 
 ## Where the brief was open
 
@@ -99,8 +113,9 @@ calls none of the game's functions:
 - **A dead end** includes a ledge where some words have the right letters but none fits the cliff.
   A route that's doomed but can still go on gets no warning, though a hint will say to go back.
 - The engine counts as a car. The opening word is laid for you, and doesn't count toward a stamp.
-- Track may run in front of a ledge without stopping. Only the dark crags block it.
 - Stamps are given when a ride ends or is skipped.
+- The address always names the line, so a bookmark of it does too. An address with no line opens the
+  one that was played last.
 - Two tabs on one line share its track and stamps, so changing the track in one stops a ride in the
   other.
 - A damaged save keeps every stamp that can be read, and each track up to its first bad word. If it
