@@ -29,17 +29,22 @@ It's written in Stet, whose pages are experimental, and it has been tried only i
     stet prove
     stet release        # writes the site to site/dist
 
-## Questions for the owner
+## What the owner has decided
 
-- **Is a ledge rock?** Track may run in front of a ledge without stopping, and only the dark crags
-  block it. On 666 of the 999 lines, some way down cuts across a ledge, as RESERVOIR does on line 1.
-  Forbidding that would change those puzzles.
-- **Should the map list the uncharted lines that have been played?** Their track and stamps are
-  kept, but the way back to one is to type its number into the address.
-- **Should track that's taken up be recoverable?** Start over, or a held Backspace, clears a line's
-  track without asking. The alternative is a Redo button.
-- **Should saves outlast a killed browser?** Stet has an area of storage that does, but existing
-  saves would have to be moved to it.
+- **A ledge isn't rock.** Track may pass in front of one, as RESERVOIR does on line 1.
+- **There will be no Redo,** and Start over clears the track at once.
+- **Saves stay where they are,** so a browser that's killed can lose a minute of them.
+- **The map lists played cliffs,** so that a random one can be found again.
+
+## The map
+
+Under the nine postcards, it lists each uncharted line that has a word of your track or a stamp,
+lowest number first, with its cars and its three stamps. A line that you only looked at isn't
+listed, and nor is a saved number that's no line's. With none, there's no heading.
+
+Its box opens a line by number, on Enter or by its button. That takes a whole number from 1 to 999,
+with any spaces around it. Anything else leaves the map open, and says which numbers there are. Keys
+that are pressed in the box never change the track.
 
 ## The rules that it keeps
 
