@@ -214,3 +214,18 @@ test "sound that's turned off stays off" {
   tab.reload()
   expect tab.attribute("Sound", "aria-pressed") == "false"
 }
+
+test "stamps that couldn't be saved are saved at the next move, though another tab has saved since" {
+  first = open_muted("/?line=1")
+  first.set_storage_full(true)
+  lay(first, "REWARD DRIFTING GNOCCHI")
+  ride(first)
+  first.set_storage_full(false)
+  second = open_tab("/?line=7")
+  lay(second, "DRUM")
+  first.click("Start over")
+  lay(first, "REWARD")
+  for tab in [first, second] { tab.reload() }
+  expect stamps(first) == "Arrived, Express" and track(first) == "WINTERWARD"
+  expect track(second) == "DANGLEDRUM"
+}
