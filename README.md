@@ -82,6 +82,8 @@ The ride and the stamps (play.stet, journey.stet and logbook.stet):
   Express just if no way down is shorter, and All aboard just if it stopped for every passenger.
 - Neither saving track nor giving a stamp takes a stamp out of the logbook, or changes another
   line's track.
+- When a tab that couldn't save takes in another's save, it has just the stamps of both. It takes the
+  other's track wherever that has changed, except in place of unsaved track that's on the screen.
 - Saved words are laid again in order, up to the first that the rules refuse.
 
 **Where the proofs stop.** They say nothing about a call that panics or never ends, or about what a
@@ -90,8 +92,7 @@ fits and that it has a way down. The claims about stamps cover the logbook, and 
 storage. The compiler checks that only `save_track` and `save_stamps` in game.stet, and the Sound
 button, write there, but what they write is only tested, and so is reading it back. A browser can
 lose one of two saves that are made within milliseconds, and one that's killed can lose a minute of
-them. If a save fails the page says so, and if another tab then saves, the first can't until it's
-reloaded.
+them.
 
 These are **only tested,** many of them against plain_rules.tests, a second version of the rules that
 calls none of the game's functions:
@@ -107,8 +108,8 @@ calls none of the game's functions:
   fingerprints, and `stet test --js site/src/numbering.tests` checks them as JavaScript too.
 - That a hint is given, aims for a missing stamp, and gets there if you keep following it.
 - The reason that's given for a refusal, and the outline of a word that's pointed at.
-- That the buttons and keys make the right moves, saving, damaged saves, two tabs, the address, and
-  the layout in windows of nine shapes. No test listens to the sounds.
+- That the buttons and keys make the right moves, saving, full storage, damaged saves, two tabs,
+  the address, and the layout in windows of nine shapes. No test listens to the sounds.
 
 ## Where the brief was open
 
@@ -123,6 +124,9 @@ calls none of the game's functions:
   one that was played last.
 - Two tabs on one line share its track and stamps, so changing the track in one stops a ride in the
   other.
+- If a save fails, the page says so, and the tab's next move with room saves its stamps and track. A
+  hint, a refused word and sending the train count as moves. If another tab has changed a line's
+  track in the meantime, that's kept, unless the first tab has unsaved track for it on the screen.
 - A damaged save keeps every stamp that can be read, and each track up to its first bad word. If it
   isn't JSON, or has no list of entries, the page says so and starts afresh. The browser then keeps
   the old text under `logbook.unread`.

@@ -4,7 +4,7 @@ import storage
 import ./hints { Hint }
 import ./journey
 import ./line { LineNumber }
-import ./logbook { Logbook }
+import ./logbook { Backlog, Logbook }
 import ./network
 import ./play { Play }
 import ./route { Refusal }
@@ -13,10 +13,16 @@ import ./sound
 // What the page has to say about the player's last move, or about their save.
 pub type Notice = nothing | unreadable_save | refused(word: Text, why: Refusal) | hint(Hint)
 
-live saved =
-  storage.slot("logbook", Logbook(), from_text: logbook.read_save, on.outside_change: catch_up())
+const save_key = "logbook"
 
-pub live log = @saved.value
+live saved =
+  storage.slot(save_key, Logbook(), from_text: logbook.read_save, on.outside_change: catch_up())
+
+// After a failed save the slot ignores other tabs, so until one succeeds, they're followed here.
+var backlog: Backlog? = none
+live other_tabs = storage.watch(save_key, on.outside_change: if @backlog is not none { catch_up() })
+
+pub live log = @backlog?.book else @saved.value
 
 var current: Play = resume(number_in_address() else @log.last_line)
 pub live line = @current.line
@@ -58,14 +64,23 @@ fn resume(number: LineNumber) -> Play {
 
 // Each move saves the whole track, so a tab that fell behind would erase what another has laid.
 fn catch_up() {
+  update_backlog()
+
   // If the save has been cleared, the track on the screen is the only copy.
-  book = @saved.found else return
+  if @saved.found is none { return }
   opened = @line
-  newest = book.track(opened)
+  newest = @log.track(opened)
   if newest == @route { return }
   @current = Play(opened, newest)
   @notice = :nothing
 }
+
+fn update_backlog() {
+  on_screen = @line.number
+  if edit @backlog is some(unsaved) { unsaved.take_in(in_storage() else return, on_screen) }
+}
+
+fn in_storage() -> Logbook? { logbook.read_save(try Storage.get(:local, save_key)) }
 
 // A tab that the browser has put to sleep isn't told of other tabs' saves.
 task catch_up_on_waking {
@@ -89,6 +104,7 @@ pub fn lay(word: Str) {
   @current.lay(word) catch refusal {
     @notice = :refused(word, refusal)
     sound.thud()
+    save_backlog()
     return
   }
 
@@ -109,6 +125,7 @@ pub fn start_over() {
 
 pub fn ask_for_hint() {
   @notice = :hint(hints.hint(@line, @route, @log.stamps(@line.number)) else return)
+  save_backlog()
 }
 
 fn track_changed() {
@@ -125,6 +142,7 @@ pub fn send_train() {
   @is_motion_reduced = Window.matches_media("(prefers-reduced-motion: reduce)")
   @elapsed = 0.0
   sound.whistle()
+  save_backlog()
 }
 
 task ride {
@@ -148,9 +166,30 @@ pub fn end_ride() {
   save_stamps(@current)
 }
 
-// These two change the newest logbook, and never replace it, so another tab's stamps are kept.
-fn save_track(number: LineNumber, words: [Text]) {
-  @saved.change(it => it.save_track(number, words))
+fn save_track(number: LineNumber, words: [Text]) { save(it => it.save_track(number, words)) }
+
+fn save_stamps(finished: Play) { save(it => it.award(finished)) }
+
+// Even a move that changes nothing is a chance to save what couldn't be saved before.
+fn save_backlog() {
+  if @backlog is not none { save_track(@line.number, @route.words()) }
 }
 
-fn save_stamps(finished: Play) { @saved.change(it => it.award(finished)) }
+// The change is made to the newest logbook, so another tab's stamps and track are kept.
+fn save(make_change: pure fn(edit Logbook)) {
+  if @backlog is none {
+    @saved.change(make_change)
+  } else {
+    // The slot's `change` would go on failing if another tab had saved in the meantime.
+    update_backlog()
+    var book = copy @log
+    make_change(edit book)
+    @saved.set(book)
+  }
+
+  @backlog = if @saved.has_failed {
+    Backlog { book: @saved.value, stored: in_storage() else Logbook() }
+  } else {
+    none
+  }
+}

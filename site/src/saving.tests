@@ -229,3 +229,21 @@ test "stamps that couldn't be saved are saved at the next move, though another t
   expect stamps(first) == "Arrived, Express" and track(first) == "WINTERWARD"
   expect track(second) == "DANGLEDRUM"
 }
+
+test "a save that follows a failed one keeps another tab's, even if this tab never heard of it" {
+  tab = open_muted()
+  theirs = `{"entries":[[7,{"words":["DRUM"],"stamps":["arrived"]}]]}`
+  is_before_failure = each(true, false)
+  if is_before_failure { tab.store(:local, "logbook", theirs, is_heard: false) }
+  tab.set_storage_full(true)
+  lay(tab, "REWARD")
+  tab.set_storage_full(false)
+  if not is_before_failure { tab.store(:local, "logbook", theirs, is_heard: false) }
+  expect tab.is_visible("Dismiss")
+  lay(tab, "DRIVER")
+  expect not tab.is_visible("Dismiss")
+  tab.reload()
+  other = open_tab("/?line=7")
+  expect track(tab) == "WINTERWARDIVER" and track(other) == "DANGLEDRUM"
+  expect stamps(other) == "Arrived"
+}
