@@ -1,5 +1,5 @@
 import test_tabs { BrowserTab, css, open_tab, wait }
-import ./playing { lay, message, open_muted, ride, stamps, track }
+import ./playing { lay, message, open_muted, outline, ride, stamps, track }
 
 with test_tabs
 
@@ -77,6 +77,18 @@ test "pointing at a word outlines it, and marks the words whose letters would fo
   expect tab.texts(css(".would-follow span")) == ["DREDGE", "DRIFTING", "DRIVER"]
   tab.hover("YACHT")
   expect tab.count(css(".outline")) == 0 and track(tab) == "WINTER"
+}
+
+test "when the mouse leaves the words, the outline goes back to the one that has the focus" {
+  tab = open_muted()
+  tab.press("right")
+  expect outline(tab) == "CIPE"
+  tab.hover("REWARD")
+  expect outline(tab) == "WARD"
+  tab.hover("Hint")
+  expect outline(tab) == "CIPE"
+  tab.press("enter")
+  expect track(tab) == "WINTERCIPE"
 }
 
 test "even an outline stops short of rock" {

@@ -15,6 +15,8 @@ pub fn lay(tab: BrowserTab, words: Str) {
 // The letters on the cliff, from the summit down.
 pub fn track(tab: BrowserTab) -> Text { tab.texts(css(".plate")).join("") }
 
+pub fn outline(tab: BrowserTab) -> Text { tab.texts(css(".outline text")).join("") }
+
 pub fn message(tab: BrowserTab) -> Text { tab.texts(css(".signal-box p")).join("") }
 
 pub fn ride(tab: BrowserTab) {
