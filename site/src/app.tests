@@ -1,3 +1,4 @@
+import random
 import test_tabs { BrowserTab, css, open_tab, wait }
 import ./playing { lay, message, open_muted, outline, ride, stamps, track }
 
@@ -89,6 +90,30 @@ test "when the mouse leaves the words, the outline goes back to the one that has
   expect outline(tab) == "CIPE"
   tab.press("enter")
   expect track(tab) == "WINTERCIPE"
+}
+
+type Gesture = left | right | enter | backspace | pass_over | click
+
+test "whatever the mouse and keys have done, the word that Enter would try is the one outlined" {
+  tab = open_muted()
+  var rng = random.new(each(0..3))
+  for _ in 0..60 {
+    words = tab.texts(css(".word.next span"))
+    gesture = if words.is_empty() { Gesture.backspace } else { Gesture.all[rng.below(6)] }
+    match gesture {
+      :pass_over => tab.hover(words[rng.below(words.size)])
+      :click => tab.click(words[rng.below(words.size)])
+      else => tab.press(gesture.name)
+    }
+
+    tab.hover(css("h1"))
+    if tab.texts(css(".word.next:focus span")) is [chosen] {
+      // An outline stops short at rock.
+      expect outline(tab) != "" and chosen[2..].starts_with(outline(tab))
+    } else {
+      expect outline(tab) == ""
+    }
+  }
 }
 
 test "even an outline stops short of rock" {
