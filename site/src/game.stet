@@ -100,6 +100,12 @@ pub fn open_next() { open(LineNumber.of(@line.number + 1) else 1) }
 
 pub fn point_at(word: Text?) { @pointed = word }
 
+// Enter lays the word that has the focus, so that's the one to show when no other is pointed at.
+pub fn point_at_focus() {
+  focused = Window.find(".word:focus", "aria-label").map(((word, _)) => word)
+  @pointed = focused.first_where(word => not @route.has_used(word))
+}
+
 pub fn lay(word: Str) {
   @current.lay(word) catch refusal {
     @notice = :refused(word, refusal)
@@ -130,7 +136,7 @@ pub fn ask_for_hint() {
 
 fn track_changed() {
   @notice = :nothing
-  @pointed = none
+  point_at_focus()
   save_track(@line.number, @route.words())
 
   // If saving came upon another tab's save, that has just put the track back to before this move.

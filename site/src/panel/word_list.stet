@@ -27,7 +27,7 @@ view Word(word: Str) {
     aria-description="{word.size} letters{if @is_used { ", laid already" } else { "" }}"
     on.click={game.lay(word)}
     on.pointerenter={if not event.touch { game.point_at(word) }}
-    on.pointerleave={game.point_at(none)}
+    on.pointerleave={game.point_at_focus()}
     on.focus={game.point_at(word)}
     on.blur={game.point_at(none)}
   >
