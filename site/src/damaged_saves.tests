@@ -1,5 +1,5 @@
 // A save may have been edited by hand, or written by another version of the page.
-import test_tabs { BrowserTab }
+import test_tabs { BrowserTab, css }
 import ./playing { lay, message, open_muted, stamps, track }
 
 with test_tabs
@@ -27,4 +27,11 @@ test "the player is told if none of a save can be read, and a copy of it is kept
   expect tab.stored(:local, "logbook.unread") == save
   tab.reload()
   expect message(tab).starts_with("Pick a word that begins DR")
+}
+
+test "a stamp that's in a save twice counts once" {
+  tab = open_with_save(`{"entries":[[1,{"stamps":["arrived","arrived","express","express"]}]]}`)
+  tab.click("Lines")
+  expect tab.attribute(css(".postcard[aria-label='Winter Halt']"), "aria-description")
+    == "2 cars, 2 of 3 stamps"
 }
