@@ -139,27 +139,31 @@ pub fn Backlog.take_in(edit self, newest: Logbook, on_screen: LineNumber) {
   }
 
   claim every number: Int {
-    @book.words(number) == if old @gives_way(newest, number, on_screen) {
-      newest.words(number)
-    } else {
-      old @book.words(number)
-    }
+    @book.words(number)
+      == if old @gives_way(newest, number, on_screen) {
+        newest.words(number)
+      } else {
+        old @book.words(number)
+      }
   }
 
   for number, theirs in newest.entries {
     invariant @stored == old @stored
     invariant every other: Int {
       every stamp: Stamp {
-        @book.stamps(other).has(stamp) == (old @book.stamps(other).has(stamp)
-          or (not _rest.has(other) and newest.stamps(other).has(stamp)))
+        @book.stamps(other).has(stamp)
+          == (old @book.stamps(other).has(stamp)
+            or (not _rest.has(other) and newest.stamps(other).has(stamp)))
       }
     }
+
     invariant every other: Int {
-      @book.words(other) == if not _rest.has(other) and old @gives_way(newest, other, on_screen) {
-        newest.words(other)
-      } else {
-        old @book.words(other)
-      }
+      @book.words(other)
+        == if not _rest.has(other) and old @gives_way(newest, other, on_screen) {
+          newest.words(other)
+        } else {
+          old @book.words(other)
+        }
     }
 
     before = @stored.words(number)
