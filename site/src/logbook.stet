@@ -54,7 +54,12 @@ fn Entry.salvage(edit self, saved: json.Node) {
   if words.size > @words.size { @words = words }
 }
 
-pub fn Logbook.stamps(self, number: Int) -> List<Stamp> { @entries.get(number)?.stamps else [] }
+pub fn Logbook.stamps(self, number: Int) -> List<Stamp> {
+  // Whatever a save says, no stamp counts twice.
+  claim every stamp: Stamp { result.count(other => other == stamp) <= 1 }
+
+  @entries.get(number)?.stamps else []
+}
 
 fn Logbook.words(self, number: Int) -> List<Text> { @entries.get(number)?.words else [] }
 
