@@ -84,6 +84,7 @@ The ride and the stamps (play.stet, journey.stet and logbook.stet):
   line's track.
 - When a tab that couldn't save takes in another's save, it has just the stamps of both. It takes the
   other's track wherever that has changed, except in place of unsaved track that's on the screen.
+- A line has each stamp at most once, however often a save lists it.
 - Saved words are laid again in order, up to the first that the rules refuse.
 
 **Where the proofs stop.** They say nothing about a call that panics or never ends, or about what a

@@ -57,8 +57,12 @@ fn Entry.salvage(edit self, saved: json.Node) {
 pub fn Logbook.stamps(self, number: Int) -> List<Stamp> {
   // Whatever a save says, no stamp counts twice.
   claim every stamp: Stamp { result.count(other => other == stamp) <= 1 }
+  claim every stamp: Stamp {
+    result.has(stamp) == (@entries.get(number)?.stamps else []).has(stamp)
+  }
 
-  @entries.get(number)?.stamps else []
+  saved = @entries.get(number)?.stamps else []
+  Stamp.all.filter(stamp => saved.has(stamp))
 }
 
 fn Logbook.words(self, number: Int) -> List<Text> { @entries.get(number)?.words else [] }
