@@ -54,6 +54,15 @@ test "a dead end is announced, until the track is taken up" {
   expect message(tab).starts_with("Pick a word that begins DR")
 }
 
+test "a refusal at a dead end says that it's one" {
+  tab = open_muted()
+  lay(tab, "YACHT")
+  expect message(tab) == "YACHT doesn't begin RE, which is the end of WINTER read backward."
+  lay(tab, "RECIPE YACHT")
+  expect message(tab)
+    == "YACHT doesn't begin EP, which is the end of RECIPE read backward. This is a dead end, so take up some track."
+}
+
 test "starting over leaves just the opening word" {
   tab = open_tab("/")
   lay(tab, "REWARD DRIVER")
