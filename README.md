@@ -108,7 +108,8 @@ calls none of the game's functions:
 - That each of the 999 numbers goes on meaning the same puzzle. numbering.tests has their
   fingerprints, and `stet test --js site/src/numbering.tests` checks them as JavaScript too.
 - That a hint is given, aims for a missing stamp, and gets there if you keep following it.
-- The reason that's given for a refusal, and the outline of a word that's pointed at.
+- The reason that's given for a refusal, and that it tells of a dead end just at one.
+- The outline of a word that's pointed at, which goes back to the word that has the focus.
 - That the buttons and keys make the right moves, saving, full storage, damaged saves, two tabs,
   the address, and the layout in windows of nine shapes. No test listens to the sounds.
 

@@ -22,6 +22,11 @@ pub fn situation(route: Route) -> Text {
 }
 
 pub fn refusal(word: Str, why: Refusal, route: Route) -> Text {
+  warning = if route.is_dead_end() { " This is a dead end, so take up some track." } else { "" }
+  reason(word, why, route) + warning
+}
+
+fn reason(word: Str, why: Refusal, route: Route) -> Text {
   match why {
     :arrived => "The track has reached the valley already."
     :unlisted => "{word} isn't on this line's list."
