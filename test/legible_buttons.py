@@ -1,5 +1,5 @@
 #!/usr/bin/env python3
-"""Checks in a picture of the page that the notice's button can be read.
+"""Checks in pictures of the page that its buttons can be read.
 
 A page test can't see colors, so this takes screenshots with `stet eval` and reads their pixels.
 """
@@ -16,7 +16,11 @@ FAILED_SAVE = 'tab.set_storage_full(true); tab.click("REWARD")'
 
 # The steps that lead to each screen, and the buttons to look at there.
 SCREENS = [
-    (FAILED_SAVE, "#notices button"),
+    (FAILED_SAVE, "button:enabled"),
+    (f'{FAILED_SAVE}; tab.hover("Dismiss")', "#notices button"),
+    (f"tab.set_dark_mode(true); {FAILED_SAVE}", "button:enabled"),
+    (f'{FAILED_SAVE}; tab.click("Lines")', "dialog button:not(.postcard)"),
+    ('tab.click("REWARD"); tab.click("DRIFTING"); tab.click("GNOCCHI")', "button:enabled"),
 ]
 
 
