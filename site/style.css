@@ -14,8 +14,9 @@
   --signal-red: #bd3425;
 }
 
-button:not(.primary, .ghost, .plain) { background: #e9ddbf }
-button:not(.primary, .ghost, .plain, :disabled):hover { background: var(--rule) }
+/* Stet's notices have colors of their own. */
+button:not(.primary, .ghost, .plain, :where(#notices *)) { background: #e9ddbf }
+button:not(.primary, .ghost, .plain, :disabled, :where(#notices *)):hover { background: var(--rule) }
 
 /* Each line is seen under one of these skies. */
 .sky-frost {
