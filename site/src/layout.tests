@@ -80,3 +80,18 @@ test "in a window of any shape, the cliff has room and nothing covers the word t
     }
   }
 }
+
+// A box's height has the line's spacing in it, so this compares the same digits by their width.
+fn check_length_marks(tab: BrowserTab) {
+  for length in tab.texts(css(".peg")) {
+    if not tab.is_visible(css(".word small", text: length)) { continue }
+    on_button = tab.bounding_boxes(css(".word:not(.used) small", text: length))[0]
+    expect tab.bounding_box(css(".peg text", text: length)).width >= on_button.width
+  }
+}
+
+test "on a phone, the length marks' digits are as large as those on the words" {
+  tab = open_sized(375, 667)
+  expect tab.texts(css(".peg")) == ["6", "9"]
+  check_length_marks(tab)
+}
