@@ -95,3 +95,14 @@ test "on a phone, the length marks' digits are as large as those on the words" {
   expect tab.texts(css(".peg")) == ["6", "9"]
   check_length_marks(tab)
 }
+
+test "on a phone, the length marks are large enough on a cliff of any height, and stay apart" {
+  set_time_limit(120s)
+
+  // The map has the tallest cliff, and the last three have the uncharted lines' three heights.
+  tab = open_muted("/?line={each(1..=12)}")
+  tab.resize(375, 667)
+  check_length_marks(tab)
+  marks = tab.bounding_boxes(css(".peg"))
+  for i in 1..marks.size { expect not marks[i].overlaps(marks[i - 1]) }
+}
