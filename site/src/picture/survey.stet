@@ -12,7 +12,7 @@ pub view Pegs(route: Route) {
   for peg in marks.filter(peg => peg.has_ledge) {
     <g class="peg" transform={center(peg.spot).translation()}>
       <circle r="11"/>
-      <text y="5">"{peg.length}"</text>
+      <text y="0.36em">"{peg.length}"</text>
     </g>
   }
 }
