@@ -106,3 +106,13 @@ test "on a phone, the length marks are large enough on a cliff of any height, an
   marks = tab.bounding_boxes(css(".peg"))
   for i in 1..marks.size { expect not marks[i].overlaps(marks[i - 1]) }
 }
+
+// Whether the sign of more words in that direction is in view, and not behind what's beside it.
+fn shows_more(tab: BrowserTab, direction: Str) -> Bool {
+  sign = ".more-words.{direction} span"
+  tab.count(css(sign)) == 1 and is_above(tab, ".signal-box", sign) and is_above(tab, sign, ".tools")
+}
+
+test "a phone that shows only the first words says that there are more below" {
+  expect shows_more(open_sized(375, 667), "below")
+}
