@@ -1,5 +1,5 @@
 // What the player needs has to be in sight, and not just somewhere in the page.
-import test_tabs { BrowserTab, css }
+import test_tabs { BrowserTab, css, open_blank_tab }
 import ./network
 import ./plain_rules
 import ./playing { open_muted }
@@ -115,4 +115,35 @@ fn shows_more(tab: BrowserTab, direction: Str) -> Bool {
 
 test "a phone that shows only the first words says that there are more below" {
   expect shows_more(open_sized(375, 667), "below")
+}
+
+test "a sign says that there are more words above or below, just when some are out of sight" {
+  set_time_limit(120s)
+
+  // A touch screen has taller buttons. The last window has room for every word.
+  (width, height, has_touch) = each(
+    (375, 667, false),
+    (375, 667, true),
+    (320, 568, true),
+    (667, 375, true),
+    (1024, 520, false),
+    (1024, 520, true),
+    (1280, 800, false),
+  )
+  tab = open_blank_tab()
+  if has_touch { tab.add_touch_screen() }
+  tab.visit("/?line=8")
+  tab.resize(width, height)
+  for distance in [0.0, 130.0, 1000.0, -1000.0] {
+    tab.scroll_by(css(".signal-box"), 0.0, distance)
+    (box, tools) = (tab.bounding_box(css(".signal-box")), tab.bounding_box(css(".tools")))
+    words = tab.bounding_boxes(css(".word"))
+
+    // A sign slides out as the words nearest to it go in, so this leaves out that short stretch.
+    hidden_above = words.map(word => box.y + box.height - word.y).max() else 0.0
+    hidden_below = words.map(word => word.y + word.height - tools.y).max() else 0.0
+    for (direction, hidden) in [("above", hidden_above), ("below", hidden_below)] {
+      if not (0.0 < hidden < 12.0) { expect shows_more(tab, direction) == (hidden > 0.0) }
+    }
+  }
 }
