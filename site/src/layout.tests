@@ -75,6 +75,8 @@ test "in a window of any shape, the cliff has room and nothing covers the word t
     tab.press(key)
     expect is_in_window(tab, ".word:focus", width, height)
     expect is_above(tab, ".signal-box", ".word:focus") and is_above(tab, ".word:focus", ".tools")
+    word = tab.bounding_box(css(".word:focus"))
+    expect not tab.bounding_boxes(css(".more-words span")).any(sign => sign.overlaps(word))
     if shows_all {
       expect is_above(tab, "header", ".signal-box p") and is_in_window(tab, ".stage", width, height)
     }
@@ -107,10 +109,13 @@ test "on a phone, the length marks are large enough on a cliff of any height, an
   for i in 1..marks.size { expect not marks[i].overlaps(marks[i - 1]) }
 }
 
-// Whether the sign of more words in that direction is in view, and not behind what's beside it.
+// Whether the sign of more words in that direction is in view, with nothing in front of it.
 fn shows_more(tab: BrowserTab, direction: Str) -> Bool {
   sign = ".more-words.{direction} span"
-  tab.count(css(sign)) == 1 and is_above(tab, ".signal-box", sign) and is_above(tab, sign, ".tools")
+  tab.count(css(sign)) == 1
+    and is_above(tab, ".signal-box", sign)
+    and is_above(tab, sign, ".tools")
+    and not tab.bounding_box(css(sign)).overlaps(tab.bounding_box(css(".cover.{direction}")))
 }
 
 test "a phone that shows only the first words says that there are more below" {

@@ -1,12 +1,12 @@
 /* The height doesn't follow the message, so the words below stay still under the pointer. */
 .signal-box {
   position: sticky;
-  top: -0.9rem;
+  top: calc(-1 * var(--panel-top));
   z-index: 1;
   display: grid;
   align-content: start;
   gap: 0.35rem;
-  min-height: 7.6rem;
+  min-height: var(--box-height);
   padding: 0.65rem 0.85rem;
   color: var(--cream);
   background: var(--girder);
@@ -43,7 +43,7 @@ b {
 @keyframes turn-around { from { rotate: y 180deg } }
 
 @media (width < 36rem) or (height < 32rem) {
-  .signal-box { top: -0.45rem; gap: 0.15rem; min-height: 5.7rem; padding: 0.35rem 0.6rem }
+  .signal-box { gap: 0.15rem; padding: 0.35rem 0.6rem }
   p { font-size: 0.82rem; line-height: 1.25 }
   b { width: 1.6rem; height: 1.6rem; font-size: 1rem }
 }

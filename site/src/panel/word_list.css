@@ -1,3 +1,30 @@
+/* The upper sign takes no room, since its own place is behind the signal box. */
+.word-list {
+  position: relative;
+  display: flex;
+  flex-direction: column;
+  gap: 0.25rem;
+  margin-block: calc(-0.25rem - var(--sign-height)) calc(-1 * var(--panel-gap));
+}
+
+.more-words {
+  position: sticky;
+  display: flex;
+  align-items: center;
+  justify-content: center;
+  gap: 0.2rem;
+  margin: 0;
+  color: var(--girder);
+  font: 700 0.78rem/1 var(--font-sans);
+}
+
+.more-words, .cover { height: var(--sign-height); background: var(--paper) }
+.more-words.above { top: calc(var(--box-height) - var(--panel-top)) }
+.more-words.below { bottom: var(--tools-height) }
+.cover { position: absolute; width: 100% }
+.cover.above { top: 0 }
+.cover.below { bottom: 0 }
+
 .words { display: grid; grid-template-columns: repeat(auto-fill, minmax(8.2rem, 1fr)); gap: 0.35rem }
 
 .word {

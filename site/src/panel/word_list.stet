@@ -1,11 +1,28 @@
 // The line's words. Those that begin with the right letters turn gold.
+import icons { Icon }
 import ../game
 import ../spelling
 
 pub view WordList() {
-  <div class="words" role="group" aria-label="Words">
-    for word in game.route.puzzle.words { <Word word={word}/> }
+  <div class="word-list">
+    <MoreWords side={:above}/>
+    <div class="words" role="group" aria-label="Words">
+      for word in game.route.puzzle.words { <Word word={word}/> }
+    </div>
+    <MoreWords side={:below}/>
   </div>
+}
+
+type Side = above | below
+
+// The sign sticks beside the signal box or the tools, and the end of the list has a cover for it.
+// So it's seen only while that end is out of sight.
+view MoreWords(side: Side) {
+  <p class="more-words {side.name}" aria-hidden="true">
+    <span>"More words {side.name}"</span>
+    <Icon name={if side == :above { icons.chevrons_up } else { icons.chevrons_down }}/>
+  </p>
+  <div class="cover {side.name}"></div>
 }
 
 view Word(word: Str) {
