@@ -23,12 +23,7 @@ view Passenger(route: Route, time: F64, ledge: Ledge, number: Int) {
       <Person number={number}/>
     </g>
   } else if time >= journey.duration(route) {
-    end = route.last().end()
-    x = center(end).x - F64(route.last().heading.step * (26 + 52 * number))
-    <g
-      class="delivered cheering"
-      transform={Point { x, y: ground(end.depth) + 26.0 }.translation()}
-    >
+    <g class="delivered cheering" transform={delivered_place(route, number).translation()}>
       <Person number={number}/>
     </g>
   }
@@ -43,6 +38,12 @@ fn waiting_place(route: Route, ledge: Ledge) -> Point {
 
   end = center(Spot { column: if is_on_right { ledge.to } else { ledge.from }, depth: ledge.depth })
   Point { x: end.x + (if is_on_right { 27.0 } else { -27.0 }), y: ground(ledge.depth) }
+}
+
+fn delivered_place(route: Route, number: Int) -> Point {
+  end = route.last().end()
+  x = center(end).x - F64(route.last().heading.step * (26 + 52 * number))
+  Point { x, y: ground(end.depth) + 26.0 }
 }
 
 view Person(number: Int) {

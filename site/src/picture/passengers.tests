@@ -1,5 +1,9 @@
 import test_tabs { BrowserTab, css, wait }
+import ../line
+import ../network
 import ../playing { lay, open_muted, ride }
+import ../solver
+import ./scenery
 
 fn are_apart(tab: BrowserTab, people: Str, things: Str) -> Bool {
   boxes = tab.bounding_boxes(css(things))
@@ -19,4 +23,57 @@ test "on line 8, the passengers get off clear of the houses" with test_tabs {
   ride(tab)
   wait(5s)
   expect tab.count(css(".delivered")) == 3 and are_apart(tab, ".person", ".roof, .wall, .buffer")
+}
+
+// The room that something takes up in the picture, with its outline.
+data Extent { left: F64, right: F64, top: F64, bottom: F64 }
+
+fn Extent.overlaps(self, other: Extent) -> Bool {
+  @left < other.right and other.left < @right and @top < other.bottom and other.top < @bottom
+}
+
+// This includes the height of a hop.
+fn person_at(feet: Point) -> Extent {
+  Extent { left: feet.x - 9.0, right: feet.x + 9.0, top: feet.y - 41.0, bottom: feet.y }
+}
+
+fn buffers(route: Route) -> List<Extent> {
+  route.slopes.map(slope => {
+    (x, y) = (F64(52 * slope.end().column), F64(20 * slope.end().depth))
+    left = if slope.heading == :right { x + 12.0 } else { x - 30.0 }
+    Extent { left, right: left + 18.0, top: y - 32.0, bottom: y - 2.0 }
+  })
+}
+
+test "wherever the track goes on any line, passengers are clear of the buffers and houses" {
+  set_time_limit(120s)
+  opened = network.find(each(1..=line.last_number))
+  stops = opened.puzzle.cliff.ledges.filter(ledge => ledge.has_passenger)
+  floor = F64(20 * opened.puzzle.cliff.valley_depth + 16)
+
+  // Someone who's anywhere above a house would seem to be on its roof.
+  houses = scenery.houses.map(((x, y)) => Extent {
+    left: F64(x - 19),
+    right: F64(x + 19),
+    top: floor,
+    bottom: floor + F64(y),
+  })
+
+  for route in solver.routes_from(opened.start()) {
+    var taken = buffers(route) + houses
+    for ledge in stops {
+      feet = waiting_place(route, ledge)
+      expect feet.y == F64(20 * ledge.depth + 16)
+      expect not taken.any(thing => thing.overlaps(person_at(feet)))
+    }
+
+    if not route.has_arrived() { continue }
+    for number in 0..stops.size {
+      // The meadow is dry here, between the cliff's foot and the river.
+      feet = delivered_place(route, number)
+      expect 0.0 <= feet.x <= 624.0 and floor < feet.y < floor + 50.0
+      expect not taken.any(thing => thing.overlaps(person_at(feet)))
+      taken.push(person_at(feet))
+    }
+  }
 }

@@ -1,6 +1,9 @@
 // The sky, the cliff's face and the valley, behind everything that matters to the puzzle.
 import ./landscape { Landscape, Pine }
 
+// The middle of each house's foot, across the picture and down from the valley floor.
+pub const houses = [(70, 52), (112, 56), (262, 54), (452, 54), (494, 59), (590, 60)]
+
 pub view Scenery(seed: Int, floor: F64) {
   live land = Landscape(seed, floor)
 
@@ -70,7 +73,7 @@ view Valley(floor: F64) {
       d="M-84 0 C-140 50 -40 84 130 80 S420 70 560 92 S900 110 2800 100 V80 C900 90 720 92 570 72 S300 56 130 60 S-66 40 -36 0 Z"
     />
     <path class="shade" d="M-1400 110 C-300 80 -100 150 200 128 S700 120 2800 190 V1400 H-1400 Z"/>
-    for i, (x, y) in [(70, 52), (112, 56), (262, 54), (452, 54), (494, 59), (590, 60)] key i {
+    for i, (x, y) in houses key i {
       <g transform="translate({x} {y})">
         <path class="wall" d="M-15 0 v-15 h30 v15 Z"/>
         <path class="roof" d="M-19 -14 l8 -13 h14 v-5 h5 v5 h3 l8 13 Z"/>
