@@ -1,3 +1,4 @@
+.platform { fill: none; stroke: #7a4d28; stroke-width: 4; stroke-linecap: round }
 .legs { stroke: var(--ink); stroke-width: 3 }
 .coat, .head { stroke: #fff; stroke-width: 2; stroke-linejoin: round; paint-order: stroke }
 .scarf { fill: none; stroke: var(--brass); stroke-width: 3; stroke-linecap: round }

@@ -2,7 +2,9 @@
 import ../cliff { Ledge, Spot }
 import ../journey
 import ../route { Route }
+import ../slope { Slope }
 import ./geometry { Point, center, ground }
+import ./scenery
 
 pub view Passengers(route: Route, time: F64) {
   for number, ledge in route.puzzle.cliff.ledges.filter(ledge => ledge.has_passenger) key number {
@@ -14,6 +16,7 @@ view Passenger(route: Route, time: F64, ledge: Ledge, number: Int) {
   live leg = route.slopes.find_where(slope => ledge.holds(slope.end()))
   live has_boarded = @leg is some(leg) and time > journey.arrival(route, leg) + 0.2
 
+  if @leg is some(leg) { <Platform slope={route.slopes[leg]}/> }
   if not @has_boarded {
     <g
       class="waiting"
@@ -29,21 +32,35 @@ view Passenger(route: Route, time: F64, ledge: Ledge, number: Int) {
   }
 }
 
-// A passenger stands by the buffer, or until there is one, at the end where it's likely to be.
-fn waiting_place(route: Route, ledge: Ledge) -> Point {
-  is_on_right = match route.slopes.first_where(slope => ledge.holds(slope.end())) {
-    some(slope) => slope.heading == :right
-    none => ledge.from + ledge.to >= cliff.columns
-  }
-
-  end = center(Spot { column: if is_on_right { ledge.to } else { ledge.from }, depth: ledge.depth })
-  Point { x: end.x + (if is_on_right { 27.0 } else { -27.0 }), y: ground(ledge.depth) }
+// The buffer takes up the end of the ledge, so a plank is put out beyond it to stand on.
+view Platform(slope: Slope) {
+  <path
+    class="platform"
+    transform="{center(slope.end()).translation()} scale({slope.heading.step} 1)"
+    d="M30 18 H52 M47 19 L31 28"
+  />
 }
 
+// A passenger stands beyond the buffer, or until there is one, at the end where it's likely to be.
+fn waiting_place(route: Route, ledge: Ledge) -> Point {
+  y = ground(ledge.depth)
+  if route.slopes.first_where(slope => ledge.holds(slope.end())) is some(slope) {
+    return Point { x: center(slope.end()).x + F64(42 * slope.heading.step), y }
+  }
+
+  is_on_right = ledge.from + ledge.to >= cliff.columns
+  end = center(Spot { column: if is_on_right { ledge.to } else { ledge.from }, depth: ledge.depth })
+  Point { x: end.x + (if is_on_right { 27.0 } else { -27.0 }), y }
+}
+
+// They get off at the places nearest to the train that are well to the side of every house.
 fn delivered_place(route: Route, number: Int) -> Point {
   end = route.last().end()
-  x = center(end).x - F64(route.last().heading.step * (26 + 52 * number))
-  Point { x, y: ground(end.depth) + 26.0 }
+  places = List
+    .filled_by(2 * (cliff.columns - 1), i => 26 * (i + 1))
+    .filter(x => scenery.houses.all(((house, _)) => (x - house).abs() >= 32))
+    .sorted_by(x => (x - 52 * end.column).abs())
+  Point { x: F64(places[number]), y: ground(end.depth) + 38.0 }
 }
 
 view Person(number: Int) {
