@@ -85,6 +85,8 @@ The ride and the stamps (play.stet, journey.stet and logbook.stet):
 - When a tab that couldn't save takes in another's save, it has just the stamps of both. It takes the
   other's track wherever that has changed, except in place of unsaved track that's on the screen.
 - A line has each stamp at most once, however often a save lists it.
+- The played cliffs are just the lines from 10 to 999 that have a saved word or a stamp, each once
+  and lowest first.
 - Saved words are laid again in order, up to the first that the rules refuse.
 
 **Where the proofs stop.** They say nothing about a call that panics or never ends, or about what a
@@ -129,6 +131,8 @@ calls none of the game's functions:
 - If a save fails, the page says so, and the tab's next move with room saves its stamps and track. A
   hint, a refused word and sending the train count as moves. If another tab has changed a line's
   track in the meantime, that's kept, unless the first tab has unsaved track for it on the screen.
+- A played cliff is listed by what's saved, without making its puzzle. So one whose saved first word
+  has been edited to break the rules is listed until it's chosen, and then has no track.
 - A damaged save keeps every stamp that can be read, and each track up to its first bad word. If it
   isn't JSON, or has no list of entries, the page says so and starts afresh. The browser then keeps
   the old text under `logbook.unread`.
@@ -148,5 +152,7 @@ It uses Stet's look, icons, dialog, shortcuts and list_keys. It leaves out these
 - toasts, since a refusal should stay beside the words until the next move.
 - tooltips, since pointing at a word is answered on the cliff itself.
 - combobox, since planning needs the whole list in view.
+- extra/data_table, since the played cliffs are buttons in one fixed order, with no columns to sort
+  or select from. They use a loop's `row_height`, so only those in view are drawn.
 - extra/undo, since a route is already its own history.
 - extra/zoomable, since the cliff always fits the window, and the ride moves the camera.

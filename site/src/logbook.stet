@@ -1,6 +1,7 @@
 // What's kept from one visit to the next.
 import json { Json }
-import ./line { Line, LineNumber }
+import ./line { Line, LineNumber, last_number }
+import ./network
 import ./play { Play }
 import ./route { Route }
 import ./stamps { Stamp }
@@ -66,6 +67,28 @@ pub fn Logbook.stamps(self, number: Int) -> List<Stamp> {
 }
 
 fn Logbook.words(self, number: Int) -> List<Text> { @entries.get(number)?.words else [] }
+
+spec fn Logbook.has_played(self, number: Int) -> Bool {
+  @words(number).size > 0 or @stamps(number).size > 0
+}
+
+// The uncharted lines that have a saved word or a stamp, lowest first.
+pub fn Logbook.played_cliffs(self) -> List<LineNumber> {
+  claim every number in result { 10 <= number <= 999 }
+  claim every number: LineNumber { result.has(number) == (number >= 10 and @has_played(number)) }
+  claim every i in 1..result.size { result[i - 1] < result[i] }
+
+  var numbers = List<LineNumber>()
+  for number in network.first_uncharted..=last_number {
+    invariant every other: LineNumber {
+      numbers.has(other) == (10 <= other < number and @has_played(other))
+    }
+
+    if not @words(number).is_empty() or not @stamps(number).is_empty() { numbers.push(number) }
+  }
+
+  numbers
+}
 
 spec fn Logbook.has_all_stamps_of(self, other: Logbook) -> Bool {
   every number: Int {

@@ -26,6 +26,8 @@ pub const charted: List<Listing> = [listing_of(winter_halt())] + Charted.all.map
   cars: row.cars,
 })
 
+pub const first_uncharted = charted.size + 1
+
 fn listing_of(found: Line) -> Listing {
   Listing { number: found.number, name: found.name, sky: found.sky, cars: found.puzzle.cars }
 }
@@ -49,6 +51,9 @@ const recipes = [
   Recipe { cars: 3, valley_depth: 21, words: 24 },
 ]
 
+// This is known without making the line's puzzle, which is too slow to do for a whole list.
+pub fn uncharted_recipe(number: LineNumber) -> Recipe { recipes[(number - 1) % recipes.size] }
+
 const landforms: List<Text> = ["Bluff", "Gorge", "Falls", "Pass", "Ridge", "Heights", "Drop"]
 
 pub fn find(number: LineNumber) -> Line {
@@ -57,7 +62,7 @@ pub fn find(number: LineNumber) -> Line {
     return charted_line(row)
   }
 
-  puzzle = make_puzzle(recipes[(number - 1) % recipes.size], number)
+  puzzle = make_puzzle(uncharted_recipe(number), number)
   name =
     "{puzzle.opening[..1]}{puzzle.opening[1..].lower_ascii()} {landforms[number % landforms.size]}"
   Line { number, name, sky: Sky.all[number / recipes.size % Sky.all.size], puzzle }
@@ -65,8 +70,8 @@ pub fn find(number: LineNumber) -> Line {
 
 pub fn uncharted_numbers(cars: Cars) -> List<LineNumber> {
   var numbers = List<LineNumber>()
-  for number in charted.size + 1..=last_number {
-    if recipes[(number - 1) % recipes.size].cars == cars { numbers.push(number) }
+  for number in first_uncharted..=last_number {
+    if uncharted_recipe(number).cars == cars { numbers.push(number) }
   }
 
   numbers

@@ -38,6 +38,7 @@ fn check_line(number: LineNumber) {
   (puzzle, targets) = (found.puzzle, found.targets())
   descents = solver.descents(found.start())
   expect found.number == number and targets.passengers >= 2
+  if number >= first_uncharted { expect uncharted_recipe(number).cars == puzzle.cars }
   expect Stamp.all.all(stamp => descents.any(descent => targets.awards(stamp, descent)))
 
   // The rules count bytes, and the page draws a plate for each.

@@ -33,7 +33,39 @@ pub view LineMap(on.close) {
         <button on.click={choose_uncharted(cars)}>{cars.with_noun("car", "cars")}</button>
       }
     </div>
+    // This comes last, so that however long it is, it's in the way of no other control.
+    <PlayedCliffs on.choose={choose(value)}/>
   </Poster>
+}
+
+view PlayedCliffs(on.choose: LineNumber) {
+  live numbers = game.log.played_cliffs()
+
+  if not @numbers.is_empty() {
+    <h3>"Played cliffs"</h3>
+    <ul class="played" aria-label="Played cliffs">
+      for number in @numbers row_height 46 {
+        <li><PlayedCliff number={number} on.choose={on.choose(number)}/></li>
+      }
+    </ul>
+  }
+}
+
+view PlayedCliff(number: LineNumber, on.choose) {
+  live cars = network.uncharted_recipe(number).cars
+  live earned = game.log.stamps(number)
+
+  <button
+    class="plain played-cliff"
+    aria-label="Line {number}"
+    aria-description={description(@cars, @earned)}
+    aria-current={number == game.line.number}
+    on.click={on.choose()}
+  >
+    <b>"Line {number}"</b>
+    <small>{@cars.with_noun("car", "cars")}</small>
+    <Seals earned={@earned}/>
+  </button>
 }
 
 view Postcard(listing: Listing, on.choose) {
@@ -42,7 +74,7 @@ view Postcard(listing: Listing, on.choose) {
   <button
     class="plain postcard sky-{listing.sky.name}"
     aria-label={listing.name}
-    aria-description="{listing.cars.with_noun("car", "cars")}, {@earned.size} of 3 stamps"
+    aria-description={description(listing.cars, @earned)}
     aria-current={listing.number == game.line.number}
     on.click={on.choose()}
   >
@@ -58,8 +90,16 @@ view Postcard(listing: Listing, on.choose) {
       </g>
     </svg>
     <b>"{listing.number}. {listing.name}"</b>
-    <span class="seals">
-      for stamp in Stamp.all { <Seal stamp={stamp} is_earned={@earned.has(stamp)}/> }
-    </span>
+    <Seals earned={@earned}/>
   </button>
+}
+
+view Seals(earned: [Stamp]) {
+  <span class="seals">
+    for stamp in Stamp.all { <Seal stamp={stamp} is_earned={earned.has(stamp)}/> }
+  </span>
+}
+
+fn description(cars: Cars, earned: [Stamp]) -> Text {
+  "{cars.with_noun("car", "cars")}, {earned.size} of 3 stamps"
 }

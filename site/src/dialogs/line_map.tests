@@ -1,0 +1,75 @@
+import test_tabs { BrowserTab, css }
+import ../playing { lay, open_muted, ride, track }
+
+with test_tabs
+
+fn open_map_with(entries: [Text]) -> BrowserTab {
+  tab = open_muted()
+  tab.store(:local, "logbook", `{"entries":[` + entries.join(",") + "]}")
+  tab.click("Lines")
+  tab
+}
+
+// Each played cliff's words, and then a mark for each of its three stamps.
+fn played(tab: BrowserTab) -> List<Text> {
+  tab.texts(css(".played-cliff b")).map(name => {
+    row = ".played-cliff[aria-label='{name}']"
+    marks = List.filled_by(tab.count(css("{row} .seal")), i => {
+      if tab.count(css("{row} .seal.inked:nth-child({i + 1})")) == 1 { 'x' } else { '-' }
+    })
+
+    "{name}, {tab.texts(css("{row} small")).join("")}, {marks.map(mark => "{mark}").join("")}"
+  })
+}
+
+test "the map lists the uncharted lines that have track or a stamp, lowest first" {
+  tab = open_muted()
+  lay(tab, "REWARD")
+  tab.click("Lines")
+  expect played(tab).is_empty() and not tab.is_visible("Played cliffs")
+
+  tab.visit("/?line=404")
+  lay(tab, "REDUCED DEVOTES SEMAPHORE ERUPTION NOTICE")
+  ride(tab)
+  tab.click("Start over")
+  tab.visit("/?line=77")
+  lay(tab, "REKINDLES")
+  tab.visit("/?line=999")
+  tab.click("Lines")
+  expect played(tab) == ["Line 77, 2 cars, ---", "Line 404, 2 cars, xx-"]
+  expect tab.is_visible("Played cliffs")
+  expect tab.attribute("Line 404", "aria-description") == "2 cars, 2 of 3 stamps"
+
+  tab.click("Line 77")
+  expect track(tab) == "TURNOVERKINDLES" and tab.address() == "/?line=77"
+  tab.click("Take up")
+  tab.click("Lines")
+  expect played(tab) == ["Line 404, 2 cars, xx-"]
+}
+
+test "a saved number that's no uncharted line's isn't listed" {
+  tab = open_map_with([-1, 0, 9, 10, 1000].map(number => "[{number}," + `{"stamps":["arrived"]}]`))
+  expect played(tab) == ["Line 10, 1 car, x--"]
+}
+
+test "with all 990 listed, few are drawn at once, and the last and the other controls are at hand" {
+  set_time_limit(120s)
+  tab = open_map_with(List.filled_by(990, i => "[{i + 10}," + `{"stamps":["express"]}]`))
+  (width, height) = each((1280, 800), (375, 667))
+  tab.resize(width, height)
+  list = tab.bounding_box(css(".played"))
+  expect tab.count(css(".played-cliff")) < 60 and list.height < F64(height) * 0.6
+  expect not tab.overflows_horizontally(css("dialog"))
+  for control in tab.bounding_boxes(css("dialog :is(button, input):not(.played-cliff)")) {
+    expect control.y + control.height <= list.y
+  }
+
+  // Tab goes on past the rows that were drawn at first.
+  tab.focus("Line 10")
+  for _ in 0..60 { tab.press("tab") }
+  expect tab.is_focused("Line 70")
+
+  tab.scroll_by(css(".played"), 0.0, 100000.0)
+  tab.click("Line 999")
+  expect tab.is_visible("Line 999 · 3 cars")
+}
