@@ -25,7 +25,7 @@ browser keeps your track and stamps.
 It's written in Stet, whose pages are experimental, and it has been tried only in Chromium.
 
     stet run --watch    # serves it at http://127.0.0.1:8080, with Node 22.15 or later
-    stet test           # some of the tests need Chromium
+    stet test           # some of the tests need Chromium, and --scripts needs Python too
     stet prove
     stet release        # writes the site to site/dist
 
@@ -112,6 +112,11 @@ calls none of the game's functions:
 - That a hint is given, aims for a missing stamp, and gets there if you keep following it.
 - The reason that's given for a refusal, and that it tells of a dead end just at one.
 - The outline of a word that's pointed at, which goes back to the word that has the focus.
+- That the map shows the played cliffs with their cars and stamps, and what its box accepts.
+- That passengers stand clear of the buffer stops and the houses, wherever the track goes on all 999
+  lines.
+- That a phone's length marks are as large as the lengths on its words, and that a sign shows when
+  there are more words to scroll to. A script checks the buttons' contrast in screenshots.
 - That the buttons and keys make the right moves, saving, full storage, damaged saves, two tabs,
   the address, and the layout in windows of nine shapes. No test listens to the sounds.
 

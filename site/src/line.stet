@@ -1,3 +1,4 @@
+import unicode
 import ./puzzle { Puzzle }
 import ./route { Route }
 import ./solver
@@ -6,6 +7,21 @@ import ./stamps { Stamp, Targets }
 pub const last_number = 999
 
 pub type LineNumber = Int where 1 <= it <= last_number
+
+// A line's number as someone types it, which is just digits with any spaces around them.
+pub fn parse_number(typed: Str) -> LineNumber? {
+  LineNumber.of(try unicode.trim(typed).parse_digits(10))
+}
+
+test "every line's number can be typed, and no other" {
+  for number in -10..=1100 {
+    expect parse_number(" {number}\u{a0}") == if 1 <= number <= 999 { some(number) } else { none }
+  }
+
+  for typed in ["4.0", "+4", "4 4", "1e2", "4a", " ", "18446744073709551620"] {
+    expect parse_number(typed) is none
+  }
+}
 
 // The light that a line is seen in. The colors are in style.css.
 pub type Sky = frost | noon | canyon | dawn | dusk | night

@@ -24,7 +24,13 @@ svg { width: 100%; height: auto; background: linear-gradient(var(--zenith), var(
 .uncharted { display: flex; flex-wrap: wrap; align-items: center; gap: 0.4rem }
 .uncharted p { flex: 1 1 18rem; margin: 0 }
 
-h3 { margin: 0; font: 700 1.1rem var(--font-heading) }
+.number-box { display: flex; flex-flow: row wrap; align-items: center; gap: 0.4rem; margin: 0.6rem 0 0 }
+.number-box :is(label, p) { flex: 1 1 18rem; margin: 0; font: inherit }
+.number-box p { color: var(--signal-red); font-weight: 700 }
+.entry { display: flex; gap: 0.4rem }
+.entry input { width: 5rem }
+
+h3 { margin: 1rem 0 0; font: 700 1.1rem var(--font-heading) }
 .played { max-height: min(17.5rem, 55dvh); margin: 0.2rem -0.25rem 0; padding: 0.1rem 0.25rem; overflow-y: auto; list-style: none }
 .played li { margin: 0; padding: 0.15rem 0 }
 .played-cliff { display: flex; align-items: center; gap: 0.6rem; width: 100%; padding: 0.25rem 0.7rem }

@@ -33,9 +33,39 @@ pub view LineMap(on.close) {
         <button on.click={choose_uncharted(cars)}>{cars.with_noun("car", "cars")}</button>
       }
     </div>
+    <NumberBox on.choose={choose(value)}/>
     // This comes last, so that however long it is, it's in the way of no other control.
     <PlayedCliffs on.choose={choose(value)}/>
   </Poster>
+}
+
+view NumberBox(on.choose: LineNumber) {
+  var typed = ""
+  var is_refused = false
+
+  fn submit() {
+    if line.parse_number(@typed) is some(number) { on.choose(number) } else { @is_refused = true }
+  }
+
+  <form class="number-box" on.submit={submit()}>
+    // The refusal takes the label's place, so that the box stays still.
+    <label for="line-number" class.sr-only={@is_refused}>"Or open a line by its number"</label>
+    if @is_refused {
+      <p id="line-numbers" role="alert">"Lines run from 1 to {last_number}."</p>
+    }
+    <div class="entry">
+      <input
+        id="line-number"
+        inputmode="numeric"
+        autocomplete="off"
+        aria-invalid={@is_refused}
+        aria-describedby={if @is_refused { some("line-numbers") } else { none }}
+        value={edit @typed}
+        on.input={@is_refused = false}
+      />
+      <button>"Open"</button>
+    </div>
+  </form>
 }
 
 view PlayedCliffs(on.choose: LineNumber) {

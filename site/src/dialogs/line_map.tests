@@ -1,5 +1,5 @@
 import test_tabs { BrowserTab, css }
-import ../playing { lay, open_muted, ride, track }
+import ../playing { lay, message, open_muted, ride, track }
 
 with test_tabs
 
@@ -72,4 +72,51 @@ test "with all 990 listed, few are drawn at once, and the last and the other con
   tab.scroll_by(css(".played"), 0.0, 100000.0)
   tab.click("Line 999")
   expect tab.is_visible("Line 999 · 3 cars")
+}
+
+const number_box = "Or open a line by its number"
+const numbers_there_are = "Lines run from 1 to 999."
+
+fn enter_number(tab: BrowserTab, typed: Str, by_button: Bool) {
+  tab.type(number_box, typed)
+  if by_button { tab.click("Open") } else { tab.press_in(number_box, "enter") }
+}
+
+test "the box opens a line by its number, and answers anything else with the numbers there are" {
+  (tab, by_button) = (open_muted(), each(false, true))
+  lay(tab, "REWARD")
+  tab.click("Lines")
+  expect not tab.is_visible(numbers_there_are)
+  for typed in ["0", "1000", "4.5", "abc", ""] {
+    enter_number(tab, typed, by_button)
+    expect tab.is_visible("Choose a line") and tab.is_visible(numbers_there_are)
+    expect tab.address() == "/?line=1"
+  }
+
+  enter_number(tab, " 404 ", by_button)
+  expect tab.texts(css("h2")) == ["Debater Heights"] and tab.address() == "/?line=404"
+  expect track(tab) == "DEBATER" and not tab.is_visible("Dismiss")
+}
+
+test "keys that are pressed in the box don't reach the game" {
+  tab = open_muted()
+  lay(tab, "REWARD")
+  before = message(tab)
+  tab.click("Lines")
+  tab.type(number_box, "4")
+  for key in "backspace backspace left right h enter".words() { tab.press_in(number_box, key) }
+  expect tab.is_focused(number_box)
+  tab.press("escape")
+  expect track(tab) == "WINTERWARD" and message(tab) == before
+}
+
+test "Enter in the box lays no word, even if it's held and a word had the focus before" {
+  tab = open_muted()
+  tab.press("right")
+  tab.fire_event("Lines", "click")
+  tab.type(number_box, "1")
+  tab.key_down("enter")
+  for _ in 0..3 { tab.key_repeat("enter") }
+  tab.key_up("enter")
+  expect track(tab) == "WINTER" and not tab.is_visible("Choose a line")
 }
