@@ -82,8 +82,9 @@ The ride and the stamps (play.stet, journey.stet and logbook.stet):
   Express just if no way down is shorter, and All aboard just if it stopped for every passenger.
 - Neither saving track nor giving a stamp takes a stamp out of the logbook, or changes another
   line's track.
-- When a tab that couldn't save takes in another's save, it has just the stamps of both. It takes the
-  other's track wherever that has changed, except in place of unsaved track that's on the screen.
+- Merging another tab's save into one that failed gives just the stamps of both. For each line in
+  that save, it takes the track if that has changed, except in place of unsaved track on the screen.
+  That the page merges and saves when it should is only tested.
 - A line has each stamp at most once, however often a save lists it.
 - The played cliffs are just the lines from 10 to 999 that have a saved word or a stamp, each once
   and lowest first.
@@ -115,8 +116,8 @@ calls none of the game's functions:
 - That the map shows the played cliffs with their cars and stamps, and what its box accepts.
 - That passengers stand clear of the buffer stops and the houses, wherever the track goes on all 999
   lines.
-- That a phone's length marks are as large as the lengths on its words, and that a sign shows when
-  there are more words to scroll to. A script checks the buttons' contrast in screenshots.
+- That at 375 by 667 the length marks are as large as the lengths on the words, and that a sign
+  shows when the panel has more words to scroll to. A script checks buttons' contrast in screenshots.
 - That the buttons and keys make the right moves, saving, full storage, damaged saves, two tabs,
   the address, and the layout in windows of nine shapes. No test listens to the sounds.
 
