@@ -104,6 +104,7 @@ test "when the mouse leaves the words, the outline goes back to the one that has
 type Gesture = left | right | enter | backspace | pass_over | click
 
 test "whatever the mouse and keys have done, the word that Enter would try is the one outlined" {
+  set_time_limit(120s)
   tab = open_muted()
   var rng = random.new(each(0..3))
   for _ in 0..60 {

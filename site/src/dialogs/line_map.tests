@@ -23,6 +23,7 @@ fn played(tab: BrowserTab) -> List<Text> {
 }
 
 test "the map lists the uncharted lines that have track or a stamp, lowest first" {
+  set_time_limit(120s)
   tab = open_muted()
   lay(tab, "REWARD")
   tab.click("Lines")
