@@ -15,12 +15,15 @@ have to leave on a word that begins RE:
 Pick a gold word from the list. Its length decides how far it runs, and the numbers on the cliff
 show which lengths reach a ledge. Point at a word to see where it would lie, and which words' letters
 would follow it. **Take up** undoes a word, and **Hint** names the next. When the track reaches the
-valley, **Send the train**. The keys are ←, →, Enter, Backspace and H.
+valley, **Send the train**. The keys are ←, →, Enter, Backspace, H and S.
 
 Each line has three stamps: for arriving, for using the fewest words, and for stopping for every
 passenger. Nine lines are on the map, with trains of one to three cars, and 990 more are made from
-their numbers. The page's address, such as `?line=404`, shares the one that you're on. Your
-browser keeps your track and stamps.
+their numbers. Lines 1000 to 1099 have yards, where the train can gain or lose a car. The page's
+address, such as `?line=404`, shares the one that you're on. Your browser keeps your track and stamps.
+
+A word begins with **exactly** as many reversed letters as the train has cars. RETURN has three of
+WINTER's, so for two cars it isn't gold, and is refused. Lines 1 to 999 list no such pair.
 
 It's written in Stet, whose pages are experimental, and it has been tried only in Chromium.
 
@@ -28,6 +31,41 @@ It's written in Stet, whose pages are experimental, and it has been tried only i
     stet test           # some of the tests need Chromium, and --scripts needs Python too
     stet prove
     stet release        # writes the site to site/dist
+
+## Yards
+
+A yard is a ledge with a siding, which holds a spare car or is empty. While the track ends at one,
+there's a lever, which S works too. It's **Couple the car** where there's a spare, and otherwise
+**Leave a car**. Three cars can't couple and one can't leave a car, so then it's disabled and says
+why. It goes off whenever the track changes or a line opens.
+
+A word that's laid with the lever on is a *shunt*. The train backs out with the cars that it came
+with, so the word begins level on that many reversed letters, and it ends level for the new length.
+It needs as many letters as both lengths together, and ground under every car at its end. Here two
+cars finish SHUNTER, and couple a third on REPORTER:
+
+      S H
+          U
+            N
+              T
+                E R
+              P
+            O
+          R
+    R E T
+
+- The train keeps its new length until another shunt. Take up undoes a word and its shunt together.
+- The length marks, outlines, underlined endings and refusals follow the lever. The heading gives the
+  cars at the track's end.
+- A yard is a dead end only if no word can leave it with the lever either way. If words can leave
+  only with it the other way, the page says so.
+- Express counts words, with or without shunts. A hint whose word leaves a yard says whether to shunt.
+- On the ride, the car goes between the train and the siding. No passenger is left in it.
+- Shunts are saved with the track, and shared between tabs. A saved shunt that the rules refuse ends
+  the track there.
+
+Line 1000, Shunter's Drop, is on the map, and lines 1001 to 1099 are made from their numbers. Each has
+at least two yards, All aboard takes a shunt, and the ways down don't all end with the same cars.
 
 ## What the owner has decided
 
@@ -38,11 +76,12 @@ It's written in Stet, whose pages are experimental, and it has been tried only i
 
 ## The map
 
-Under the nine postcards, it lists each uncharted line that has a word of your track or a stamp,
-lowest number first, with its cars and its three stamps. A line that you only looked at isn't
-listed, and nor is a saved number that's no line's. With none, there's no heading.
+Under the ten postcards are buttons for a random uncharted line, with one, two or three cars or with
+yards. Then it lists each uncharted line that has a word of your track or a stamp, lowest number
+first, with its starting cars, the word "yards" if it has any, and its three stamps. A line that you
+only looked at isn't listed, and nor is a saved number that's no line's. With none, there's no heading.
 
-Its box opens a line by number, on Enter or by its button. That takes a whole number from 1 to 999,
+Its box opens a line by number, on Enter or by its button. That takes a whole number from 1 to 1099,
 with any spaces around it. Anything else leaves the map open, and says which numbers there are. Keys
 that are pressed in the box never change the track.
 
@@ -123,9 +162,6 @@ calls none of the game's functions:
 
 ## Where the brief was open
 
-- **"Exactly as many letters."** RETURN begins with three of WINTER's letters reversed. The rules
-  would let two cars take it, sharing just RE. But no line lists such a pair, which is tested on all
-  of them, so the stricter reading holds too.
 - **A dead end** includes a ledge where some words have the right letters but none fits the cliff.
   A route that's doomed but can still go on gets no warning, though a hint will say to go back.
 - The engine counts as a car. The opening word is laid for you, and doesn't count toward a stamp.
