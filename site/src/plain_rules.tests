@@ -63,12 +63,13 @@ pub fn Place.next_letters(self, puzzle: Puzzle) -> Text {
   letters
 }
 
-// The unused words that begin with the right letters, whether or not they fit.
+// The unused words that begin with the right letters and not the next too, whether or not they fit.
 pub fn Place.matches(self, puzzle: Puzzle) -> List<Text> {
   letters = @next_letters(puzzle)
-  puzzle.words.filter(
-    word => word.starts_with(letters) and word != puzzle.opening and not @words.has(word)
-  )
+  last = @words.last() else puzzle.opening
+  puzzle.words
+    .filter(word => word.starts_with(letters) and word != puzzle.opening and not @words.has(word))
+    .filter(word => word.bytes.get(letters.size) != last[last.size - 1 - letters.size])
 }
 
 pub fn Place.ways_out(self, puzzle: Puzzle) -> List<Text> {

@@ -5,7 +5,7 @@ import ./puzzle { Puzzle }
 import ./slope { Cars, Obstacle, Slope }
 import ./spelling
 
-pub type Refusal = arrived | unlisted | used | wrong_letters | blocked(Obstacle)
+pub type Refusal = arrived | unlisted | used | wrong_letters | too_many_letters | blocked(Obstacle)
 
 pub type Route { pub readonly puzzle: Puzzle, pub readonly slopes: List<Slope> }
   claim @slopes.size >= 1
@@ -13,7 +13,7 @@ pub type Route { pub readonly puzzle: Puzzle, pub readonly slopes: List<Slope> }
   claim every slope in @slopes { slope.is_sound(@puzzle.cliff, @puzzle.cars) }
   claim every slope in @slopes { is_unbroken(slope) and ends_level(slope, @puzzle.cars) }
   claim every slope in @slopes { slope.word.size <= cliff.columns }
-  // Each word starts with as many reversed letters as the train has cars.
+  // Each word starts with exactly as many reversed letters as the train has cars.
   claim every i in 1..@slopes.size { backs_out_of(@slopes[i], @slopes[i - 1], @puzzle.cars) }
   // The track begins with the puzzle's opening, and each later word runs on from the one before.
   claim opens(@slopes[0], @puzzle)
@@ -49,14 +49,20 @@ spec fn ends_level(slope: Slope, cars: Cars) -> Bool {
   }
 }
 
+// The word begins with a reversed letter for each car, and the letter after those doesn't match.
+spec fn reverses_exactly(word: Str, previous: Str, cars: Cars) -> Bool {
+  word.size >= cars
+    and previous.size >= cars
+    and every car in 0..cars { word[car] == previous[previous.size - 1 - car] }
+    and (word.size == cars
+      or previous.size == cars
+      or word[cars] != previous[previous.size - 1 - cars])
+}
+
 // The letters that the train stopped on begin the next word, in the same spots, the other way.
 spec fn backs_out_of(next: Slope, previous: Slope, cars: Cars) -> Bool {
   next.heading != previous.heading
-    and next.word.size >= cars
-    and previous.word.size >= cars
-    and every car in 0..cars {
-      next.word[car] == previous.word[previous.word.size - 1 - car]
-    }
+    and reverses_exactly(next.word, previous.word, cars)
     and every car in 0..cars {
       next.spots[car] == previous.spots[previous.word.size - 1 - car]
     }
@@ -128,8 +134,7 @@ pub fn Route.survey(self, word: Str) -> Slope {
 spec fn Route.can_spell(self, word: Str) -> Bool {
   @puzzle.words.has(word)
     and every slope in @slopes { slope.word != word }
-    and word.size >= @puzzle.cars
-    and every car in 0..@puzzle.cars { word[car] == @last().word[@last().word.size - 1 - car] }
+    and reverses_exactly(word, @last().word, @puzzle.cars)
 }
 
 pub spec fn Route.has_room_for(self, next: Slope) -> Bool {
@@ -153,6 +158,7 @@ pub fn Route.refusal(self, word: Str) -> Refusal? {
   if not @puzzle.words.has(word) { return :unlisted }
   if @has_used(word) { return :used }
   if not spelling.follows(word, @last().word, @puzzle.cars) { return :wrong_letters }
+  if spelling.follows(word, @last().word, @puzzle.cars + 1) { return :too_many_letters }
   prove @can_spell(word)
 
   surveyed = @survey(word)

@@ -44,3 +44,9 @@ test "a word that's taken up can be laid again, and the opening stays" {
 }
 
 expect Route.begin(Puzzle { ..sample_puzzle(), summit_column: 3 }) is none
+
+test "a word that would fit is refused if it begins with more reversed letters than there are cars" {
+  var route =
+    Route.begin(Puzzle { ..sample_puzzle(), words: ["RETURN"] }) else panic("it should fit")
+  expect route.refusal("RETURN") == :too_many_letters and route.is_dead_end()
+}

@@ -17,6 +17,16 @@ pub fn follows(word: Str, previous: Str, cars: Int) -> Bool {
     and every i in 0..cars { word[i] == previous[previous.size - 1 - i] }
 }
 
+// The rule itself: one reversed letter for each car, and no more.
+pub fn follows_exactly(word: Str, previous: Str, cars: Int) -> Bool {
+  follows(word, previous, cars) and not follows(word, previous, cars + 1)
+}
+
+// How many of the previous word's letters this one begins with, in reverse.
+pub fn overlap(word: Str, previous: Str) -> Int {
+  word.bytes.common_prefix(previous.bytes.reversed()).size
+}
+
 expect reversed_ending("WINTER", 1) == "R"
 expect reversed_ending("WINTER", 2) == "RE"
 expect reversed_ending("WINTER", 3) == "RET"
@@ -24,3 +34,8 @@ expect follows("RAVEN", "WINTER", 1) and not follows("RAVEN", "WINTER", 2)
 expect follows("REWARD", "WINTER", 2) and not follows("REWARD", "WINTER", 3)
 expect not follows("ERRAND", "WINTER", 2)
 expect not follows("R", "WINTER", 2)
+
+expect follows_exactly("RETURN", "WINTER", 3)
+  and not follows_exactly("RETURN", "WINTER", each(1, 2))
+
+expect overlap("RETURN", "WINTER") == 3 and overlap("YACHT", "WINTER") == 0

@@ -28,11 +28,11 @@ view MoreWords(side: Side) {
 view Word(word: Str) {
   live cars = game.route.puzzle.cars
   live is_used = game.route.has_used(word)
-  live is_next = not @is_used and spelling.follows(word, game.route.last().word, @cars)
+  live is_next = not @is_used and spelling.follows_exactly(word, game.route.last().word, @cars)
   live would_follow = game.considered is some(other)
     and other != word
     and not @is_used
-    and spelling.follows(word, other, @cars)
+    and spelling.follows_exactly(word, other, @cars)
 
   <button
     class="plain word"

@@ -1,15 +1,17 @@
 // What the signal box tells the player.
 import ../hints { Hint }
 import ../route { Refusal, Route }
+import ../spelling
 
 pub fn situation(route: Route) -> Text {
-  letters = route.next_letters()
+  letters = beginning(route)
   if route.has_arrived() {
     return "The track reaches the valley, and the line is clear!"
   }
 
   if route.is_dead_end() {
-    has_match = route.puzzle.words.any(word => route.refusal(word) is some(:blocked(_)))
+    has_match =
+      route.puzzle.words.any(word => route.refusal(word) is some(:too_many_letters | :blocked(_)))
     why = if has_match { "that begins {letters} can reach a ledge" } else { "begins {letters}" }
     return "Dead end! No unused word {why}. Take up some track, and try another way."
   }
@@ -19,6 +21,16 @@ pub fn situation(route: Route) -> Text {
   }
 
   "Pick a word that begins {letters} and stops on a ledge, or on the valley floor."
+}
+
+// How the next word has to begin, and how it mustn't, if an unused word does begin that way.
+fn beginning(route: Route) -> Text {
+  if not route.puzzle.words.any(word => route.refusal(word) is some(:too_many_letters)) {
+    return route.next_letters()
+  }
+
+  too_many = spelling.reversed_ending(route.last().word, route.puzzle.cars + 1)
+  "{route.next_letters()} (but not {too_many})"
 }
 
 pub fn refusal(word: Str, why: Refusal, route: Route) -> Text {
@@ -32,6 +44,7 @@ fn reason(word: Str, why: Refusal, route: Route) -> Text {
     :unlisted => "{word} isn't on this line's list."
     :used => "{word} is in the track already. Each word can be laid once."
     :wrong_letters => "{word} doesn't begin {route.next_letters()}, which is the end of {route.last().word} read backward."
+    :too_many_letters => "{word} begins with {spelling.overlap(word, route.last().word)} of {route.last().word}'s letters reversed, and the train has just {route.puzzle.cars.with_noun("car", "cars")}."
     :blocked(:too_short) => "{word} is too short for the train to clear the switch."
     :blocked(:edge(_)) => "{word} would run off the side of the cliff."
     :blocked(:rock(spot)) if spot.depth > route.puzzle.cliff.valley_depth =>

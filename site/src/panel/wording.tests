@@ -1,7 +1,8 @@
 import ../cliff { Spot }
 import ../network
 import ../plain_rules
-import ../sample { sample_route }
+import ../puzzle { Puzzle }
+import ../sample { sample_puzzle, sample_route }
 
 test "the valley floor, a crag and the cliff's side are told apart" {
   (route, under_floor, on_floor) =
@@ -28,4 +29,16 @@ test "every refusal names its word, and tells of a dead end just where there is 
       expect said.lower_ascii().contains("take up") == is_dead_end
     }
   }
+}
+
+test "a word with too many reversed letters is told why, and the prompt doesn't ask for it" {
+  alone = Route.begin(Puzzle { ..sample_puzzle(), words: ["RETURN"] }) else panic("it should fit")
+  expect situation(alone)
+    .starts_with("Dead end! No unused word that begins RE (but not RET) can reach a ledge.")
+
+  route = Route.begin(Puzzle { ..sample_puzzle(), words: ["RETURN", "REWARD"] })
+    else panic("it should fit")
+  expect situation(route).contains("Pick a word that begins RE (but not RET) and stops")
+  expect refusal("RETURN", :too_many_letters, route)
+    == "RETURN begins with 3 of WINTER's letters reversed, and the train has just 2 cars."
 }
