@@ -114,7 +114,7 @@ pub fn lay(word: Str) {
     return
   }
 
-  sound.hammer_in(word.size - @line.puzzle.cars)
+  sound.hammer_in(word.size - @route.last().start_cars)
   track_changed()
 }
 

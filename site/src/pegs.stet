@@ -11,7 +11,7 @@ spec fn Peg.is_truthful(self, route: Route) -> Bool {
   not @has_ledge or any next: Slope {
     route.has_room_for(next)
       and next.word.size == @length
-      and next.spots[@length - route.puzzle.cars] == @spot
+      and next.spots[@length - route.cars()] == @spot
   }
 }
 
@@ -30,7 +30,7 @@ pub fn ahead_of(route: Route) -> List<Peg> {
 
   longest = route.puzzle.words.map(word => word.size).max() else 0
   var found = List<Peg>()
-  for length in 2 * route.puzzle.cars..longest + 1 {
+  for length in 2 * route.cars()..longest + 1 {
     invariant every next: Slope {
       if route.has_room_for(next) and next.word.size < length { marks(found, next.word.size) }
     }
@@ -49,13 +49,13 @@ fn peg_for(route: Route, length: Int) -> Peg? {
     }
   }
 
-  cars = route.puzzle.cars
+  cars = route.cars()
   blank = route.survey("-".repeat(length))
   prove every next: Slope {
     if route.has_room_for(next) and next.word.size == length { next.spots == blank.spots }
   }
 
-  obstacle = blank.obstacle(route.puzzle.cliff, cars)
+  obstacle = blank.obstacle(route.puzzle.cliff)
   if obstacle is not none and obstacle is not some(:no_ledge(_)) { return none }
   Peg { length, spot: blank.spots[length - cars], has_ledge: obstacle is none }
 }

@@ -6,7 +6,7 @@ pub data Puzzle { cars: Cars, summit_column: Int, opening: Text, words: List<Tex
 
 pub fn Puzzle.opening_slope(self) -> Slope {
   claim result.word == @opening
-  claim result.runs_from(Spot { column: @summit_column, depth: 0 }, :right, @cars)
+  claim result.runs_from(Spot { column: @summit_column, depth: 0 }, :right, @cars, @cars)
 
-  Slope(@opening, Spot { column: @summit_column, depth: 0 }, :right, @cars)
+  Slope(@opening, Spot { column: @summit_column, depth: 0 }, :right, @cars, @cars)
 }

@@ -10,15 +10,15 @@ pub type Refusal = arrived | unlisted | used | wrong_letters | too_many_letters 
 pub type Route { pub readonly puzzle: Puzzle, pub readonly slopes: List<Slope> }
   claim @slopes.size >= 1
   // Track never crosses rock, and the train only reverses with a ledge under every car.
-  claim every slope in @slopes { slope.is_sound(@puzzle.cliff, @puzzle.cars) }
-  claim every slope in @slopes { is_unbroken(slope) and ends_level(slope, @puzzle.cars) }
+  claim every slope in @slopes { slope.is_sound(@puzzle.cliff) }
+  claim every slope in @slopes { is_unbroken(slope) and ends_level(slope) }
   claim every slope in @slopes { slope.word.size <= cliff.columns }
   // Each word starts with exactly as many reversed letters as the train has cars.
-  claim every i in 1..@slopes.size { backs_out_of(@slopes[i], @slopes[i - 1], @puzzle.cars) }
+  claim every i in 1..@slopes.size { backs_out_of(@slopes[i], @slopes[i - 1]) }
   // The track begins with the puzzle's opening, and each later word runs on from the one before.
   claim opens(@slopes[0], @puzzle)
   claim every i in 1..@slopes.size {
-    @slopes[i].runs_from(@slopes[i - 1].end(), @slopes[i].heading, @puzzle.cars)
+    @slopes[i].runs_from(@slopes[i - 1].end(), @slopes[i].heading, @puzzle.cars, @puzzle.cars)
   }
   // Every word takes the train lower, so it never stops on the same ledge twice.
   claim every i in 0..@slopes.size {
@@ -32,7 +32,12 @@ pub type Route { pub readonly puzzle: Puzzle, pub readonly slopes: List<Slope> }
 
 spec fn opens(slope: Slope, puzzle: Puzzle) -> Bool {
   slope.word == puzzle.opening
-    and slope.runs_from(Spot { column: puzzle.summit_column, depth: 0 }, :right, puzzle.cars)
+    and slope.runs_from(
+      Spot { column: puzzle.summit_column, depth: 0 },
+      :right,
+      puzzle.cars,
+      puzzle.cars,
+    )
 }
 
 // Track has no gaps by which to jump over a rock, and never climbs.
@@ -43,9 +48,9 @@ spec fn is_unbroken(slope: Slope) -> Bool {
   }
 }
 
-spec fn ends_level(slope: Slope, cars: Cars) -> Bool {
+spec fn ends_level(slope: Slope) -> Bool {
   every i, spot in slope.spots {
-    i < slope.spots.size - cars or spot.depth == slope.end().depth
+    i < slope.spots.size - slope.end_cars or spot.depth == slope.end().depth
   }
 }
 
@@ -60,23 +65,24 @@ spec fn reverses_exactly(word: Str, previous: Str, cars: Cars) -> Bool {
 }
 
 // The letters that the train stopped on begin the next word, in the same spots, the other way.
-spec fn backs_out_of(next: Slope, previous: Slope, cars: Cars) -> Bool {
+spec fn backs_out_of(next: Slope, previous: Slope) -> Bool {
   next.heading != previous.heading
-    and reverses_exactly(next.word, previous.word, cars)
-    and every car in 0..cars {
+    and next.start_cars == previous.end_cars
+    and reverses_exactly(next.word, previous.word, previous.end_cars)
+    and every car in 0..previous.end_cars {
       next.spots[car] == previous.spots[previous.word.size - 1 - car]
     }
 }
 
 // This is none if the opening word doesn't fit its own cliff.
 pub fn Route.begin(puzzle: Puzzle) -> Route? {
-  claim (result is not none) == puzzle.opening_slope().is_sound(puzzle.cliff, puzzle.cars)
+  claim (result is not none) == puzzle.opening_slope().is_sound(puzzle.cliff)
   claim if result is some(route) {
     identical(route.puzzle, puzzle) and route.slopes.size == 1 and opens(route.slopes[0], puzzle)
   }
 
   opening = puzzle.opening_slope()
-  if opening.obstacle(puzzle.cliff, puzzle.cars) is not none { return none }
+  if opening.obstacle(puzzle.cliff) is not none { return none }
   Route { puzzle, slopes: [opening] }
 }
 
@@ -85,6 +91,9 @@ pub fn Route.last(self) -> read Slope {
 
   @slopes[@slopes.size - 1]
 }
+
+// The train's length at the end of the track.
+pub fn Route.cars(self) -> Cars { @last().end_cars }
 
 pub fn Route.has_arrived(self) -> Bool {
   claim result == any slope in @slopes { slope.end().depth >= @puzzle.cliff.valley_depth }
@@ -107,8 +116,8 @@ pub fn Route.next_letters(self) -> Text {
   spec ending = @last().word
   spec is_ascii = every letter in ending.bytes { letter < 128 }
   claim if is_ascii {
-    result.size == @puzzle.cars
-      and every car in 0..@puzzle.cars { result[car] == ending[ending.size - 1 - car] }
+    result.size == @cars()
+      and every car in 0..@cars() { result[car] == ending[ending.size - 1 - car] }
   }
 
   // The prompt never steers anyone away from a word that would be accepted.
@@ -118,15 +127,15 @@ pub fn Route.next_letters(self) -> Text {
     }
   }
 
-  spelling.reversed_ending(@last().word, @puzzle.cars)
+  spelling.reversed_ending(@last().word, @cars())
 }
 
 // Where this word would lie if it were laid next, whether or not it may be.
 pub fn Route.survey(self, word: Str) -> Slope {
   claim result.word == word and result.heading != @last().heading
-  claim result.runs_from(@last().end(), result.heading, @puzzle.cars)
+  claim result.runs_from(@last().end(), result.heading, @cars(), @cars())
 
-  @last().then(word, @puzzle.cars)
+  @last().then(word, @cars())
 }
 
 // These four say when a word can leave the end of the track. They're written without the code that
@@ -134,13 +143,13 @@ pub fn Route.survey(self, word: Str) -> Slope {
 spec fn Route.can_spell(self, word: Str) -> Bool {
   @puzzle.words.has(word)
     and every slope in @slopes { slope.word != word }
-    and reverses_exactly(word, @last().word, @puzzle.cars)
+    and reverses_exactly(word, @last().word, @cars())
 }
 
 pub spec fn Route.has_room_for(self, next: Slope) -> Bool {
   next.heading != @last().heading
-    and next.runs_from(@last().end(), next.heading, @puzzle.cars)
-    and next.is_sound(@puzzle.cliff, @puzzle.cars)
+    and next.runs_from(@last().end(), next.heading, @cars(), @cars())
+    and next.is_sound(@puzzle.cliff)
 }
 
 pub spec fn Route.can_add(self, next: Slope) -> Bool {
@@ -157,19 +166,19 @@ pub fn Route.refusal(self, word: Str) -> Refusal? {
   if @has_arrived() { return :arrived }
   if not @puzzle.words.has(word) { return :unlisted }
   if @has_used(word) { return :used }
-  if not spelling.follows(word, @last().word, @puzzle.cars) { return :wrong_letters }
-  if spelling.follows(word, @last().word, @puzzle.cars + 1) { return :too_many_letters }
+  if not spelling.follows(word, @last().word, @cars()) { return :wrong_letters }
+  if spelling.follows(word, @last().word, @cars() + 1) { return :too_many_letters }
   prove @can_spell(word)
 
   surveyed = @survey(word)
   prove every next: Slope {
     if next.word == word and @can_add(next) { next == surveyed }
   } by {
-    slope.has_one_place(next, surveyed, @last().end(), @puzzle.cars)
+    slope.has_one_place(next, surveyed, @last().end())
   }
 
-  prove @can_add(surveyed) == surveyed.is_sound(@puzzle.cliff, @puzzle.cars)
-  :blocked(try surveyed.obstacle(@puzzle.cliff, @puzzle.cars))
+  prove @can_add(surveyed) == surveyed.is_sound(@puzzle.cliff)
+  :blocked(try surveyed.obstacle(@puzzle.cliff))
 }
 
 pub fn Route.lay(edit self, word: Str) {

@@ -109,12 +109,7 @@ fn with_word(route: Route, word: Str) -> Route {
       other.slopes[route.slopes.size] == longer.last()
     }
   } by {
-    slope.has_one_place(
-      other.slopes[route.slopes.size],
-      longer.last(),
-      route.last().end(),
-      route.puzzle.cars,
-    )
+    slope.has_one_place(other.slopes[route.slopes.size], longer.last(), route.last().end())
   }
 
   longer

@@ -29,7 +29,7 @@ pub fn Draft.add(edit self, slope: Slope) {
 
 // Adds a word and a rock in its way, if there's room for one. A ledge behind makes it tempting.
 pub fn Draft.add_blocked(edit self, slope: Slope) {
-  incline = slope.spots[@cars..slope.word.size - @cars + 1]
+  incline = slope.spots[slope.start_cars..slope.word.size - slope.end_cars + 1]
   rock = incline.first_where(spot => @has_room_for_rock(spot)) else return
   @words.push(slope.word)
   @cliff.rocks.push(rock)
@@ -42,7 +42,7 @@ fn Draft.add_ledge_under(edit self, slope: Slope) {
 }
 
 fn Draft.ledge_under(self, slope: Slope) -> Ledge {
-  (inner, outer) = (slope.spots[slope.word.size - @cars].column, slope.end().column)
+  (inner, outer) = (slope.spots[slope.word.size - slope.end_cars].column, slope.end().column)
   Ledge { depth: slope.end().depth, from: min(inner, outer), to: max(inner, outer) }
 }
 

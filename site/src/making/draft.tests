@@ -2,7 +2,7 @@ import ../route { Route }
 
 fn winter_draft() -> Draft {
   var draft = Draft { cars: 2, cliff: Cliff { valley_depth: 20, ledges: [], rocks: [] } }
-  draft.add(Slope("WINTER", Spot { column: 4, depth: 0 }, :right, 2))
+  draft.add(Slope("WINTER", Spot { column: 4, depth: 0 }, :right, 2, 2))
   draft
 }
 
@@ -16,7 +16,7 @@ test "a branch gets a ledge, so the rules let it be laid" (seed: u32) {
 
 test "a blocked word has a ledge to aim for, and a rock in its way" {
   var draft = winter_draft()
-  draft.add_blocked(Slope("RESERVOIR", Spot { column: 9, depth: 3 }, :left, 2))
+  draft.add_blocked(Slope("RESERVOIR", Spot { column: 9, depth: 3 }, :left, 2, 2))
   expect draft.cliff.ledges.last() == Ledge { depth: 9, from: 1, to: 2 }
   expect draft.cliff.rocks == [Spot { column: 6, depth: 5 }]
 }

@@ -37,7 +37,7 @@ fn open_draft(recipe: Recipe, dictionary: Dictionary, edit rng: Rng) -> Draft? {
   summit = Spot { column: rng.between(1, cliff.columns - word.size), depth: 0 }
   bare = Cliff { valley_depth: recipe.valley_depth, ledges: [], rocks: [] }
   var draft = Draft { cars: recipe.cars, cliff: bare }
-  draft.add(Slope(word, summit, :right, recipe.cars))
+  draft.add(Slope(word, summit, :right, recipe.cars, recipe.cars))
   draft
 }
 

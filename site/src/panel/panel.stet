@@ -11,7 +11,7 @@ pub view Panel() {
   <div class="panel" tabindex="-1">
     <hgroup>
       <h2>{game.line.name}</h2>
-      <p>"Line {game.line.number} · {game.line.puzzle.cars.with_noun("car", "cars")}"</p>
+      <p>"Line {game.line.number} · {game.route.cars().with_noun("car", "cars")}"</p>
     </hgroup>
     if game.phase == :finished {
       <Ticket/>

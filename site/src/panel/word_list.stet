@@ -26,7 +26,7 @@ view MoreWords(side: Side) {
 }
 
 view Word(word: Str) {
-  live cars = game.route.puzzle.cars
+  live cars = game.route.cars()
   live is_used = game.route.has_used(word)
   live is_next = not @is_used and spelling.follows_exactly(word, game.route.last().word, @cars)
   live would_follow = game.considered is some(other)

@@ -29,7 +29,7 @@ fn beginning(route: Route) -> Text {
     return route.next_letters()
   }
 
-  too_many = spelling.reversed_ending(route.last().word, route.puzzle.cars + 1)
+  too_many = spelling.reversed_ending(route.last().word, route.cars() + 1)
   "{route.next_letters()} (but not {too_many})"
 }
 
@@ -44,7 +44,7 @@ fn reason(word: Str, why: Refusal, route: Route) -> Text {
     :unlisted => "{word} isn't on this line's list."
     :used => "{word} is in the track already. Each word can be laid once."
     :wrong_letters => "{word} doesn't begin {route.next_letters()}, which is the end of {route.last().word} read backward."
-    :too_many_letters => "{word} begins with {spelling.overlap(word, route.last().word)} of {route.last().word}'s letters reversed, and the train has just {route.puzzle.cars.with_noun("car", "cars")}."
+    :too_many_letters => "{word} begins with {spelling.overlap(word, route.last().word)} of {route.last().word}'s letters reversed, and the train has just {route.cars().with_noun("car", "cars")}."
     :blocked(:too_short) => "{word} is too short for the train to clear the switch."
     :blocked(:edge(_)) => "{word} would run off the side of the cliff."
     :blocked(:rock(spot)) if spot.depth > route.puzzle.cliff.valley_depth =>

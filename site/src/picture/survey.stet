@@ -6,7 +6,7 @@ import ./geometry { center, path_through }
 
 pub view Pegs(route: Route) {
   marks = pegs.ahead_of(route)
-  switch = route.last().spots[route.last().word.size - route.puzzle.cars]
+  switch = route.last().spots[route.last().word.size - route.cars()]
 
   <path class="chalk" d={path_through([center(switch)] + marks.map(peg => center(peg.spot)))}/>
   for peg in marks.filter(peg => peg.has_ledge) {
@@ -28,7 +28,7 @@ pub view Outline(route: Route, word: Str) {
     else => return
   }
 
-  cars = route.puzzle.cars
+  cars = route.cars()
 
   <g class="outline" class.blocked={trouble is not none}>
     for i in cars..reach {

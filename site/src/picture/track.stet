@@ -5,8 +5,6 @@ import ../slope { Slope }
 import ./geometry { center, path_through, plate_radius }
 
 pub view Track(route: Route) {
-  cars = route.puzzle.cars
-
   // Slopes overlap at each switch, so all the girders go behind all the rails and letters.
   for slope in route.slopes key slope.word {
     <path class="girder" pathLength="1" d={course(slope)}/>
@@ -14,12 +12,12 @@ pub view Track(route: Route) {
   for slope in route.slopes key slope.word { <Rail slope={slope}/> }
   for number, slope in route.slopes key slope.word {
     // A word's first letters are there already, as the end of the word before.
-    first = if number == 0 { 0 } else { cars }
+    first = if number == 0 { 0 } else { slope.start_cars }
     for i in first..slope.word.size {
       <Plate
         letter={slope.word[i]}
         spot={slope.spots[i]}
-        is_shared={i >= slope.word.size - cars}
+        is_shared={i >= slope.word.size - slope.end_cars}
         order={i}
       />
     }
