@@ -6,8 +6,18 @@ pub const columns = 13
 // A place for one letter. Columns count from the left, and depths count down from the summit.
 pub data Spot { column: Int, depth: Int }
 
-// A level shelf, which takes in both of its end columns.
-pub data Ledge { depth: Int, from: Int, to: Int, has_passenger: Bool = false }
+// What a yard's siding holds.
+pub type Siding = empty | spare
+
+// A level shelf, which takes in both of its end columns. One that has a siding is a yard, and this
+// is the siding as it is before the train comes.
+pub data Ledge {
+  depth: Int,
+  from: Int,
+  to: Int,
+  has_passenger: Bool = false,
+  siding: Siding? = none,
+}
 
 pub data Cliff { valley_depth: Int, ledges: List<Ledge>, rocks: List<Spot> }
 
@@ -24,3 +34,17 @@ pub fn Cliff.is_rock(self, spot: Spot) -> Bool { spot.depth > @valley_depth or @
 pub fn Cliff.is_solid(self, spot: Spot) -> Bool {
   spot.depth == @valley_depth or @ledges.any(ledge => ledge.holds(spot))
 }
+
+// Which of the ledges is the yard under this spot.
+pub fn Cliff.yard_at(self, spot: Spot) -> Int? {
+  claim if result is some(i) { 0 <= i < @ledges.size and is_yard_under(@ledges[i], spot) }
+  claim (result is none) == every ledge in @ledges { not is_yard_under(ledge, spot) }
+
+  @ledges.find_where(ledge => ledge.siding is not none and ledge.holds(spot))
+}
+
+spec fn is_yard_under(ledge: Ledge, spot: Spot) -> Bool {
+  ledge.siding is not none and ledge.depth == spot.depth and ledge.from <= spot.column <= ledge.to
+}
+
+pub fn Cliff.siding_at(self, spot: Spot) -> Siding? { @ledges[try @yard_at(spot)].siding }

@@ -78,7 +78,7 @@ fn in_storage(tab: BrowserTab) -> Progress {
   text = tab.stored(:local, "logbook") else return Progress {}
   book = logbook.read_save(text) else panic("the save can't be read")
   Progress {
-    laid: List.filled_by(2, line => book.track(network.find(line + 1)).words().size),
+    laid: List.filled_by(2, line => book.track(network.find(line + 1)).moves().size),
     is_stamped: List.filled_by(2, line => book.stamps(line + 1) == [:arrived, :express]),
   }
 }

@@ -119,7 +119,7 @@ pub fn lay(word: Str) {
 }
 
 pub fn take_up() {
-  if @route.words().is_empty() { return }
+  if @route.moves().is_empty() { return }
   @current.take_up()
   track_changed()
 }
@@ -137,7 +137,7 @@ pub fn ask_for_hint() {
 fn track_changed() {
   @notice = :nothing
   point_at_focus()
-  save_track(@line.number, @route.words())
+  save_track(@line.number, @route.moves().map(move => move.word))
 
   // If saving came upon another tab's save, that has just put the track back to before this move.
   catch_up()
@@ -178,7 +178,9 @@ fn save_stamps(finished: Play) { save(it => it.award(finished)) }
 
 // Even a move that changes nothing is a chance to save what couldn't be saved before.
 fn save_backlog() {
-  if @backlog is not none { save_track(@line.number, @route.words()) }
+  if @backlog is not none {
+    save_track(@line.number, @route.moves().map(move => move.word))
+  }
 }
 
 // The change is made to the newest logbook, so another tab's stamps and track are kept.

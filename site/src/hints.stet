@@ -1,18 +1,21 @@
 import ./line { Line }
+import ./move { Move }
 import ./route { Route }
 import ./solver
 import ./stamps { Stamp }
 
-// To earn the stamp, take up this many words and then lay this one.
-pub data Hint { stamp: Stamp, take_up: Int, word: Text }
+// To earn the stamp, take up this many words and then make this move.
+pub data Hint { stamp: Stamp, take_up: Int, move: Move }
 
-// Whether `goal` has the words that the hint leaves in place, and then the one that it names.
+// Whether `goal` has the moves that the hint leaves in place, and then the one that it names.
 spec fn Hint.leads_to(self, goal: Route, route: Route) -> Bool {
   kept = route.slopes.size - @take_up
   1 <= kept <= route.slopes.size
     and kept < goal.slopes.size
-    and every i in 1..kept { goal.slopes[i].word == route.slopes[i].word }
-    and goal.slopes[kept].word == @word
+    and every i in 1..kept {
+      goal.slopes[i].is_laid_by(route.slopes[i].word, route.slopes[i].shunt())
+    }
+    and goal.slopes[kept].is_laid_by(@move.word, @move.shunt)
 }
 
 // Aims for the first stamp that's missing, and keeps as much of the track as it can. It's none if
@@ -26,11 +29,11 @@ pub fn hint(opened: Line, route: Route, earned: [Stamp]) -> Hint? {
   }
 
   stamp = Stamp.all.first_where(stamp => not earned.has(stamp)) else :arrived
-  (targets, laid) = (opened.targets(), route.words())
+  (targets, laid) = (opened.targets(), route.moves())
   descents = solver.descents(opened.start()).filter(descent => targets.awards(stamp, descent))
-  nearest = try descents.max_by(descent => descent.words.common_prefix(laid).size)
-  kept = nearest.words.common_prefix(laid).size
-  found = Hint { stamp, take_up: laid.size - kept, word: try nearest.words.get(kept) }
+  nearest = try descents.max_by(descent => descent.moves.common_prefix(laid).size)
+  kept = nearest.moves.common_prefix(laid).size
+  found = Hint { stamp, take_up: laid.size - kept, move: try nearest.moves.get(kept) }
 
   prove targets.awards(stamp, nearest)
   prove every goal: Route {

@@ -9,7 +9,7 @@ test "from anywhere on a charted line, following the hints earns the missing sta
     var route = copy start
     while hint(opened, route, Stamp.all[..missing]) is some(advice) {
       for _ in 0..advice.take_up { route.take_up() }
-      route.lay(advice.word)
+      route.lay(advice.move.word, shunt: advice.move.shunt)
     }
 
     expect route.has_arrived() and opened.targets().awards(Stamp.all[missing], Descent.of(route))

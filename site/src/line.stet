@@ -67,7 +67,7 @@ pub spec fn Line.has_targets(self, targets: Targets) -> Bool {
 pub fn Line.targets(self) -> Targets {
   claim @has_targets(result)
 
-  lengths = solver.descents(@start()).map(descent => descent.words.size)
+  lengths = solver.descents(@start()).map(descent => descent.moves.size)
   Targets {
     fewest_words: lengths.min() else panic("there's no way down"),
     passengers: @puzzle.cliff.ledges.count(ledge => ledge.has_passenger),

@@ -132,7 +132,7 @@ pub fn Logbook.track(self, opened: Line) -> Route {
 
   // The words are laid in order, and only one that the rules refuse can cut them short.
   claim laid <= saved.size and every i in 0..laid { result.slopes[i + 1].word == saved[i] }
-  claim if laid < saved.size { not result.can_leave_on(saved[laid]) }
+  claim if laid < saved.size { not result.can_leave_on(saved[laid], none) }
 
   var route = opened.start()
   words = @words(opened.number)

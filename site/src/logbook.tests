@@ -1,3 +1,4 @@
+import ./sample { written }
 import ./winter_halt { winter_halt }
 
 table Junk | json: Str {
@@ -39,7 +40,7 @@ test "whatever else is damaged, a line keeps just the stamps and track that can 
   expect log.last_line == if damage.has(:last_line) { 1 } else { 6 }
   for stamp in Stamp.all { expect log.stamps(1).has(stamp) == earned.has(stamp) }
   expect log.stamps(2).is_empty()
-  expect log.track(winter_halt()).words().join(" ")
+  expect written(log.track(winter_halt()).moves())
     == if damage.has(:words) { "" } else if damage.has(:word) { "REWARD" } else { "REWARD DRIVER" }
 
   // The next move saves the logbook as it was read.

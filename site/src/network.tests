@@ -8,7 +8,8 @@ import ./stamps { Stamp, Targets }
 fn check_against_plain_rules(found: Line) {
   puzzle = found.puzzle
   (places, routes) = (plain_rules.places(puzzle), solver.routes_from(found.start()))
-  expect routes.map(route => route.words()) == places.map(place => place.words)
+  expect routes.map(route => route.moves().map(move => move.word))
+    == places.map(place => place.words)
   for i, place in places {
     route = routes[i]
     expect route.slopes.map(slope => slope.spots) == place.legs

@@ -50,7 +50,7 @@ fn peg_for(route: Route, length: Int) -> Peg? {
   }
 
   cars = route.cars()
-  blank = route.survey("-".repeat(length))
+  blank = route.survey("-".repeat(length), none)
   prove every next: Slope {
     if route.has_room_for(next) and next.word.size == length { next.spots == blank.spots }
   }

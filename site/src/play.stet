@@ -33,11 +33,11 @@ pub fn Play.new(opened: Line, route: Route) -> Play {
 }
 
 pub fn Play.lay(edit self, word: Str) {
-  claim succeeds == old @route.can_leave_on(word)
+  claim succeeds == old @route.can_leave_on(word, none)
   claim if fails {
     self == old self
   } else {
-    @route.slopes == old @route.slopes + [old @route.survey(word)]
+    @route.slopes == old @route.slopes + [old @route.survey(word, none)]
   }
 
   @route.lay(word)

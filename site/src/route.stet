@@ -1,11 +1,19 @@
 // The track that has been laid so far. No other file can make or change a Route, so all the track
 // on the page keeps the claims below.
-import ./cliff { Ledge, Spot }
+import ./cliff { Cliff, Ledge, Spot }
+import ./move { Move, Shunt }
 import ./puzzle { Puzzle }
 import ./slope { Cars, Obstacle, Slope }
 import ./spelling
 
-pub type Refusal = arrived | unlisted | used | wrong_letters | too_many_letters | blocked(Obstacle)
+pub type Refusal =
+  | arrived
+  | cannot_shunt
+  | unlisted
+  | used
+  | wrong_letters
+  | too_many_letters
+  | blocked(Obstacle)
 
 pub type Route { pub readonly puzzle: Puzzle, pub readonly slopes: List<Slope> }
   claim @slopes.size >= 1
@@ -17,9 +25,10 @@ pub type Route { pub readonly puzzle: Puzzle, pub readonly slopes: List<Slope> }
   claim every i in 1..@slopes.size { backs_out_of(@slopes[i], @slopes[i - 1]) }
   // The track begins with the puzzle's opening, and each later word runs on from the one before.
   claim opens(@slopes[0], @puzzle)
-  claim every i in 1..@slopes.size {
-    @slopes[i].runs_from(@slopes[i - 1].end(), @slopes[i].heading, @puzzle.cars, @puzzle.cars)
-  }
+  claim every i in 1..@slopes.size { runs_on(@slopes[i], @slopes[i - 1]) }
+  // The train changes only as it leaves a yard, by taking the spare car or filling the empty
+  // siding.
+  claim every i in 1..@slopes.size { shunts_fairly(@slopes[i], @slopes[i - 1], @puzzle.cliff) }
   // Every word takes the train lower, so it never stops on the same ledge twice.
   claim every i in 0..@slopes.size {
     every j in 0..i { @slopes[j].end().depth < @slopes[i].end().depth }
@@ -38,6 +47,16 @@ spec fn opens(slope: Slope, puzzle: Puzzle) -> Bool {
       puzzle.cars,
       puzzle.cars,
     )
+}
+
+spec fn runs_on(next: Slope, previous: Slope) -> Bool {
+  next.runs_from(previous.end(), next.heading, previous.end_cars, next.end_cars)
+}
+
+spec fn shunts_fairly(next: Slope, previous: Slope, ground: Cliff) -> Bool {
+  next.end_cars == previous.end_cars
+    or (next.end_cars == previous.end_cars + 1 and ground.siding_at(previous.end()) == :spare)
+    or (next.end_cars == previous.end_cars - 1 and ground.siding_at(previous.end()) == :empty)
 }
 
 // Track has no gaps by which to jump over a rock, and never climbs.
@@ -95,18 +114,46 @@ pub fn Route.last(self) -> read Slope {
 // The train's length at the end of the track.
 pub fn Route.cars(self) -> Cars { @last().end_cars }
 
+// What the lever at the end of the track is for. Away from a yard, there's no lever.
+pub fn Route.lever(self) -> Shunt? {
+  // A train is never at the same yard twice, so it finds each siding as it first was.
+  match try @puzzle.cliff.siding_at(@last().end()) {
+    :spare => :couple
+    :empty => :leave
+  }
+}
+
+// Whether the lever can be set this way, where none is off.
+pub fn Route.allows(self, shunt: Shunt?) -> Bool {
+  spec siding = @puzzle.cliff.siding_at(@last().end())
+  claim result == match shunt {
+    none => true
+    some(:couple) => siding == :spare and @cars() < 3
+    some(:leave) => siding == :empty and @cars() > 1
+  }
+
+  chosen = shunt else return true
+  @lever() == chosen and Cars.of(@cars() + chosen.change) is not none
+}
+
+pub fn Route.cars_after(self, shunt: Shunt?) -> Cars {
+  require @allows(shunt)
+
+  @cars() + (shunt?.change else 0)
+}
+
 pub fn Route.has_arrived(self) -> Bool {
   claim result == any slope in @slopes { slope.end().depth >= @puzzle.cliff.valley_depth }
 
   @last().end().depth == @puzzle.cliff.valley_depth
 }
 
-// The words that the player has laid, which leaves out the opening.
-pub fn Route.words(self) -> List<Text> {
+// The moves that the player has made, which leaves out the opening.
+pub fn Route.moves(self) -> List<Move> {
   claim result.size == @slopes.size - 1
-  claim every i, word in result { word == @slopes[i + 1].word }
+  claim every i, move in result { @slopes[i + 1].is_laid_by(move.word, move.shunt) }
 
-  @slopes[1..].map(slope => slope.word)
+  @slopes[1..].map(slope => Move { word: slope.word, shunt: slope.shunt() })
 }
 
 pub fn Route.has_used(self, word: Str) -> Bool { @slopes.any(slope => slope.word == word) }
@@ -122,8 +169,8 @@ pub fn Route.next_letters(self) -> Text {
 
   // The prompt never steers anyone away from a word that would be accepted.
   claim if is_ascii {
-    every word: Text {
-      if @can_leave_on(word) { word.starts_with(result) }
+    every move: Move {
+      if @can_leave_on(move.word, move.shunt) { move.word.starts_with(result) }
     }
   }
 
@@ -131,11 +178,12 @@ pub fn Route.next_letters(self) -> Text {
 }
 
 // Where this word would lie if it were laid next, whether or not it may be.
-pub fn Route.survey(self, word: Str) -> Slope {
-  claim result.word == word and result.heading != @last().heading
-  claim result.runs_from(@last().end(), result.heading, @cars(), @cars())
+pub fn Route.survey(self, word: Str, shunt: Shunt?) -> Slope {
+  require @allows(shunt)
+  claim result.is_laid_by(word, shunt) and result.heading != @last().heading
+  claim runs_on(result, @last())
 
-  @last().then(word, @cars())
+  @last().then(word, @cars_after(shunt))
 }
 
 // These four say when a word can leave the end of the track. They're written without the code that
@@ -148,7 +196,8 @@ spec fn Route.can_spell(self, word: Str) -> Bool {
 
 pub spec fn Route.has_room_for(self, next: Slope) -> Bool {
   next.heading != @last().heading
-    and next.runs_from(@last().end(), next.heading, @cars(), @cars())
+    and runs_on(next, @last())
+    and shunts_fairly(next, @last(), @puzzle.cliff)
     and next.is_sound(@puzzle.cliff)
 }
 
@@ -156,23 +205,24 @@ pub spec fn Route.can_add(self, next: Slope) -> Bool {
   @last().end().depth < @puzzle.cliff.valley_depth and @can_spell(next.word) and @has_room_for(next)
 }
 
-pub spec fn Route.can_leave_on(self, word: Str) -> Bool {
-  any next: Slope { next.word == word and @can_add(next) }
+pub spec fn Route.can_leave_on(self, word: Str, shunt: Shunt?) -> Bool {
+  any next: Slope { next.is_laid_by(word, shunt) and @can_add(next) }
 }
 
-pub fn Route.refusal(self, word: Str) -> Refusal? {
-  claim (result is none) == @can_leave_on(word)
+pub fn Route.refusal(self, word: Str, shunt: Shunt? = none) -> Refusal? {
+  claim (result is none) == @can_leave_on(word, shunt)
 
   if @has_arrived() { return :arrived }
+  if not @allows(shunt) { return :cannot_shunt }
   if not @puzzle.words.has(word) { return :unlisted }
   if @has_used(word) { return :used }
   if not spelling.follows(word, @last().word, @cars()) { return :wrong_letters }
   if spelling.follows(word, @last().word, @cars() + 1) { return :too_many_letters }
   prove @can_spell(word)
 
-  surveyed = @survey(word)
+  surveyed = @survey(word, shunt)
   prove every next: Slope {
-    if next.word == word and @can_add(next) { next == surveyed }
+    if next.is_laid_by(word, shunt) and @can_add(next) { next == surveyed }
   } by {
     slope.has_one_place(next, surveyed, @last().end())
   }
@@ -181,14 +231,19 @@ pub fn Route.refusal(self, word: Str) -> Refusal? {
   :blocked(try surveyed.obstacle(@puzzle.cliff))
 }
 
-pub fn Route.lay(edit self, word: Str) {
-  claim succeeds == old @can_leave_on(word)
+pub fn Route.lay(edit self, word: Str, shunt: Shunt? = none) {
+  claim succeeds == old @can_leave_on(word, shunt)
   claim if fails { identical(self, old self) }
-  claim if succeeds { @slopes == old @slopes + [old @survey(word)] }
+  claim if succeeds { @slopes == old @slopes + [old @survey(word, shunt)] }
   claim identical(@puzzle, old @puzzle)
 
-  if @refusal(word) is some(refusal) { fail refusal }
-  @slopes.push(@survey(word))
+  // The train changes by just the shunt that was chosen.
+  claim if succeeds {
+    @last().is_laid_by(word, shunt) and @last().start_cars == old @cars()
+  }
+
+  if @refusal(word, shunt) is some(refusal) { fail refusal }
+  @slopes.push(@survey(word, shunt))
 }
 
 // Takes up the last word, unless that's the opening.
@@ -199,22 +254,43 @@ pub fn Route.take_up(edit self) {
   if @slopes.size > 1 { @slopes.truncate(@slopes.size - 1) }
 }
 
-pub fn Route.ways_out(self) -> List<Text> {
-  claim every word: Text { result.has(word) == @can_leave_on(word) }
+// Every move that would be accepted, with the lever off and then with it on.
+pub fn Route.ways_out(self) -> List<Move> {
+  claim every move: Move { result.has(move) == @can_leave_on(move.word, move.shunt) }
   claim result.is_empty() == (@has_arrived() or @is_dead_end())
 
-  @puzzle.words.filter(word => @refusal(word) is none)
+  if @lever() is none {
+    @ways_out_with(none)
+  } else {
+    @ways_out_with(none) + @ways_out_with(@lever())
+  }
+}
+
+fn Route.ways_out_with(self, shunt: Shunt?) -> List<Move> {
+  claim every move: Move {
+    result.has(move) == (move.shunt == shunt and @can_leave_on(move.word, shunt))
+  }
+
+  @puzzle.words.filter(word => @refusal(word, shunt) is none).map(word => Move { word, shunt })
+}
+
+// Whether any word would be accepted with the lever set this way.
+pub fn Route.has_way_out(self, shunt: Shunt?) -> Bool {
+  claim result == any word in @puzzle.words { @can_leave_on(word, shunt) }
+
+  @puzzle.words.any(word => @refusal(word, shunt) is none)
 }
 
 pub fn Route.is_dead_end(self) -> Bool {
-  claim result == (not @has_arrived() and every word in @puzzle.words { not @can_leave_on(word) })
+  claim result
+    == (not @has_arrived() and every move: Move { not @can_leave_on(move.word, move.shunt) })
 
-  // Nobody is told to give up while there's any word at all that would be accepted.
+  // Nobody is told to give up while any word at all would be accepted, with the lever either way.
   claim if result {
-    every word: Text { @refusal(word) is not none }
+    every move: Move { @refusal(move.word, move.shunt) is not none }
   }
 
-  not @has_arrived() and @puzzle.words.all(word => @refusal(word) is not none)
+  not (@has_arrived() or @has_way_out(none) or (@lever() is not none and @has_way_out(@lever())))
 }
 
 // Whether some word has its last letter on this ledge, written without `calls_at` or `holds`.

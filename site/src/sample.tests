@@ -3,6 +3,7 @@
 // WINTER ends on ledge A. From there REWARD reaches B, REINDEER reaches C, and RELAY reaches D,
 // which nothing leaves. DRIFTING goes from B to the valley. So does DRIVER, to E, and then RELAY.
 import ./cliff { Cliff, Ledge, Spot }
+import ./move { Move }
 import ./puzzle { Puzzle }
 import ./route { Route }
 
@@ -28,3 +29,16 @@ pub fn sample_route(words: [Text]) -> Route {
   for word in words { route.lay(word) }
   route
 }
+
+// The track after these moves, which are written as in "+REPORTER RETIRED".
+pub fn route_on(puzzle: Puzzle, moves: Str) -> Route {
+  var route = Route.begin(puzzle) else panic("the opening doesn't fit")
+  for written in moves.words() {
+    Move { word, shunt } = Move.read(written)
+    route.lay(word, shunt: shunt)
+  }
+
+  route
+}
+
+pub fn written(moves: [Move]) -> Text { moves.map(move => move.written()).join(" ") }

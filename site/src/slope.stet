@@ -14,6 +14,7 @@
 //
 // The two level ends differ in length if the train gains or loses a car on the way.
 import ./cliff { Cliff, Spot }
+import ./move { Shunt }
 
 // The engine counts as a car.
 pub type Cars = Int where 1 <= it <= 3
@@ -87,6 +88,19 @@ pub fn Slope.end(self) -> Spot {
   claim @spots.last() == result
 
   @spots[@spots.size - 1]
+}
+
+pub fn Slope.shunt(self) -> Shunt? {
+  if @end_cars > @start_cars { :couple } else if @end_cars < @start_cars { :leave } else { none }
+}
+
+// Whether this is the track for that word and that setting of the lever.
+pub spec fn Slope.is_laid_by(self, word: Str, shunt: Shunt?) -> Bool {
+  @word == word and match shunt {
+    none => @end_cars == @start_cars
+    some(:couple) => @end_cars == @start_cars + 1
+    some(:leave) => @end_cars == @start_cars - 1
+  }
 }
 
 // The slope that a word would make by backing out of this one, to stop with this many cars.

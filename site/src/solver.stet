@@ -1,14 +1,15 @@
-// Finds the ways down a cliff by trying every word, through the same rules as the player's.
+// Finds the ways down a cliff by trying every move, through the same rules as the player's.
+import ./move { Move }
 import ./route { Route }
 import ./slope
 
 // A way to the valley, and how many passengers it picks up.
-pub data Descent { words: List<Text>, passengers: Int }
+pub data Descent { moves: List<Move>, passengers: Int }
 
-// The descent has this route's words and passengers, and its count is full only if nobody is left.
+// The descent has this route's moves and passengers, and its count is full only if nobody is left.
 pub spec fn Descent.records(self, route: Route) -> Bool {
-  @words.size == route.slopes.size - 1
-    and every i, word in @words { word == route.slopes[i + 1].word }
+  @moves.size == route.slopes.size - 1
+    and every i, move in @moves { route.slopes[i + 1].is_laid_by(move.word, move.shunt) }
     and @passengers
       == route.puzzle.cliff.ledges.count(ledge => ledge.has_passenger and route.stops_on(ledge))
     and (@passengers == route.puzzle.cliff.ledges.count(ledge => ledge.has_passenger))
@@ -18,7 +19,7 @@ pub spec fn Descent.records(self, route: Route) -> Bool {
 pub fn Descent.of(route: Route) -> Descent {
   claim result.records(route)
 
-  Descent { words: route.words(), passengers: route.passengers() }
+  Descent { moves: route.moves(), passengers: route.passengers() }
 }
 
 // Whether `longer` is on the same puzzle, and begins with all of this route's track.
@@ -91,23 +92,26 @@ fn one_word_on(route: Route) -> List<Route> {
     }
   }
 
-  route.ways_out().map(word => with_word(route, word))
+  route.ways_out().map(move => with_move(route, move))
 }
 
-fn with_word(route: Route, word: Str) -> Route {
+// Whether `longer` goes on from this route by that move.
+spec fn goes_on_by(longer: Route, route: Route, move: Move) -> Bool {
+  continues(longer, route)
+    and longer.slopes.get(route.slopes.size) is some(next)
+    and next.is_laid_by(move.word, move.shunt)
+}
+
+fn with_move(route: Route, move: Move) -> Route {
   claim continues(result, route)
   claim every other: Route {
-    if continues(other, route) and other.slopes.get(route.slopes.size)?.word == word {
-      continues(other, result)
-    }
+    if goes_on_by(other, route, move) { continues(other, result) }
   }
 
   var longer = route
-  longer.lay(word) catch _ { panic("a way out was refused") }
+  longer.lay(move.word, shunt: move.shunt) catch _ { panic("a way out was refused") }
   prove every other: Route {
-    if continues(other, route) and other.slopes.get(route.slopes.size)?.word == word {
-      other.slopes[route.slopes.size] == longer.last()
-    }
+    if goes_on_by(other, route, move) { other.slopes[route.slopes.size] == longer.last() }
   } by {
     slope.has_one_place(other.slopes[route.slopes.size], longer.last(), route.last().end())
   }

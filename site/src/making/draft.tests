@@ -1,3 +1,4 @@
+import ../move { Move }
 import ../route { Route }
 
 fn winter_draft() -> Draft {
@@ -11,7 +12,7 @@ test "a branch gets a ledge, so the rules let it be laid" (seed: u32) {
   branch = draft.branch_from(draft.slopes[0], Dictionary(2), edit rng) else panic("no branch")
   draft.add(branch)
   start = Route.begin(draft.puzzle()) else panic("WINTER doesn't fit")
-  expect start.ways_out() == [branch.word]
+  expect start.ways_out() == [Move { word: branch.word }]
 }
 
 test "a blocked word has a ledge to aim for, and a rock in its way" {

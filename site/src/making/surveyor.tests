@@ -7,5 +7,5 @@ test "a puzzle follows its recipe, and its express can't pick everyone up" (seed
   waiting = puzzle.cliff.ledges.count(ledge => ledge.has_passenger)
   full = descents.filter(descent => descent.passengers == waiting)
   expect waiting >= 2 and not full.is_empty()
-  expect descents.any(express => full.all(descent => express.words.size < descent.words.size))
+  expect descents.any(express => full.all(descent => express.moves.size < descent.moves.size))
 }

@@ -25,7 +25,7 @@ pub view Panel() {
 }
 
 view Tools() {
-  live is_bare = game.route.words().is_empty()
+  live is_bare = game.route.moves().is_empty()
 
   <div class="tools">
     <button disabled={@is_bare} on.click={game.take_up()}>

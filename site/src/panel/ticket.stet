@@ -10,7 +10,7 @@ pub view Ticket() {
     <small>"One way · Summit to valley"</small>
     <h3>"Safely down!"</h3>
     <p>
-      "{@descent.words.size} words laid · {@descent.passengers} of {game.targets.passengers} passengers"
+      "{@descent.moves.size} words laid · {@descent.passengers} of {game.targets.passengers} passengers"
     </p>
     <StampCard targets={game.targets} earned={game.stamps}/>
   </section>

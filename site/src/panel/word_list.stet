@@ -39,7 +39,7 @@ view Word(word: Str) {
     class.used={@is_used}
     class.next={@is_next}
     class.would-follow={@would_follow}
-    class.hinted={game.notice is :hint(advice) and advice.take_up == 0 and advice.word == word}
+    class.hinted={game.notice is :hint(advice) and advice.take_up == 0 and advice.move.word == word}
     aria-label={word}
     aria-description="{word.size} letters{if @is_used { ", laid already" } else { "" }}"
     on.click={game.lay(word)}

@@ -16,7 +16,7 @@ pub fn situation(route: Route) -> Text {
     return "Dead end! No unused word {why}. Take up some track, and try another way."
   }
 
-  if route.words().is_empty() {
+  if route.moves().is_empty() {
     return "The train backs out over its last letters. Pick a word that begins {letters} and stops on a ledge, and zigzag on down to the valley."
   }
 
@@ -41,6 +41,7 @@ pub fn refusal(word: Str, why: Refusal, route: Route) -> Text {
 fn reason(word: Str, why: Refusal, route: Route) -> Text {
   match why {
     :arrived => "The track has reached the valley already."
+    :cannot_shunt => "{word} can't be shunted that way here."
     :unlisted => "{word} isn't on this line's list."
     :used => "{word} is in the track already. Each word can be laid once."
     :wrong_letters => "{word} doesn't begin {route.next_letters()}, which is the end of {route.last().word} read backward."
@@ -61,6 +62,6 @@ pub fn hint(advice: Hint) -> Text {
     "For the {advice.stamp.title} stamp"
   }
 
-  if advice.take_up == 0 { return "{goal}, lay {advice.word} next." }
-  "{goal}, take up {advice.take_up.with_noun("word", "words")} and lay {advice.word} instead."
+  if advice.take_up == 0 { return "{goal}, lay {advice.move.word} next." }
+  "{goal}, take up {advice.take_up.with_noun("word", "words")} and lay {advice.move.word} instead."
 }

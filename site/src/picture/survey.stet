@@ -19,7 +19,7 @@ pub view Pegs(route: Route) {
 
 // The outline of a word that begins with the right letters. It stops at rock, as track has to.
 pub view Outline(route: Route, word: Str) {
-  slope = route.survey(word)
+  slope = route.survey(word, none)
   (reach, trouble): (Int, Spot?) = match route.refusal(word) {
     none => (word.size, none)
     some(:blocked(:no_ledge(spot))) => (word.size, some(Spot { ..spot, depth: spot.depth + 2 }))
