@@ -1,26 +1,36 @@
+import ./move { Shunt }
 import ./pegs
 import ./plain_rules { is_on }
+import ./sample { written }
+import ./shunters_drop { shunters_puzzle }
 import ./solver
 import ./spelling
 import ./stamps { Stamp, Targets }
+
+const settings: List<(Shunt?, Int)> = [(none, 0), (:couple, 1), (:leave, -1)]
 
 // The answers here come from the plain rules, and not from the solver that picked the puzzle.
 fn check_against_plain_rules(found: Line) {
   puzzle = found.puzzle
   (places, routes) = (plain_rules.places(puzzle), solver.routes_from(found.start()))
-  expect routes.map(route => route.moves().map(move => move.word))
-    == places.map(place => place.words)
+  expect routes.map(route => written(route.moves())) == places.map(place => place.moves())
   for i, place in places {
     route = routes[i]
     expect route.slopes.map(slope => slope.spots) == place.legs
     expect route.next_letters() == place.next_letters(puzzle)
     expect route.is_dead_end() == place.is_dead_end(puzzle)
     expect route.passengers() == place.passengers(puzzle)
-    marked = pegs.ahead_of(route).filter(peg => peg.has_ledge)
-    expect marked.map(peg => peg.length) == place.lengths_that_fit(puzzle)
+    expect route.slopes.map(slope => Int(slope.end_cars)) == place.trains
+    expect (route.lever() is none) == (place.yard(puzzle) is none)
+    for (shunt, gain) in settings {
+      expect route.allows(shunt) == place.gains(puzzle).has(gain)
+      if not route.allows(shunt) { continue }
+      marked = pegs.ahead_of(route, shunt).filter(peg => peg.has_ledge)
+      expect marked.map(peg => peg.length) == place.lengths_that_fit(puzzle, gain: gain)
+    }
 
     // The train never stands astride two ledges, where just one of them would count as a stop.
-    train = route.last().spots.last_items(puzzle.cars)
+    train = route.last().spots.last_items(place.cars())
     for ledge in puzzle.cliff.ledges {
       expect train.any(spot => is_on(spot, ledge)) == train.all(spot => is_on(spot, ledge))
     }
@@ -31,6 +41,10 @@ fn check_against_plain_rules(found: Line) {
   passengers = puzzle.cliff.ledges.count(ledge => ledge.has_passenger)
   expect found.targets() == Targets { fewest_words, passengers }
   expect ways_down.any(place => place.passengers(puzzle) == passengers)
+}
+
+test "the plain rules agree on every move, length mark and dead end among the yards" {
+  check_against_plain_rules(Line { ..find(1), puzzle: shunters_puzzle() })
 }
 
 fn check_line(number: LineNumber) {

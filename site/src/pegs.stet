@@ -1,17 +1,23 @@
 // The length marks, which show how long the next word can be.
 import ./cliff { Spot }
+import ./move { Shunt }
 import ./route { Route }
 import ./slope { Slope }
 
 // The place where a word of this length would level out.
 pub data Peg { key length: Int, spot: Spot, has_ledge: Bool }
 
+// Whether the cliff has room for this slope, with the lever set this way.
+spec fn fits(next: Slope, route: Route, shunt: Shunt?) -> Bool {
+  route.has_room_for(next) and next.is_laid_by(next.word, shunt)
+}
+
 // A number is drawn only where a word of that length would reach solid ground.
-spec fn Peg.is_truthful(self, route: Route) -> Bool {
+spec fn Peg.is_truthful(self, route: Route, shunt: Shunt?) -> Bool {
   not @has_ledge or any next: Slope {
-    route.has_room_for(next)
+    fits(next, route, shunt)
       and next.word.size == @length
-      and next.spots[@length - route.cars()] == @spot
+      and next.spots[@length - next.end_cars] == @spot
   }
 }
 
@@ -20,42 +26,43 @@ spec fn marks(pegs: [Peg], length: Int) -> Bool {
 }
 
 // There's a peg for each length that stays clear of rock, up to the longest word's.
-pub fn ahead_of(route: Route) -> List<Peg> {
-  claim every peg in result { peg.is_truthful(route) }
+pub fn ahead_of(route: Route, shunt: Shunt?) -> List<Peg> {
+  require route.allows(shunt)
+  claim every peg in result { peg.is_truthful(route, shunt) }
 
   // Someone who only tries the marked lengths misses no word that could be laid.
   claim every next: Slope {
-    if route.can_add(next) { marks(result, next.word.size) }
+    if route.can_add(next) and next.is_laid_by(next.word, shunt) { marks(result, next.word.size) }
   }
 
   longest = route.puzzle.words.map(word => word.size).max() else 0
   var found = List<Peg>()
-  for length in 2 * route.cars()..longest + 1 {
+  for length in route.cars() + route.cars_after(shunt)..longest + 1 {
     invariant every next: Slope {
-      if route.has_room_for(next) and next.word.size < length { marks(found, next.word.size) }
+      if fits(next, route, shunt) and next.word.size < length { marks(found, next.word.size) }
     }
 
-    if peg_for(route, length) is some(peg) { found.push(peg) }
+    if peg_for(route, shunt, length) is some(peg) { found.push(peg) }
   }
 
   found
 }
 
-fn peg_for(route: Route, length: Int) -> Peg? {
-  claim if result is some(peg) { peg.length == length and peg.is_truthful(route) }
+fn peg_for(route: Route, shunt: Shunt?, length: Int) -> Peg? {
+  require route.allows(shunt)
+  claim if result is some(peg) { peg.length == length and peg.is_truthful(route, shunt) }
   claim every next: Slope {
-    if route.has_room_for(next) and next.word.size == length {
+    if fits(next, route, shunt) and next.word.size == length {
       result is some(peg) and peg.has_ledge
     }
   }
 
-  cars = route.cars()
-  blank = route.survey("-".repeat(length), none)
+  blank = route.survey("-".repeat(length), shunt)
   prove every next: Slope {
-    if route.has_room_for(next) and next.word.size == length { next.spots == blank.spots }
+    if fits(next, route, shunt) and next.word.size == length { next.spots == blank.spots }
   }
 
   obstacle = blank.obstacle(route.puzzle.cliff)
   if obstacle is not none and obstacle is not some(:no_ledge(_)) { return none }
-  Peg { length, spot: blank.spots[length - cars], has_ledge: obstacle is none }
+  Peg { length, spot: blank.spots[length - blank.end_cars], has_ledge: obstacle is none }
 }

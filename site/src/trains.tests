@@ -39,14 +39,14 @@ fn check_warning(tab: BrowserTab, puzzle: Puzzle, place: Place) {
 
 fn check_marks(tab: BrowserTab, puzzle: Puzzle, place: Place) {
   // The chalk line starts at the switch, under the car that's farthest from the buffer.
-  switch = place.next_leg(puzzle, puzzle.cars)[puzzle.cars - 1]
+  switch = place.next_leg(puzzle.cars)[puzzle.cars - 1]
   chalk = tab.attribute(css(".chalk"), "d") else panic("there's no chalk line")
   expect chalk.cut_text(" L").0 == "M{52 * switch.column} {20 * switch.depth}"
 
   lengths = place.lengths_that_fit(puzzle)
   expect tab.texts(css(".peg")) == lengths.map(length => "{length}")
   for length in lengths {
-    spot = place.next_leg(puzzle, length)[length - puzzle.cars]
+    spot = place.next_leg(length)[length - puzzle.cars]
     expect tab.texts(css(".peg{at(spot)}")) == ["{length}"]
   }
 }

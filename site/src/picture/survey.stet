@@ -5,7 +5,7 @@ import ../route { Route }
 import ./geometry { center, path_through }
 
 pub view Pegs(route: Route) {
-  marks = pegs.ahead_of(route)
+  marks = pegs.ahead_of(route, none)
   switch = route.last().spots[route.last().word.size - route.cars()]
 
   <path class="chalk" d={path_through([center(switch)] + marks.map(peg => center(peg.spot)))}/>
