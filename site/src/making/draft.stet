@@ -6,8 +6,16 @@ import ../slope { Cars, Slope }
 import ../spelling
 import ./dictionary { Dictionary }
 
+const most_yards = 3
+
 // The first slope is the opening. `words` has every slope's word, and others that lead nowhere.
-pub data Draft { cars: Cars, cliff: Cliff, slopes: List<Slope> = [], words: List<Text> = [] }
+pub data Draft {
+  cars: Cars,
+  cliff: Cliff,
+  has_yards: Bool = false,
+  slopes: List<Slope> = [],
+  words: List<Text> = [],
+}
 
 pub fn Draft.puzzle(self) -> Puzzle {
   Puzzle {
@@ -25,7 +33,13 @@ pub fn Draft.add(edit self, slope: Slope) {
   @words.push(slope.word)
   @slopes.push(slope)
   @add_ledge_under(slope)
+  if slope.shunt() is some(shunt) {
+    yard = @ledge_at(slope.spots[0]) else panic("a shunt has to start from a ledge")
+    @cliff.ledges[yard].siding = if shunt == :couple { :spare } else { :empty }
+  }
 }
+
+fn Draft.ledge_at(self, spot: Spot) -> Int? { @cliff.ledges.find_where(ledge => ledge.holds(spot)) }
 
 // Adds a word and a rock in its way, if there's room for one. A ledge behind makes it tempting.
 pub fn Draft.add_blocked(edit self, slope: Slope) {
@@ -38,7 +52,13 @@ pub fn Draft.add_blocked(edit self, slope: Slope) {
 
 fn Draft.add_ledge_under(edit self, slope: Slope) {
   ledge = @ledge_under(slope)
-  if not @is_in_valley(slope) and not @cliff.ledges.has(ledge) { @cliff.ledges.push(ledge) }
+  if @is_in_valley(slope) or @cliff.ledges.any(other => covers(other, ledge)) { return }
+  @cliff.ledges.push(ledge)
+}
+
+// A short train can stop on the ledge that was made for a longer one.
+fn covers(wide: Ledge, narrow: Ledge) -> Bool {
+  wide.depth == narrow.depth and wide.from <= narrow.from and narrow.to <= wide.to
 }
 
 fn Draft.ledge_under(self, slope: Slope) -> Ledge {
@@ -48,12 +68,61 @@ fn Draft.ledge_under(self, slope: Slope) -> Ledge {
 
 // Picks a new word that could leave the end of this slope.
 pub fn Draft.branch_from(self, slope: Slope, dictionary: Dictionary, edit rng: Rng) -> Slope? {
-  for word in rng.sample(dictionary.followers(slope.word), 16) {
-    next = slope.then(word, @cars)
-    if @has_room_for(next) and @can_list(word) { return next }
+  cars = if @has_yards and rng.chance(0.5) {
+    rng.choice(@shunted_trains(slope)) else slope.end_cars
+  } else {
+    slope.end_cars
+  }
+
+  for word in rng.sample(dictionary.followers(slope.word, slope.end_cars, cars), 16) {
+    next = slope.then(word, cars)
+    if @has_room_for(next)
+        and @can_list(word)
+        and spelling.follows_exactly(word, slope.word, slope.end_cars) {
+      return next
+    }
   }
 
   none
+}
+
+// The lengths that a shunt could give the train, if this slope ends at a yard or at room for one.
+fn Draft.shunted_trains(self, slope: Slope) -> List<Cars> {
+  ledge = @cliff.ledges[@ledge_at(slope.end()) else return []]
+  changes: List<Int> = match ledge.siding {
+    some(:spare) => [1]
+    some(:empty) => [-1]
+    none => if @has_room_for_yard(ledge) { [1, -1] } else { [] }
+  }
+
+  changes.filter_map(change => Cars.of(slope.end_cars + change))
+}
+
+fn Draft.has_room_for_yard(self, ledge: Ledge) -> Bool {
+  yard = Ledge { ..ledge, siding: :empty }
+  yard.depth >= 4
+    and @cliff.ledges.count(other => other.siding is not none) < most_yards
+    and not @cliff.ledges.any(other => overhangs_siding(other, yard))
+    and not @cliff.rocks.any(rock => is_at_siding(rock, yard))
+    and not @slopes.any(slope => crosses_siding(slope, yard))
+}
+
+// A siding is drawn above the middle of its yard, higher than the train's roof.
+fn is_at_siding(spot: Spot, ledge: Ledge) -> Bool {
+  ledge.siding is not none
+    and (2 * spot.column - ledge.from - ledge.to).abs() <= 2
+    and 2 <= ledge.depth - spot.depth <= 7
+}
+
+pub fn crosses_siding(slope: Slope, ledge: Ledge) -> Bool {
+  ledge.siding is not none and slope.spots.any(spot => is_at_siding(spot, ledge))
+}
+
+// A buffer and a passenger can take up a column beyond either end of a ledge.
+fn overhangs_siding(upper: Ledge, ledge: Ledge) -> Bool {
+  ledge.siding is not none and any column in upper.from - 1..=upper.to + 1 {
+    is_at_siding(Spot { column, depth: upper.depth }, ledge)
+  }
 }
 
 // A list is dull if its words share a stem, or if too many begin alike.
@@ -64,18 +133,20 @@ pub fn Draft.can_list(self, word: Str) -> Bool {
     )
 }
 
-// No two listed words match in more letters than the train has cars, as WINTER and RETURN would for
-// two cars. So "exactly as many letters" is true however a player reads it.
+// Without yards, no two listed words match in more letters than the train has cars, as WINTER and
+// RETURN would for two cars. With them, such a pair is there for a longer train.
 fn Draft.overlap_too_far(self, a: Str, b: Str) -> Bool {
-  spelling.follows(a, b, @cars + 1) or spelling.follows(b, a, @cars + 1)
+  not @has_yards and (spelling.follows(a, b, @cars + 1) or spelling.follows(b, a, @cars + 1))
 }
 
 fn Draft.has_room_for(self, slope: Slope) -> Bool {
   if slope.spots.any(spot => not spot.is_on_cliff()) { return false }
+  if @cliff.ledges.any(yard => crosses_siding(slope, yard)) { return false }
   if @is_in_valley(slope) { return true }
   ledge = @ledge_under(slope)
   ledge.depth <= @cliff.valley_depth - 3
-    and @cliff.ledges.all(other => other == ledge or are_apart(other, ledge))
+    and @cliff.ledges.all(other => covers(other, ledge) or are_apart(other, ledge))
+    and not @cliff.ledges.any(yard => overhangs_siding(ledge, yard))
     and not @cliff.rocks.any(rock => crowds(rock, ledge))
 }
 
@@ -92,7 +163,7 @@ pub fn Draft.has_room_for_rock(self, rock: Spot) -> Bool {
     and @cliff.rocks.all(
       other => other.column != rock.column or (other.depth - rock.depth).abs() > 2
     )
-    and not @cliff.ledges.any(ledge => crowds(rock, ledge))
+    and not @cliff.ledges.any(ledge => crowds(rock, ledge) or is_at_siding(rock, ledge))
 }
 
 fn crowds(rock: Spot, ledge: Ledge) -> Bool {

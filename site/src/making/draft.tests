@@ -1,4 +1,4 @@
-import ../move { Move }
+import ../move { Move, Shunt }
 import ../route { Route }
 
 fn winter_draft() -> Draft {
@@ -9,7 +9,7 @@ fn winter_draft() -> Draft {
 
 test "a branch gets a ledge, so the rules let it be laid" (seed: u32) {
   var draft = winter_draft(), rng = random.new(seed)
-  branch = draft.branch_from(draft.slopes[0], Dictionary(2), edit rng) else panic("no branch")
+  branch = draft.branch_from(draft.slopes[0], Dictionary([2]), edit rng) else panic("no branch")
   draft.add(branch)
   start = Route.begin(draft.puzzle()) else panic("WINTER doesn't fit")
   expect start.ways_out() == [Move { word: branch.word }]
@@ -24,3 +24,11 @@ test "a blocked word has a ledge to aim for, and a rock in its way" {
 
 expect winter_draft().can_list("REWARD")
 expect not winter_draft().can_list(each("WINTER", "RETURN"))
+
+test "a shunt makes a yard of the ledge that it leaves, so the rules let it be laid" {
+  (cars, shunt): (Cars, Shunt) = each((3, :couple), (1, :leave))
+  var draft = winter_draft()
+  draft.add(draft.slopes[0].then("REPORTER", cars))
+  start = Route.begin(draft.puzzle()) else panic("WINTER doesn't fit")
+  expect start.ways_out() == [Move { word: "REPORTER", shunt }]
+}

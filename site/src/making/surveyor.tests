@@ -1,3 +1,5 @@
+import ../plain_rules
+
 test "a puzzle follows its recipe, and its express can't pick everyone up" (seed: u32, cars: Cars) {
   set_time_limit(120s)
   puzzle = make_puzzle(Recipe { cars, valley_depth: 20, words: 18 }, seed)
@@ -8,4 +10,20 @@ test "a puzzle follows its recipe, and its express can't pick everyone up" (seed
   full = descents.filter(descent => descent.passengers == waiting)
   expect waiting >= 2 and not full.is_empty()
   expect descents.any(express => full.all(descent => express.moves.size < descent.moves.size))
+}
+
+test "a puzzle with yards takes a shunt to pick everyone up, and has trains of two lengths arrive" (
+  seed: u32,
+  cars: Cars,
+) {
+  set_time_limit(5m)
+  puzzle = make_puzzle(Recipe { cars, valley_depth: 24, words: 24, has_yards: true }, seed)
+  expect puzzle.cars == cars and puzzle.words.size == 24
+  expect puzzle.cliff.ledges.count(ledge => ledge.siding is not none) >= 2
+
+  ways_down = plain_rules.places(puzzle).filter(place => place.is_in_valley(puzzle))
+  waiting = puzzle.cliff.ledges.count(ledge => ledge.has_passenger)
+  full = ways_down.filter(place => place.passengers(puzzle) == waiting)
+  expect not full.is_empty() and full.all(place => place.trains.any(length => length != cars))
+  expect Set.of(ways_down.map(place => place.cars())).size >= 2
 }
