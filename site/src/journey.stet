@@ -1,21 +1,52 @@
 // Where the train is at each moment of its descent. Times are in seconds from departure.
-import ./cliff
+import ./cliff { Siding }
 import ./route { Route }
-import ./slope { Slope }
+import ./slope { Cars, Slope }
 
 // The train rests this long at each buffer.
 const pause = 0.5
 
+// To shunt, it halts with the last coach's place on this letter, while that coach rolls from the
+// siding or to it.
+const junction_letter = 3
+const roll_time = 1.0
+
+// How far a slope's shunt has got. A slope without one is `done`.
+pub type Shunting = not_yet | rolling(share: F64) | done
+
 // The train has run `distance` letters along the slope at index `leg`.
-pub data Position { leg: Int, distance: F64 }
+pub data Position { leg: Int, distance: F64, shunting: Shunting = :done }
 
-fn run_length(slope: Slope, cars: Int) -> F64 { F64(slope.word.size - cars) }
+// Car 0 is the engine, which stays at the right-hand end, so it pulls one way and pushes the other.
+fn first_letter(slope: Slope, car: Int) -> Int {
+  if slope.heading == :right { slope.start_cars - 1 - car } else { car }
+}
 
-fn run_time(slope: Slope, cars: Int) -> F64 { 0.5 + 0.25 * run_length(slope, cars) }
+fn run_length(slope: Slope) -> Int {
+  slope.word.size - (if slope.heading == :right { slope.start_cars } else { slope.end_cars })
+}
+
+// The car that a shunt couples or leaves.
+pub fn last_coach(slope: Slope) -> Int { max(slope.start_cars, slope.end_cars) - 1 }
+
+// On a short word the train halts sooner, so that it has shunted before it arrives.
+fn run_to_halt(slope: Slope) -> Int {
+  min(junction_letter - first_letter(slope, last_coach(slope)), run_length(slope) - 1)
+}
+
+// The letter at which a shunted car joins this slope, or leaves it.
+pub fn junction(slope: Slope) -> Int { first_letter(slope, last_coach(slope)) + run_to_halt(slope) }
+
+fn time_to_run(letters: Int) -> F64 { 0.5 + 0.25 * F64(letters) }
+
+fn run_time(slope: Slope) -> F64 {
+  if slope.shunt() is none { return time_to_run(run_length(slope)) }
+  time_to_run(run_to_halt(slope)) + roll_time + time_to_run(run_length(slope) - run_to_halt(slope))
+}
 
 // When the train comes to rest at the end of this leg.
 pub fn arrival(route: Route, leg: Int) -> F64 {
-  route.slopes[..leg + 1].sum(slope => run_time(slope, route.puzzle.cars) + pause) - pause
+  route.slopes[..leg + 1].sum(slope => run_time(slope) + pause) - pause
 }
 
 pub fn duration(route: Route) -> F64 { arrival(route, route.slopes.size - 1) + pause }
@@ -24,21 +55,33 @@ pub fn position(route: Route, time: F64) -> Position {
   // The train never runs off either end of its slope, by more than a rounding.
   claim 0 <= result.leg < route.slopes.size
   claim if not result.distance.is_nan() {
-    0.0 <= result.distance <= F64(route.slopes[result.leg].word.size - route.puzzle.cars) + 1e-9
+    0.0 <= result.distance <= F64(run_length(route.slopes[result.leg])) + 1e-9
   }
 
   var leg = 0
   while leg < route.slopes.size - 1 and time > arrival(route, leg) + pause { leg += 1 }
-  (slope, cars) = (route.slopes[leg], route.puzzle.cars)
-  share = 1.0 - (arrival(route, leg) - time) / run_time(slope, cars)
-  Position { leg, distance: eased_distance(slope.word.size - cars, share) }
+  (slope, time_left) = (route.slopes[leg], arrival(route, leg) - time)
+  if slope.shunt() is none {
+    return Position { leg, distance: eased_distance(run_length(slope), time_left) }
+  }
+
+  halt = run_to_halt(slope)
+  roll_left = time_left - time_to_run(run_length(slope) - halt)
+  if roll_left >= roll_time {
+    Position { leg, distance: eased_distance(halt, roll_left - roll_time), shunting: :not_yet }
+  } else if roll_left > 0.0 {
+    Position { leg, distance: F64(halt), shunting: :rolling(ease(1.0 - roll_left / roll_time)) }
+  } else {
+    Position { leg, distance: F64(halt) + eased_distance(run_length(slope) - halt, time_left) }
+  }
 }
 
-fn eased_distance(letters: Int, share: F64) -> F64 {
+// How far the train has got with a run of this many letters, this long before it stops.
+fn eased_distance(letters: Int, time_left: F64) -> F64 {
   proved require 0 <= letters <= cliff.columns
-  claim result.is_nan() or 0.0 <= result <= F64(letters) + 1e-9
+  claim result.is_nan() or 0.0 <= result <= F64(letters) + 1e-10
 
-  F64(letters) * ease(share)
+  F64(letters) * ease(1.0 - time_left / time_to_run(letters))
 }
 
 // Goes from 0 to 1, gently at both ends.
@@ -49,18 +92,39 @@ pub fn ease(share: F64) -> F64 {
   x * x * (3.0 - 2.0 * x)
 }
 
-// Which letter of the slope a car is over. Car 0 is the engine, which stays at the right-hand end,
-// so it pulls one way and pushes the other.
+// The last leg whose shunt, if any, has taken effect. A rolling car counts with the train.
+fn Position.shunted_leg(self, route: Route) -> Int {
+  match @shunting {
+    :not_yet => @leg - 1
+    :rolling(_) if route.slopes[@leg].shunt() == :leave => @leg - 1
+    else => @leg
+  }
+}
+
+pub fn Position.cars(self, route: Route) -> Cars { route.slopes[@shunted_leg(route)].end_cars }
+
+pub fn Position.sidings(self, route: Route) -> List<Siding?> {
+  route.sidings_after(@shunted_leg(route))
+}
+
+// Which letter of the slope a car's place in the train is over.
 pub fn Position.of_car(self, route: Route, car: Int) -> F64 {
-  @distance
-    + F64(if route.slopes[@leg].heading == :right { route.puzzle.cars - 1 - car } else { car })
+  @distance + F64(first_letter(route.slopes[@leg], car))
 }
 
 // Whatever the time, no car is beyond the first or the last letter of the word that it's on.
 pub proof fn every_car_is_over_its_word(route: Route, time: F64, car: Int) {
-  require 0 <= car < route.puzzle.cars
-
-  claim if position(route, time) returns at and not at.distance.is_nan() {
+  claim if position(route, time) returns at
+      and 0 <= car < at.cars(route)
+      and not at.distance.is_nan() {
     0.0 <= at.of_car(route, car) <= F64(route.slopes[at.leg].word.size - 1) + 1e-6
+  }
+}
+
+// Whatever the time, the train and the sidings have as many cars between them as at the start.
+pub proof fn no_car_is_made_or_lost(route: Route, time: F64) {
+  claim if position(route, time) returns at and at.sidings(route) returns sidings {
+    at.cars(route) + sidings.count(siding => siding == :spare)
+      == route.puzzle.cars + route.puzzle.cliff.ledges.count(ledge => ledge.siding == :spare)
   }
 }

@@ -1,6 +1,6 @@
 // The track that has been laid so far. No other file can make or change a Route, so all the track
 // on the page keeps the claims below.
-import ./cliff { Cliff, Ledge, Spot }
+import ./cliff { Cliff, Ledge, Siding, Spot }
 import ./move { Move, Shunt }
 import ./puzzle { Puzzle }
 import ./slope { Cars, Obstacle, Slope }
@@ -140,6 +140,25 @@ pub fn Route.cars_after(self, shunt: Shunt?) -> Cars {
   require @allows(shunt)
 
   @cars() + (shunt?.change else 0)
+}
+
+// Each ledge's siding, once the train has run the slope at index `leg`.
+pub fn Route.sidings_after(self, leg: Int) -> List<Siding?> {
+  require 0 <= leg < @slopes.size
+  claim result.size == @puzzle.cliff.ledges.size
+
+  // No car is made or lost.
+  claim @slopes[leg].end_cars + result.count(siding => siding == :spare)
+    == @puzzle.cars + @puzzle.cliff.ledges.count(ledge => ledge.siding == :spare)
+
+  var sidings = @puzzle.cliff.ledges.map(ledge => ledge.siding)
+  for i in 0..leg {
+    shunt = @slopes[i + 1].shunt() else continue
+    yard = @puzzle.cliff.yard_at(@slopes[i].end()) else panic("a shunt starts from a yard")
+    sidings[yard] = if shunt == :couple { :empty } else { :spare }
+  }
+
+  sidings
 }
 
 pub fn Route.has_arrived(self) -> Bool {

@@ -3,6 +3,7 @@ import ../journey
 import ../route { Route }
 import ../slope { Slope }
 import ./geometry { Point, center, plate_radius }
+import ./spur { Spur }
 
 const gradient_degrees = (geometry.step_height / geometry.column_width).atan().to_degrees()
 const puffs = 9
@@ -19,17 +20,27 @@ pub data Pose { point: Point, degrees: F64 }
 
 pub fn pose(route: Route, time: F64, car: Int) -> Pose {
   position = journey.position(route, time)
-  (slope, cars) = (route.slopes[position.leg], route.puzzle.cars)
-  letter = position.of_car(route, car)
+  slope = route.slopes[position.leg]
+  if position.shunting is :rolling(share) and car == journey.last_coach(slope) {
+    return Spur(route.puzzle.cliff, slope)
+      .pose(if slope.shunt() == :couple { share } else { 1.0 - share })
+  }
 
+  pose_on(slope, position.of_car(route, car))
+}
+
+pub fn pose_on(slope: Slope, letter: F64) -> Pose {
   // A car tips only once it's past the bend. If it stood astride one, it would jump as it reversed.
-  past_bend = min(letter - F64(cars - 1), F64(slope.word.size - cars) - letter)
+  past_bend =
+    min(letter - F64(slope.start_cars - 1), F64(slope.word.size - slope.end_cars) - letter)
   degrees = gradient_degrees * F64(slope.heading.step) * journey.ease(past_bend * 3.0)
   Pose { point: rail_at(slope, letter), degrees }
 }
 
 pub view Train(route: Route, time: F64) {
-  for car in reverse 0..route.puzzle.cars {
+  live cars = journey.position(route, time).cars(route)
+
+  for car in reverse 0..@cars {
     Pose { point, degrees } = pose(route, time, car)
     <g class="car" class.engine={car == 0} transform={point.translation()}>
       <g transform="rotate({degrees.round_to(1)})">

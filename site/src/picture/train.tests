@@ -1,7 +1,10 @@
-import ../cliff { Spot }
-import ../line { Line }
+import ../cliff { Ledge, Spot }
+import ../line
 import ../network
 import ../plain_rules { Place }
+import ../puzzle { Puzzle }
+import ../sample { route_on }
+import ../shunters_drop { shunters_puzzle }
 
 const frames_a_second = 30
 
@@ -26,47 +29,102 @@ fn standing_on(spots: [Spot]) -> List<Pose> {
 }
 
 fn train_at(route: Route, time: F64) -> List<Pose> {
-  List.filled_by(route.puzzle.cars, car => pose(route, time, car))
+  List.filled_by(journey.position(route, time).cars(route), car => pose(route, time, car))
+}
+
+// A car that stands on this yard's siding.
+fn parked_at(yard: Ledge) -> Pose {
+  Pose {
+    point: Point { x: F64(26 * (yard.from + yard.to)), y: F64(20 * yard.depth - 62) },
+    degrees: 0.0,
+  }
+}
+
+fn spares_at(route: Route, time: F64) -> List<Pose> {
+  sidings = journey.position(route, time).sidings(route)
+  var spares = List<Pose>()
+  for i, ledge in route.puzzle.cliff.ledges {
+    if sidings[i] == :spare { spares.push(parked_at(ledge)) }
+  }
+
+  spares
+}
+
+fn is_close(a: Pose, b: Pose) -> Bool {
+  (a.point.x - b.point.x).abs() < 10.0 and (a.point.y - b.point.y).abs() < 10.0
+}
+
+// The cars stay coupled and on one rail, and none jumps or climbs.
+fn check_running(now: [Pose], before: [Pose], place: Place) {
+  expect place.legs.any(leg => now.all(car => is_on_rail(car.point, leg)))
+  for i, car in now {
+    (across, down) = (car.point.x - before[i].point.x, car.point.y - before[i].point.y)
+    expect is_near(car.point.x, now[0].point.x - F64(52 * i))
+    expect across.abs() < 10.0 and 0.0 <= down < 4.0
+
+    // A car tips downhill, and no more steeply than the track does.
+    expect car.degrees * across >= 0.0 and car.degrees.abs() < 21.1
+  }
+}
+
+fn is_rolling(route: Route, time: F64) -> Bool {
+  journey.position(route, time).shunting is :rolling(_)
 }
 
 // Watches a whole ride, a frame at a time, without asking the journey when the train should stop.
-fn check_ride(opened: Line, place: Place) {
-  var route = opened.start()
-  for word in place.words { route.lay(word) }
-
-  cars = opened.puzzle.cars
-  var before = train_at(route, 0.0), frames_still = 0, stops = List<List<Pose>>()
-  expect before == standing_on(place.legs[0][..cars])
+fn check_ride(puzzle: Puzzle, place: Place) {
+  route = route_on(puzzle, place.moves())
+  var before = train_at(route, 0.0), spares_before = spares_at(route, 0.0), was_rolling = false
+  var frames_still = 0, stops = List<List<Pose>>(), rolls = 0
+  expect before == standing_on(place.legs[0][..puzzle.cars])
+  expect spares_before == puzzle.cliff.ledges.filter(ledge => ledge.siding == :spare).map(parked_at)
 
   frames = (journey.duration(route) * F64(frames_a_second)).to_int_clamped(0, 9999)
   for frame in 1..=frames {
-    now = train_at(route, F64(frame) / F64(frames_a_second))
-    expect place.legs.any(leg => now.all(car => is_on_rail(car.point, leg)))
-    for i, car in now {
-      // The cars stay coupled, and none jumps or climbs.
-      (across, down) = (car.point.x - before[i].point.x, car.point.y - before[i].point.y)
-      expect is_near(car.point.x, now[0].point.x - F64(52 * i))
-      expect across.abs() < 10.0 and 0.0 <= down < 4.0
-
-      // A car tips downhill, and no more steeply than the track does.
-      expect car.degrees * across >= 0.0 and car.degrees.abs() < 21.1
+    time = F64(frame) / F64(frames_a_second)
+    (now, spares, rolling) =
+      (train_at(route, time), spares_at(route, time), is_rolling(route, time))
+    if rolling or was_rolling {
+      // Just one car is on the move. It comes from somewhere and goes somewhere, the right way up.
+      (all, all_before) = (now + spares, before + spares_before)
+      expect all.size == all_before.size
+      expect all.all(
+        car => all_before.any(other => is_close(car, other)) and car.degrees.abs() < 70.0
+      )
+      expect all_before.all(car => all.any(other => is_close(car, other)))
+      if rolling and was_rolling { expect now[..now.size - 1] == before[..now.size - 1] }
+      if not was_rolling { rolls += 1 }
+    } else {
+      expect now.size == before.size and spares == spares_before
+      check_running(now, before, place)
     }
 
     frames_still = if now == before { frames_still + 1 } else { 0 }
     if frames_still == frames_a_second / 3 { stops.push(now) }
-    before = now
+    (before, spares_before, was_rolling) = (now, spares, rolling)
   }
 
-  expect stops == place.legs.map(leg => standing_on(leg.last_items(cars)))
+  expect stops
+    == List.filled_by(place.legs.size, i => standing_on(place.legs[i].last_items(place.trains[i])))
   expect train_at(route, 1e6) == before
+  expect rolls == place.moves().bytes.count(sign => sign is '+' | '-')
+  expect spares_before
+    == puzzle.cliff.ledges.filter(ledge => place.spares.has(ledge)).map(parked_at)
+}
+
+fn check_rides(puzzle: Puzzle) {
+  ways_down = plain_rules.places(puzzle).filter(place => place.is_in_valley(puzzle))
+  expect not ways_down.is_empty()
+  for place in ways_down { check_ride(puzzle, place) }
 }
 
 test "every car stays on the rail, and the whole train stands on the ledge at each reversal" {
   set_time_limit(120s)
-  opened = network.find(each(1..=line.last_number))
-  ways_down = plain_rules.places(opened.puzzle).filter(place => place.is_in_valley(opened.puzzle))
-  expect not ways_down.is_empty()
-  for place in ways_down { check_ride(opened, place) }
+  check_rides(network.find(each(1..=line.last_number)).puzzle)
+}
+
+test "a shunted car rolls all the way between the train and its siding" {
+  check_rides(shunters_puzzle())
 }
 
 test "halfway down a slope, a lone engine lies along the track" {

@@ -1,0 +1,46 @@
+// The rail that a shunted car rolls along, between a siding and the track.
+import ../cliff { Cliff, Ledge }
+import ../journey
+import ../slope { Slope }
+import ./geometry { Point, column_width, step_height }
+import ./train { Pose }
+
+// Where a car stands on a yard's siding, which is behind the track and above the train's roof.
+pub fn stand(yard: Ledge) -> Point {
+  Point {
+    x: F64(yard.from + yard.to) * column_width / 2.0,
+    y: F64(yard.depth) * step_height - 62.0,
+  }
+}
+
+// A Bézier curve that leaves the siding level, and meets the track at the track's own angle.
+pub data Spur { points: List<Point> } where points.size == 4
+
+pub fn Spur.new(face: Cliff, shunt: Slope) -> Spur {
+  top = stand(face.ledges[face.yard_at(shunt.spots[0]) else panic("a shunt starts from a yard")])
+  foot = train.pose_on(shunt, F64(journey.junction(shunt)))
+  reach = F64(shunt.heading.step) * max((foot.point.x - top.x).abs() * 0.4, 24.0)
+  rise = reach * foot.degrees.to_radians().tan()
+  Spur {
+    points: [
+      top,
+      Point { ..top, x: top.x + reach },
+      Point { x: foot.point.x - reach, y: foot.point.y - rise },
+      foot.point,
+    ],
+  }
+}
+
+// A car that's this share of the way down from the siding.
+pub fn Spur.pose(self, share: F64) -> Pose {
+  [from, to] = narrow(narrow(@points, share), share) else panic("two steps leave two points")
+  Pose {
+    point: from.toward(to, share),
+    degrees: ((to.y - from.y) / (to.x - from.x)).atan().to_degrees(),
+  }
+}
+
+// One step of De Casteljau's method.
+fn narrow(points: [Point], share: F64) -> List<Point> {
+  List.filled_by(points.size - 1, i => points[i].toward(points[i + 1], share))
+}
