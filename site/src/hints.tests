@@ -3,7 +3,7 @@ import ./solver { Descent }
 
 test "from anywhere on a charted line, following the hints earns the missing stamp" {
   set_time_limit(120s)
-  opened = network.find(network.charted[each(0..9)].number)
+  opened = network.find(network.charted[each(0..10)].number)
   missing = each(0..3)
   for start in solver.routes_from(opened.start()) {
     var route = copy start
@@ -17,7 +17,7 @@ test "from anywhere on a charted line, following the hints earns the missing sta
 }
 
 test "a first-time player is told to take up track only if it can't reach the valley" {
-  opened = network.find(network.charted[each(0..9)].number)
+  opened = network.find(network.charted[each(0..10)].number)
   for route in solver.routes_from(opened.start()) {
     goes_back = hint(opened, route, []) is some(advice) and advice.take_up > 0
     expect goes_back == solver.descents(route).is_empty()

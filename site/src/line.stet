@@ -4,7 +4,7 @@ import ./route { Route }
 import ./solver
 import ./stamps { Stamp, Targets }
 
-pub const last_number = 999
+pub const last_number = 1099
 
 pub type LineNumber = Int where 1 <= it <= last_number
 
@@ -14,8 +14,8 @@ pub fn parse_number(typed: Str) -> LineNumber? {
 }
 
 test "every line's number can be typed, and no other" {
-  for number in -10..=1100 {
-    expect parse_number(" {number}\u{a0}") == if 1 <= number <= 999 { some(number) } else { none }
+  for number in -10..=1200 {
+    expect parse_number(" {number}\u{a0}") == if 1 <= number <= 1099 { some(number) } else { none }
   }
 
   for typed in ["4.0", "+4", "4 4", "1e2", "4a", " ", "18446744073709551620"] {

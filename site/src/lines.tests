@@ -13,7 +13,7 @@ test "each line keeps its own track and stamps, and the map shows them" {
   expect tab.is_visible("Line 2 · 1 car") and track(tab) == "SHELTER" and stamps(tab) == ""
   expect tab.count(css(".car")) == 1
   tab.click("Lines")
-  expect tab.count(css(".postcard")) == 9 and tab.count(css(".postcard .inked")) == 2
+  expect tab.count(css(".postcard")) == 10 and tab.count(css(".postcard .inked")) == 2
   tab.click(css(`[aria-label="Winter Halt"]`))
   expect track(tab) == "WINTERWARDIFTINGOCCHI" and stamps(tab) == "Arrived, Express"
 }
@@ -34,15 +34,15 @@ test "a hint aims for a stamp that this line is missing" {
   expect message(tab) == "For the All aboard stamp, lay REGIONAL next."
 }
 
-test "the last line leads back to the first" {
+test "line 999 leads on to the yards" {
   puzzle = network.find(999).puzzle
   way_down = plain_rules.places(puzzle).first_where(place => place.is_in_valley(puzzle))
     else panic("there's no way down")
   tab = open_muted("/?line=999")
-  lay(tab, way_down.words.join(" "))
+  lay(tab, way_down.moves())
   ride(tab)
   tab.click("Next line")
-  expect tab.is_visible("Line 1 · 2 cars") and track(tab) == "WINTER"
+  expect tab.is_visible("Line 1000 · 2 cars") and track(tab) == "SHUNTER"
 }
 
 test "changing lines during a ride stamps neither" {
@@ -89,7 +89,7 @@ test "however a line was reached, its address opens that line in another browser
 }
 
 test "an address that names no line opens the first" {
-  expect track(open_tab("/?line={each("0", "1000", "two")}")) == "WINTER"
+  expect track(open_tab("/?line={each("0", "1100", "two")}")) == "WINTER"
 }
 
 test "on a phone, the cliff and the next words are on the screen together" {

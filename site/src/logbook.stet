@@ -74,16 +74,20 @@ spec fn Logbook.has_played(self, number: Int) -> Bool {
 
 // The uncharted lines that have a saved word or a stamp, lowest first.
 pub fn Logbook.played_cliffs(self) -> List<LineNumber> {
-  claim every number in result { 10 <= number <= 999 }
-  claim every number: LineNumber { result.has(number) == (number >= 10 and @has_played(number)) }
+  claim every number in result { 10 <= number <= 1099 }
+  claim every number: LineNumber {
+    result.has(number) == (number >= 10 and number != 1000 and @has_played(number))
+  }
+
   claim every i in 1..result.size { result[i - 1] < result[i] }
 
   var numbers = List<LineNumber>()
   for number in network.first_uncharted..=last_number {
     invariant every other: LineNumber {
-      numbers.has(other) == (10 <= other < number and @has_played(other))
+      numbers.has(other) == (10 <= other < number and other != 1000 and @has_played(other))
     }
 
+    if not network.is_uncharted(number) { continue }
     if not @words(number).is_empty() or not @stamps(number).is_empty() { numbers.push(number) }
   }
 

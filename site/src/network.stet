@@ -1,6 +1,7 @@
-// All of the railway's lines. The first few are on the map, and the rest are found by their number.
+// All of the railway's lines. Ten are on the map, and the rest are found by their number.
 import ./line { Line, LineNumber, Sky, last_number }
 import ./making/surveyor { Recipe, make_puzzle }
+import ./shunters_drop { shunters_drop }
 import ./slope { Cars }
 import ./winter_halt { winter_halt }
 
@@ -19,14 +20,23 @@ table Charted   | title: Str       | sky: Sky | cars: Cars | valley_depth: Int |
 // What the map says about a line, which is known without making its puzzle.
 pub data Listing { key number: LineNumber, name: Text, sky: Sky, cars: Cars }
 
-pub const charted: List<Listing> = [listing_of(winter_halt())] + Charted.all.map(row => Listing {
-  number: row.number(),
-  name: row.title,
-  sky: row.sky,
-  cars: row.cars,
-})
+pub const charted: List<Listing> = [listing_of(winter_halt())]
+  + Charted.all.map(row => Listing {
+    number: row.number(),
+    name: row.title,
+    sky: row.sky,
+    cars: row.cars,
+  })
+  + [listing_of(shunters_drop())]
 
-pub const first_uncharted = charted.size + 1
+pub const first_uncharted = Charted.all.size + 2
+const first_with_yards = 1000
+
+pub fn has_yards(number: LineNumber) -> Bool { number >= first_with_yards }
+
+pub fn is_uncharted(number: LineNumber) -> Bool {
+  number >= first_uncharted and number != first_with_yards
+}
 
 fn listing_of(found: Line) -> Listing {
   Listing { number: found.number, name: found.name, sky: found.sky, cars: found.puzzle.cars }
@@ -52,12 +62,16 @@ const recipes = [
 ]
 
 // This is known without making the line's puzzle, which is too slow to do for a whole list.
-pub fn uncharted_recipe(number: LineNumber) -> Recipe { recipes[(number - 1) % recipes.size] }
+pub fn uncharted_recipe(number: LineNumber) -> Recipe {
+  plain = recipes[(number - 1) % recipes.size]
+  if has_yards(number) { Recipe { ..plain, valley_depth: 24, has_yards: true } } else { plain }
+}
 
 const landforms: List<Text> = ["Bluff", "Gorge", "Falls", "Pass", "Ridge", "Heights", "Drop"]
 
 pub fn find(number: LineNumber) -> Line {
   if number == 1 { return winter_halt() }
+  if number == first_with_yards { return shunters_drop() }
   if Charted.all.first_where(row => row.number() == number) is some(row) {
     return charted_line(row)
   }
@@ -68,11 +82,18 @@ pub fn find(number: LineNumber) -> Line {
   Line { number, name, sky: Sky.all[number / recipes.size % Sky.all.size], puzzle }
 }
 
+// The uncharted lines that have this train all the way down.
 pub fn uncharted_numbers(cars: Cars) -> List<LineNumber> {
   var numbers = List<LineNumber>()
-  for number in first_uncharted..=last_number {
+  for number in first_uncharted..first_with_yards {
     if uncharted_recipe(number).cars == cars { numbers.push(number) }
   }
 
+  numbers
+}
+
+pub fn uncharted_with_yards() -> List<LineNumber> {
+  var numbers = List<LineNumber>()
+  for number in first_with_yards + 1..=last_number { numbers.push(number) }
   numbers
 }

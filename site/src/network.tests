@@ -2,7 +2,6 @@ import ./move { Shunt }
 import ./pegs
 import ./plain_rules { is_on }
 import ./sample { written }
-import ./shunters_drop { shunters_puzzle }
 import ./solver
 import ./spelling
 import ./stamps { Stamp, Targets }
@@ -41,10 +40,18 @@ fn check_against_plain_rules(found: Line) {
   passengers = puzzle.cliff.ledges.count(ledge => ledge.has_passenger)
   expect found.targets() == Targets { fewest_words, passengers }
   expect ways_down.any(place => place.passengers(puzzle) == passengers)
-}
 
-test "the plain rules agree on every move, length mark and dead end among the yards" {
-  check_against_plain_rules(Line { ..find(1), puzzle: shunters_puzzle() })
+  yards = puzzle.cliff.ledges.count(ledge => ledge.siding is not none)
+  expect has_yards(found.number) == (found.number >= 1000)
+  if found.number < 1000 {
+    expect yards == 0
+    return
+  }
+
+  // All aboard takes a shunt, and the ways down don't all end with the same train.
+  full = ways_down.filter(place => place.passengers(puzzle) == passengers)
+  expect yards >= 2 and full.all(place => place.trains.any(cars => cars != puzzle.cars))
+  expect Set.of(ways_down.map(place => place.cars())).size >= 2
 }
 
 fn check_line(number: LineNumber) {
@@ -53,7 +60,7 @@ fn check_line(number: LineNumber) {
   (puzzle, targets) = (found.puzzle, found.targets())
   descents = solver.descents(found.start())
   expect found.number == number and targets.passengers >= 2
-  if number >= first_uncharted { expect uncharted_recipe(number).cars == puzzle.cars }
+  if is_uncharted(number) { expect uncharted_recipe(number).cars == puzzle.cars }
   expect Stamp.all.all(stamp => descents.any(descent => targets.awards(stamp, descent)))
 
   // The rules count bytes, and the page draws a plate for each.
@@ -61,11 +68,11 @@ fn check_line(number: LineNumber) {
     expect word.bytes.all(letter => letter is 'A'..='Z')
   }
 
-  // No word could follow another with more reversed letters than there are cars.
+  // Without yards, no word could follow another with more reversed letters than there are cars.
   for word in puzzle.words {
     others = (puzzle.words + [puzzle.opening]).filter(other => other != word)
     expect others.size == puzzle.words.size
-    expect not others.any(other => spelling.follows(word, other, puzzle.cars + 1))
+    expect number >= 1000 or not others.any(other => spelling.follows(word, other, puzzle.cars + 1))
   }
 
   // A rock is drawn two steps tall, so track just above or below one would seem to cross it.
@@ -78,7 +85,7 @@ fn check_line(number: LineNumber) {
   }
 }
 
-test "on every line, each stamp can be earned, overlaps are exact, and track is clear of rock" {
+test "on every line, each stamp can be earned, yards matter, and track is clear of rock" {
   set_time_limit(10m)
   for number in 1..=last_number { check_line(number) }
 }
@@ -87,11 +94,17 @@ test "on every line, each stamp can be earned, overlaps are exact, and track is 
 // surveyor changes what they mean.
 test "a line's number goes on meaning the same puzzle" {
   expect charted.map(listing => find(listing.number).puzzle.opening).join(" ")
-    == "WINTER SHELTER RAVINE ZEBRA DROPLETS STRANGER DANGLED FALCON TERMINAL"
+    == "WINTER SHELTER RAVINE ZEBRA DROPLETS STRANGER DANGLED FALCON TERMINAL SHUNTER"
 }
 
 test "an uncharted line has the train that was asked for" {
   cars: Cars = each(1, 2, 3)
   numbers = uncharted_numbers(cars)
   expect numbers.size == 330 and numbers[0] == 9 + cars and find(numbers[7]).puzzle.cars == cars
+}
+
+test "the uncharted lines with yards start with each length of train" {
+  numbers = uncharted_with_yards()
+  expect numbers.size == 99 and numbers[0] == 1001
+  expect numbers[..3].map(number => Int(find(number).puzzle.cars)).sorted() == [1, 2, 3]
 }

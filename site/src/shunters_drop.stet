@@ -1,7 +1,12 @@
 import ./cliff { Cliff, Ledge, Spot }
+import ./line { Line }
 import ./puzzle { Puzzle }
 
 // The first line with yards was laid out by hand.
+pub fn shunters_drop() -> Line {
+  Line { number: 1000, name: "Shunter's Drop", sky: :noon, puzzle: shunters_puzzle() }
+}
+
 pub fn shunters_puzzle() -> Puzzle {
   ledges: List<Ledge> = [
     Ledge { depth: 4, from: 8, to: 9, siding: :spare },

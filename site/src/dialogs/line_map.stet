@@ -16,9 +16,9 @@ pub view LineMap(on.close) {
     on.close()
   }
 
-  fn choose_uncharted(cars: Cars) {
-    numbers = network.uncharted_numbers(cars).filter(number => number != game.line.number)
-    choose(numbers[Random.below(numbers.size)])
+  fn choose_among(numbers: [LineNumber]) {
+    others = numbers.filter(number => number != game.line.number)
+    choose(others[Random.below(others.size)])
   }
 
   <Poster title="Choose a line" on.close={on.close()}>
@@ -30,8 +30,11 @@ pub view LineMap(on.close) {
     <div class="uncharted">
       <p>"Or try one of {last_number - network.charted.size} uncharted cliffs, with"</p>
       for cars in trains {
-        <button on.click={choose_uncharted(cars)}>{cars.with_noun("car", "cars")}</button>
+        <button on.click={choose_among(network.uncharted_numbers(cars))}>
+          {cars.with_noun("car", "cars")}
+        </button>
       }
+      <button on.click={choose_among(network.uncharted_with_yards())}>"Yards"</button>
     </div>
     <NumberBox on.choose={choose(value)}/>
     // This comes last, so that however long it is, it's in the way of no other control.
@@ -88,12 +91,12 @@ view PlayedCliff(number: LineNumber, on.choose) {
   <button
     class="plain played-cliff"
     aria-label="Line {number}"
-    aria-description={description(@cars, @earned)}
+    aria-description={description(number, @cars, @earned)}
     aria-current={number == game.line.number}
     on.click={on.choose()}
   >
     <b>"Line {number}"</b>
-    <small>{@cars.with_noun("car", "cars")}</small>
+    <small>{summary(number, @cars)}</small>
     <Seals earned={@earned}/>
   </button>
 }
@@ -104,7 +107,7 @@ view Postcard(listing: Listing, on.choose) {
   <button
     class="plain postcard sky-{listing.sky.name}"
     aria-label={listing.name}
-    aria-description={description(listing.cars, @earned)}
+    aria-description={description(listing.number, listing.cars, @earned)}
     aria-current={listing.number == game.line.number}
     on.click={on.choose()}
   >
@@ -130,6 +133,10 @@ view Seals(earned: [Stamp]) {
   </span>
 }
 
-fn description(cars: Cars, earned: [Stamp]) -> Text {
-  "{cars.with_noun("car", "cars")}, {earned.size} of 3 stamps"
+fn summary(number: LineNumber, cars: Cars) -> Text {
+  cars.with_noun("car", "cars") + (if network.has_yards(number) { ", yards" } else { "" })
+}
+
+fn description(number: LineNumber, cars: Cars, earned: [Stamp]) -> Text {
+  "{summary(number, cars)}, {earned.size} of 3 stamps"
 }

@@ -49,13 +49,13 @@ test "the map lists the uncharted lines that have track or a stamp, lowest first
 }
 
 test "a saved number that's no uncharted line's isn't listed" {
-  tab = open_map_with([-1, 0, 9, 10, 1000].map(number => "[{number}," + `{"stamps":["arrived"]}]`))
+  tab = open_map_with([-1, 0, 9, 10, 1100].map(number => "[{number}," + `{"stamps":["arrived"]}]`))
   expect played(tab) == ["Line 10, 1 car, x--"]
 }
 
-test "with all 990 listed, few are drawn at once, and the last and the other controls are at hand" {
+test "with all 1089 listed, few are drawn at once, and the last and the other controls are at hand" {
   set_time_limit(120s)
-  tab = open_map_with(List.filled_by(990, i => "[{i + 10}," + `{"stamps":["express"]}]`))
+  tab = open_map_with(List.filled_by(1090, i => "[{i + 10}," + `{"stamps":["express"]}]`))
   (width, height) = each((1280, 800), (375, 667))
   tab.resize(width, height)
   list = tab.bounding_box(css(".played"))
@@ -71,12 +71,12 @@ test "with all 990 listed, few are drawn at once, and the last and the other con
   expect tab.is_focused("Line 70")
 
   tab.scroll_by(css(".played"), 0.0, 100000.0)
-  tab.click("Line 999")
-  expect tab.is_visible("Line 999 · 3 cars")
+  tab.click("Line 1099")
+  expect tab.is_visible("Line 1099 · 1 car")
 }
 
 const number_box = "Or open a line by its number"
-const numbers_there_are = "Lines run from 1 to 999."
+const numbers_there_are = "Lines run from 1 to 1099."
 
 fn enter_number(tab: BrowserTab, typed: Str, by_button: Bool) {
   tab.type(number_box, typed)
@@ -88,7 +88,7 @@ test "the box opens a line by its number, and answers anything else with the num
   lay(tab, "REWARD")
   tab.click("Lines")
   expect not tab.is_visible(numbers_there_are)
-  for typed in ["0", "1000", "4.5", "abc", ""] {
+  for typed in ["0", "1100", "4.5", "abc", ""] {
     enter_number(tab, typed, by_button)
     expect tab.is_visible("Choose a line") and tab.is_visible(numbers_there_are)
     expect tab.address() == "/?line=1"
@@ -120,4 +120,35 @@ test "Enter in the box lays no word, even if it's held and a word had the focus 
   for _ in 0..3 { tab.key_repeat("enter") }
   tab.key_up("enter")
   expect track(tab) == "WINTER" and not tab.is_visible("Choose a line")
+}
+
+test "the box opens the lines with yards" {
+  tab = open_muted()
+  tab.click("Lines")
+  enter_number(tab, "1000", false)
+  expect tab.texts(css("h2")) == ["Shunter's Drop"] and track(tab) == "SHUNTER"
+  tab.click("Lines")
+  enter_number(tab, "1099", false)
+  expect tab.address() == "/?line=1099"
+}
+
+test "line 1000 has the tenth postcard, and a played cliff with yards says so" {
+  tab = open_map_with([1000, 1001, 1100].map(number => "[{number}," + `{"stamps":["arrived"]}]`))
+  expect tab.texts(css(".postcard:nth-child(10) b")) == ["1000. Shunter's Drop"]
+  expect tab.count(css(".postcard .inked")) == 1
+  expect tab.count(css(".postcard:nth-child(10) .inked:first-child")) == 1
+  expect played(tab) == ["Line 1001, 2 cars, yards, x--"]
+}
+
+test "each button for a random cliff opens another of its own kind" {
+  set_time_limit(120s)
+  (button, first, last) = each(("Yards", 1001, 1099), ("2 cars", 10, 999))
+  tab = open_muted()
+  for _ in 0..12 {
+    before = tab.address()
+    tab.click("Lines")
+    tab.click(button)
+    number = tab.address().strip_prefix("/?line=")?.to_int() else panic("it names no line")
+    expect first <= number <= last and tab.address() != before
+  }
 }

@@ -145,14 +145,16 @@ fn Draft.has_room_for(self, slope: Slope) -> Bool {
   if @is_in_valley(slope) { return true }
   ledge = @ledge_under(slope)
   ledge.depth <= @cliff.valley_depth - 3
-    and @cliff.ledges.all(other => covers(other, ledge) or are_apart(other, ledge))
+    and @cliff.ledges.all(other => covers(other, ledge) or @are_apart(other, ledge))
     and not @cliff.ledges.any(yard => overhangs_siding(ledge, yard))
     and not @cliff.rocks.any(rock => crowds(rock, ledge))
 }
 
-fn are_apart(a: Ledge, b: Ledge) -> Bool {
-  across = max(a.from - b.to, b.from - a.to)
-  max(across, 0) + (a.depth - b.depth).abs() >= 3 or across >= 2
+fn Draft.are_apart(self, a: Ledge, b: Ledge) -> Bool {
+  (across, down) = (max(a.from - b.to, b.from - a.to), (a.depth - b.depth).abs())
+
+  // With yards, a ledge that's one across and two down can have its buffer in a passenger's way.
+  across >= 2 or down >= 3 or (across == 1 and down == 2 and not @has_yards)
 }
 
 // A rock is drawn bigger than its spot, and the train needs headroom, so rocks keep their distance.

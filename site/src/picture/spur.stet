@@ -19,7 +19,7 @@ pub data Spur { points: List<Point> } where points.size == 4
 pub fn Spur.new(face: Cliff, shunt: Slope) -> Spur {
   top = stand(face.ledges[face.yard_at(shunt.spots[0]) else panic("a shunt starts from a yard")])
   foot = train.pose_on(shunt, F64(journey.junction(shunt)))
-  reach = F64(shunt.heading.step) * max((foot.point.x - top.x).abs() * 0.4, 24.0)
+  reach = F64(shunt.heading.step) * max((foot.point.x - top.x).abs() * 0.4, 8.0)
   rise = reach * foot.degrees.to_radians().tan()
   Spur {
     points: [

@@ -4,7 +4,6 @@ import ../network
 import ../plain_rules { Place }
 import ../puzzle { Puzzle }
 import ../sample { route_on }
-import ../shunters_drop { shunters_puzzle }
 
 const frames_a_second = 30
 
@@ -112,19 +111,12 @@ fn check_ride(puzzle: Puzzle, place: Place) {
     == puzzle.cliff.ledges.filter(ledge => place.spares.has(ledge)).map(parked_at)
 }
 
-fn check_rides(puzzle: Puzzle) {
+test "cars stay on the rail or roll to and from a siding, and all stand on the ledge at each reversal" {
+  set_time_limit(120s)
+  puzzle = network.find(each(1..=line.last_number)).puzzle
   ways_down = plain_rules.places(puzzle).filter(place => place.is_in_valley(puzzle))
   expect not ways_down.is_empty()
   for place in ways_down { check_ride(puzzle, place) }
-}
-
-test "every car stays on the rail, and the whole train stands on the ledge at each reversal" {
-  set_time_limit(120s)
-  check_rides(network.find(each(1..=line.last_number)).puzzle)
-}
-
-test "a shunted car rolls all the way between the train and its siding" {
-  check_rides(shunters_puzzle())
 }
 
 test "halfway down a slope, a lone engine lies along the track" {
