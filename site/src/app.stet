@@ -3,6 +3,7 @@ import ./dialogs/help { Help }
 import ./dialogs/line_map { LineMap }
 import ./game
 import ./keys
+import ./panel/lever { Lever }
 import ./panel/panel { Panel }
 import ./picture/scene { Scene }
 import ./sound
@@ -31,7 +32,7 @@ view Page() {
       </button>
     </header>
     <main>
-      <div class="stage"><Scene/></div>
+      <div class="stage"><Scene/><Lever/></div>
       <Panel/>
     </main>
     if @shows_help { <Help on.close={@shows_help = false}/> }

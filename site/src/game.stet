@@ -28,6 +28,7 @@ var current: Play = resume(number_in_address() else @log.last_line)
 pub live line = @current.line
 pub live targets = @current.targets
 pub live route = @current.route
+pub live shunt = @current.shunt
 pub live phase = @current.phase
 pub live stamps = @current.stamps()
 
@@ -106,6 +107,14 @@ pub fn point_at_focus() {
   @pointed = focused.first_where(word => not @route.has_used(word))
 }
 
+pub fn work_lever() {
+  if not @current.work_lever() { return }
+
+  // A refusal was for the lever as it stood. A hint stays, since it may be what asked for this.
+  if @notice is :refused(_, _) { @notice = :nothing }
+  save_backlog()
+}
+
 pub fn lay(word: Str) {
   @current.lay(word) catch refusal {
     @notice = :refused(word, refusal)
@@ -137,7 +146,7 @@ pub fn ask_for_hint() {
 fn track_changed() {
   @notice = :nothing
   point_at_focus()
-  save_track(@line.number, @route.moves().map(move => move.word))
+  save_track(@line.number, @route.moves().map(move => move.written()))
 
   // If saving came upon another tab's save, that has just put the track back to before this move.
   catch_up()
@@ -179,7 +188,7 @@ fn save_stamps(finished: Play) { save(it => it.award(finished)) }
 // Even a move that changes nothing is a chance to save what couldn't be saved before.
 fn save_backlog() {
   if @backlog is not none {
-    save_track(@line.number, @route.moves().map(move => move.word))
+    save_track(@line.number, @route.moves().map(move => move.written()))
   }
 }
 

@@ -3,11 +3,12 @@ import widgets/list_keys
 import widgets/shortcuts { Command }
 import ./game
 
-pub type Shortcut = next_word | previous_word | take_up | hint
+pub type Shortcut = next_word | previous_word | lever | take_up | hint
 
 pub const commands: List<Command<Shortcut>> = [
   Command { id: :next_word, label: "Next gold word", keys: "right" },
   Command { id: :previous_word, label: "Previous gold word", keys: "left" },
+  Command { id: :lever, label: "Work a yard's lever", keys: "s" },
   Command { id: :take_up, label: "Take up a word", keys: "backspace" },
   Command { id: :hint, label: "Ask for a hint", keys: "h" },
 ]
@@ -18,6 +19,7 @@ pub fn press(event: KeyEvent) {
   match @listener.press(event, commands) else return {
     :next_word => focus_word(:next)
     :previous_word => focus_word(:previous)
+    :lever => game.work_lever()
     :take_up => game.take_up()
     :hint => if not game.route.has_arrived() { game.ask_for_hint() }
   }

@@ -1,4 +1,5 @@
 import test_tabs { css, open_tab, wait }
+import ./line { LineNumber }
 import ./network
 import ./plain_rules
 import ./playing { lay, message, open_muted, ride, stamps, track }
@@ -34,15 +35,17 @@ test "a hint aims for a stamp that this line is missing" {
   expect message(tab) == "For the All aboard stamp, lay REGIONAL next."
 }
 
-test "line 999 leads on to the yards" {
-  puzzle = network.find(999).puzzle
+test "line 999 leads on to the yards, and the last line leads back to the first" {
+  (number, next, opening): (LineNumber, Str, Str) =
+    each((999, "Line 1000 · 2 cars", "SHUNTER"), (1099, "Line 1 · 2 cars", "WINTER"))
+  puzzle = network.find(number).puzzle
   way_down = plain_rules.places(puzzle).first_where(place => place.is_in_valley(puzzle))
     else panic("there's no way down")
-  tab = open_muted("/?line=999")
+  tab = open_muted("/?line={number}")
   lay(tab, way_down.moves())
   ride(tab)
   tab.click("Next line")
-  expect tab.is_visible("Line 1000 · 2 cars") and track(tab) == "SHUNTER"
+  expect tab.is_visible(next) and track(tab) == opening
 }
 
 test "changing lines during a ride stamps neither" {

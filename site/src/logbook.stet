@@ -1,11 +1,15 @@
 // What's kept from one visit to the next.
 import json { Json }
 import ./line { Line, LineNumber, last_number }
+import ./move { Move }
 import ./network
 import ./play { Play }
 import ./route { Route }
+import ./slope { Slope }
 import ./stamps { Stamp }
 
+// A shunt is kept in its word's text, as `Move.written` has it. An older page drops any field that
+// it doesn't know, but passes those words on unchanged.
 pub data Entry { words: List<Text> = [], stamps: List<Stamp> = [] }
 
 pub type Logbook { pub readonly last_line: LineNumber = 1, entries: Map<Int, Entry> = Map() }
@@ -128,23 +132,30 @@ pub fn Logbook.save_track(edit self, number: LineNumber, words: [Text]) {
   @entries.get_or_insert(number, Entry {}).words = words
 }
 
-// Saved words are laid again through the rules, so a stale or edited save can't break them.
+spec fn is_written_as(slope: Slope, written: Str) -> Bool {
+  slope.is_laid_by(Move.read(written).word, Move.read(written).shunt)
+}
+
+// Saved moves are made again through the rules, so a stale or edited save can't break them.
 pub fn Logbook.track(self, opened: Line) -> Route {
   spec saved = @words(opened.number)
   spec laid = result.slopes.size - 1
   claim result.puzzle == opened.puzzle
 
   // The words are laid in order, and only one that the rules refuse can cut them short.
-  claim laid <= saved.size and every i in 0..laid { result.slopes[i + 1].word == saved[i] }
-  claim if laid < saved.size { not result.can_leave_on(saved[laid], none) }
+  claim laid <= saved.size and every i in 0..laid { is_written_as(result.slopes[i + 1], saved[i]) }
+  claim if laid < saved.size and Move.read(saved[laid]) returns next {
+    not result.can_leave_on(next.word, next.shunt)
+  }
 
   var route = opened.start()
   words = @words(opened.number)
-  for at, word in words {
+  for at, written in words {
     invariant route.slopes.size == at + 1
-      and every i in 0..at { route.slopes[i + 1].word == words[i] }
+      and every i in 0..at { is_written_as(route.slopes[i + 1], words[i]) }
 
-    route.lay(word) catch _ { break }
+    Move { word, shunt } = Move.read(written)
+    route.lay(word, shunt: shunt) catch _ { break }
   }
 
   route

@@ -2,6 +2,7 @@
 // whichever buttons are showing, and in whatever order they're pressed.
 import ./journey
 import ./line { Line }
+import ./move { Shunt }
 import ./route { Route }
 import ./solver { Descent }
 import ./stamps { Stamp, Targets }
@@ -13,6 +14,8 @@ pub type Play {
   pub readonly targets: Targets,
   pub readonly route: Route,
   pub readonly phase: Phase,
+  // The shunt that the next word will make, which is none while the lever is off.
+  pub readonly shunt: Shunt?,
 }
   claim @route.puzzle == @line.puzzle and @line.has_targets(@targets)
   // The train leaves the summit only when the track has reached the valley.
@@ -24,36 +27,55 @@ pub type Play {
     if @phase == :finished { old @phase != :laying }
   }
   claim every method { @line == old @line }
+  // The lever is on only where the train can shunt, and goes off whenever the track changes.
+  claim @route.allows(@shunt)
+  claim every method { @shunt is none or @route == old @route }
+  // Only the player puts it on.
+  claim every method except [work_lever] { @shunt is none or @shunt == old @shunt }
 
 pub fn Play.new(opened: Line, route: Route) -> Play {
   proved require route.puzzle == opened.puzzle
   claim result.line == opened and result.route == route and result.phase == :laying
+  claim result.shunt is none
 
-  Play { line: opened, targets: opened.targets(), route, phase: :laying }
+  Play { line: opened, targets: opened.targets(), route, phase: :laying, shunt: none }
+}
+
+// Returns false if there's no lever, or it's disabled.
+pub fn Play.work_lever(edit self) -> Bool {
+  claim result == (@route.allows(:couple) or @route.allows(:leave))
+  claim if result { (@shunt is none) != (old @shunt is none) } else { identical(self, old self) }
+  claim @route == old @route and @phase == old @phase
+
+  lever = @route.lever() else return false
+  if not @route.allows(lever) { return false }
+  @shunt = if @shunt is none { some(lever) } else { none }
+  true
 }
 
 pub fn Play.lay(edit self, word: Str) {
-  claim succeeds == old @route.can_leave_on(word, none)
+  claim succeeds == old @route.can_leave_on(word, @shunt)
   claim if fails {
     self == old self
   } else {
-    @route.slopes == old @route.slopes + [old @route.survey(word, none)]
+    @route.slopes == old @route.slopes + [old @route.survey(word, @shunt)]
   }
 
-  @route.lay(word)
+  @route.lay(word, shunt: @shunt)
+  @shunt = none
 }
 
 pub fn Play.take_up(edit self) {
   claim @route.slopes == old @route.slopes[..max(1, @route.slopes.size - 1)] and @phase == :laying
 
-  @phase = :laying
+  (@phase, @shunt) = (:laying, none)
   @route.take_up()
 }
 
 pub fn Play.start_over(edit self) {
   claim @route.slopes.size == 1 and @phase == :laying
 
-  @phase = :laying
+  (@phase, @shunt) = (:laying, none)
   @route = @line.start()
 }
 

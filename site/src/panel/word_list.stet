@@ -26,9 +26,10 @@ view MoreWords(side: Side) {
 }
 
 view Word(word: Str) {
-  live cars = game.route.cars()
+  live cars = game.route.cars_after(game.shunt)
   live is_used = game.route.has_used(word)
-  live is_next = not @is_used and spelling.follows_exactly(word, game.route.last().word, @cars)
+  live is_next =
+    not @is_used and spelling.follows_exactly(word, game.route.last().word, game.route.cars())
   live would_follow = game.considered is some(other)
     and other != word
     and not @is_used

@@ -1,5 +1,6 @@
 // What the signal box tells the player.
 import ../hints { Hint }
+import ../move { Shunt }
 import ../route { Refusal, Route }
 import ../spelling
 
@@ -53,6 +54,11 @@ fn reason(word: Str, why: Refusal, route: Route) -> Text {
     :blocked(:rock(_)) => "{word} would run into rock."
     :blocked(:no_ledge(_)) => "{word} would stop in midair. Every car needs a ledge under it."
   }
+}
+
+pub table why_disabled(shunt: Shunt) -> Str {
+  :couple => "Three cars can't couple another."
+  :leave  => "One car has none to leave."
 }
 
 pub fn hint(advice: Hint) -> Text {

@@ -39,9 +39,11 @@ pub view Scene() {
         <Shelf ledge={ledge} is_missed={is_missed}/>
       }
       for i, spot in @face.rocks key i { <Rock spot={spot}/> }
-      <Pegs route={game.route}/>
+      <Pegs route={game.route} shunt={game.shunt}/>
       <Track route={game.route}/>
-      if game.considered is some(word) { <Outline route={game.route} word={word}/> }
+      if game.considered is some(word) {
+        <Outline route={game.route} word={word} shunt={game.shunt}/>
+      }
       <Passengers route={game.route} time={game.ride_time}/>
       if game.route.is_dead_end() { <DeadEndSign slope={game.route.last()}/> }
       if game.phase == :finished { <Fireworks slope={game.route.last()}/> }

@@ -1,11 +1,12 @@
 // Chalk marks that show where the next word could go.
 import ../cliff { Spot }
+import ../move { Shunt }
 import ../pegs
 import ../route { Route }
 import ./geometry { center, path_through }
 
-pub view Pegs(route: Route) {
-  marks = pegs.ahead_of(route, none)
+pub view Pegs(route: Route, shunt: Shunt?) {
+  marks = pegs.ahead_of(route, shunt)
   switch = route.last().spots[route.last().word.size - route.cars()]
 
   <path class="chalk" d={path_through([center(switch)] + marks.map(peg => center(peg.spot)))}/>
@@ -18,9 +19,9 @@ pub view Pegs(route: Route) {
 }
 
 // The outline of a word that begins with the right letters. It stops at rock, as track has to.
-pub view Outline(route: Route, word: Str) {
-  slope = route.survey(word, none)
-  (reach, trouble): (Int, Spot?) = match route.refusal(word) {
+pub view Outline(route: Route, word: Str, shunt: Shunt?) {
+  slope = route.survey(word, shunt)
+  (reach, trouble): (Int, Spot?) = match route.refusal(word, shunt: shunt) {
     none => (word.size, none)
     some(:blocked(:no_ledge(spot))) => (word.size, some(Spot { ..spot, depth: spot.depth + 2 }))
     some(:blocked(:rock(spot) | :edge(spot))) =>
