@@ -1,11 +1,13 @@
+import ./cliff { Siding }
 import ./line { Line }
 import ./move { Move }
 import ./route { Route }
 import ./solver
 import ./stamps { Stamp }
 
-// To earn the stamp, take up this many words and then make this move.
-pub data Hint { stamp: Stamp, take_up: Int, move: Move }
+// To earn the stamp, take up this many words and then make this move. It has a siding if the word
+// leaves a yard.
+pub data Hint { stamp: Stamp, take_up: Int, move: Move, siding: Siding? }
 
 // Whether `goal` has the moves that the hint leaves in place, and then the one that it names.
 spec fn Hint.leads_to(self, goal: Route, route: Route) -> Bool {
@@ -16,6 +18,7 @@ spec fn Hint.leads_to(self, goal: Route, route: Route) -> Bool {
       goal.slopes[i].is_laid_by(route.slopes[i].word, route.slopes[i].shunt())
     }
     and goal.slopes[kept].is_laid_by(@move.word, @move.shunt)
+    and @siding == route.puzzle.cliff.siding_at(route.slopes[kept - 1].end())
 }
 
 // Aims for the first stamp that's missing, and keeps as much of the track as it can. It's none if
@@ -33,7 +36,8 @@ pub fn hint(opened: Line, route: Route, earned: [Stamp]) -> Hint? {
   descents = solver.descents(opened.start()).filter(descent => targets.awards(stamp, descent))
   nearest = try descents.max_by(descent => descent.moves.common_prefix(laid).size)
   kept = nearest.moves.common_prefix(laid).size
-  found = Hint { stamp, take_up: laid.size - kept, move: try nearest.moves.get(kept) }
+  siding = route.puzzle.cliff.siding_at(route.slopes[kept].end())
+  found = Hint { stamp, take_up: laid.size - kept, move: try nearest.moves.get(kept), siding }
 
   prove targets.awards(stamp, nearest)
   prove every goal: Route {

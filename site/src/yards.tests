@@ -1,6 +1,6 @@
 // Shunter's Drop, as it's played on the page.
 import test_tabs { BrowserTab, css }
-import ./playing { heading, lay, lever, message, open_muted, outline, track }
+import ./playing { heading, lay, lever, message, open_muted, outline, ride, stamps, track }
 
 with test_tabs
 
@@ -92,4 +92,50 @@ test "away from a yard S does nothing" {
   before = tab.screen()
   tab.press("s")
   expect lever(tab) == "no lever" and tab.screen() == before
+}
+
+test "a yard that no word can leave is a dead end, with the lever on or off" {
+  tab = open_after("REVELER REPORTER")
+  if each(false, true) { tab.press("s") }
+  expect message(tab).starts_with(
+    "Dead end! No unused word that begins RE (but not RET) can reach a ledge, with the lever on or off."
+  )
+  lay(tab, "RETIRED")
+  expect message(tab).starts_with("RETIRED begins with 3 of REPORTER's letters reversed")
+  expect message(tab).contains("dead end") and tab.count(css(".dead-end")) == 1
+}
+
+test "a yard that only a shunt can leave is no dead end, and the page says what to do" {
+  tab = open_after("REVELER REPEATED")
+  expect message(tab)
+    == "A word can leave only if a car is left. Work the lever, and pick one that begins DE (but not DET)."
+  expect tab.count(css(".dead-end")) == 0 and tab.count(css(".signal-box.stop")) == 0
+  lay(tab, "DEEPEN")
+  expect message(tab)
+    == "DEEPEN would stop in midair. Every car needs a ledge under it. A word can leave only if a car is left."
+  tab.click("Hint")
+  expect message(tab) == "To reach the valley, leave a car and lay DEEPEN next."
+  tab.press("s")
+  expect lever(tab) == "Leave a car: on" and tab.texts(css(".hinted span")) == ["DEEPEN"]
+  lay(tab, "DEEPEN")
+  expect letters_on(tab, [(10, 13), (9, 13), (8, 14), (7, 15), (6, 16), (5, 17)]) == "DEEPEN"
+  expect heading(tab) == "Line 1000 · 1 car"
+}
+
+test "a hint says whether to shunt, and All aboard takes one" {
+  tab = open_after("")
+  tab.click("Hint")
+  expect message(tab) == "To reach the valley, lay REVELER next, without coupling the car."
+  lay(tab, "REVELER RECEIVER RETIRED")
+  ride(tab)
+  tab.click("Start over")
+  lay(tab, "REVELER")
+  tab.click("Hint")
+  expect message(tab)
+    == "For the All aboard stamp, take up 1 word, couple the car and lay REPORTER instead."
+  tab.click("Take up")
+  lay(tab, "+REPORTER RETIRED DERAILED DELEGATES")
+  ride(tab)
+  expect tab.count(css(".car")) == 3 and stamps(tab) == "Arrived, All aboard"
+  expect tab.texts(css(".ticket p")) == ["4 words laid · 2 of 2 passengers"]
 }

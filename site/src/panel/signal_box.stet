@@ -6,10 +6,10 @@ pub view SignalBox() {
   live route = game.route
   live message = match game.notice {
     :nothing if game.phase == :riding => "The train is on its way down."
-    :nothing => wording.situation(@route)
+    :nothing => wording.situation(@route, game.shunt)
     :unreadable_save => "Your saved game couldn't be read, so this is a fresh start. Pick a word that begins {@route.next_letters()}."
     :hint(advice) => wording.hint(advice)
-    :refused(word, why) => wording.refusal(word, why, @route)
+    :refused(word, why) => wording.refusal(word, why, @route, game.shunt)
   }
 
   <section

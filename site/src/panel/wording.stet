@@ -4,7 +4,7 @@ import ../move { Shunt }
 import ../route { Refusal, Route }
 import ../spelling
 
-pub fn situation(route: Route) -> Text {
+pub fn situation(route: Route, shunt: Shunt?) -> Text {
   letters = beginning(route)
   if route.has_arrived() {
     return "The track reaches the valley, and the line is clear!"
@@ -14,7 +14,12 @@ pub fn situation(route: Route) -> Text {
     has_match =
       route.puzzle.words.any(word => route.refusal(word) is some(:too_many_letters | :blocked(_)))
     why = if has_match { "that begins {letters} can reach a ledge" } else { "begins {letters}" }
-    return "Dead end! No unused word {why}. Take up some track, and try another way."
+    either_way = if has_match and can_shunt(route) { ", with the lever on or off" } else { "" }
+    return "Dead end! No unused word {why}{either_way}. Take up some track, and try another way."
+  }
+
+  if only_other_way(route, shunt) is some(advice) {
+    return "{advice} Work the lever, and pick one that begins {letters}."
   }
 
   if route.moves().is_empty() {
@@ -22,6 +27,19 @@ pub fn situation(route: Route) -> Text {
   }
 
   "Pick a word that begins {letters} and stops on a ledge, or on the valley floor."
+}
+
+fn can_shunt(route: Route) -> Bool { route.lever() is not none and route.allows(route.lever()) }
+
+// What to say at a yard that words can leave, but not with the lever as it stands.
+fn only_other_way(route: Route, shunt: Shunt?) -> Text? {
+  other = if shunt is none { some(try route.lever()) } else { none }
+  if route.has_way_out(shunt) or not route.has_way_out(other) { return none }
+  match other {
+    none => "A word can leave only with the lever off."
+    some(:couple) => "A word can leave only if the car is coupled."
+    some(:leave) => "A word can leave only if a car is left."
+  }
 }
 
 // How the next word has to begin, and how it mustn't, if an unused word does begin that way.
@@ -34,9 +52,10 @@ fn beginning(route: Route) -> Text {
   "{route.next_letters()} (but not {too_many})"
 }
 
-pub fn refusal(word: Str, why: Refusal, route: Route) -> Text {
-  warning = if route.is_dead_end() { " This is a dead end, so take up some track." } else { "" }
-  reason(word, why, route) + warning
+pub fn refusal(word: Str, why: Refusal, route: Route, shunt: Shunt?) -> Text {
+  said = reason(word, why, route)
+  if route.is_dead_end() { return "{said} This is a dead end, so take up some track." }
+  if only_other_way(route, shunt) is some(advice) { "{said} {advice}" } else { said }
 }
 
 fn reason(word: Str, why: Refusal, route: Route) -> Text {
@@ -68,6 +87,16 @@ pub fn hint(advice: Hint) -> Text {
     "For the {advice.stamp.title} stamp"
   }
 
-  if advice.take_up == 0 { return "{goal}, lay {advice.move.word} next." }
-  "{goal}, take up {advice.take_up.with_noun("word", "words")} and lay {advice.move.word} instead."
+  (shunt, no_shunt): (Str, Str) = match (advice.move.shunt, advice.siding) {
+    (some(:couple), _) => ("couple the car and ", "")
+    (some(:leave), _) => ("leave a car and ", "")
+    (none, some(:spare)) => ("", ", without coupling the car")
+    (none, some(:empty)) => ("", ", without leaving a car")
+    (none, none) => ("", "")
+  }
+
+  step = "{shunt}lay {advice.move.word}"
+  if advice.take_up == 0 { return "{goal}, {step} next{no_shunt}." }
+  then = if shunt.is_empty() { " and" } else { "," }
+  "{goal}, take up {advice.take_up.with_noun("word", "words")}{then} {step} instead{no_shunt}."
 }
