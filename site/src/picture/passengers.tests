@@ -4,6 +4,7 @@ import ../network
 import ../playing { lay, open_muted, ride }
 import ../solver
 import ./scenery
+import ./spur
 
 fn are_apart(tab: BrowserTab, people: Str, things: Str) -> Bool {
   boxes = tab.bounding_boxes(css(things))
@@ -74,6 +75,39 @@ test "wherever the track goes on any line, passengers are clear of the buffers a
       expect 0.0 <= feet.x <= 624.0 and floor < feet.y < floor + 50.0
       expect not taken.any(thing => thing.overlaps(person_at(feet)))
       taken.push(person_at(feet))
+    }
+  }
+}
+
+// A thing on the cliff that reaches this far to each side of a spot, above it and below it.
+fn around(spot: Spot, side: F64, above: F64, below: F64) -> Extent {
+  Point { x, y } = center(spot)
+  Extent { left: x - side, right: x + side, top: y - above, bottom: y + below }
+}
+
+test "wherever the track goes, no letter, rock, ledge, buffer or passenger covers a siding's car" {
+  set_time_limit(120s)
+  opened = network.find(each(1000..=line.last_number))
+  face = opened.puzzle.cliff
+  cars = face.ledges.filter(ledge => ledge.siding is not none).map(yard => {
+    Point { x, y } = spur.stand(yard)
+    Extent { left: x - 25.0, right: x + 25.0, top: y - 39.0, bottom: y }
+  })
+
+  var terrain = face.rocks.map(rock => around(rock, 26.0, 20.0, 16.0))
+  for ledge in face.ledges {
+    for column in ledge.from..=ledge.to {
+      terrain.push(around(Spot { column, depth: ledge.depth }, 34.0, -16.0, 41.0))
+    }
+  }
+
+  for route in solver.routes_from(opened.start()) {
+    letters = route.last().spots.map(spot => around(spot, 26.0, 22.0, 17.0))
+    people = face.ledges
+      .filter(ledge => ledge.has_passenger)
+      .map(ledge => person_at(waiting_place(route, ledge)))
+    for thing in terrain + letters + people + buffers(route) {
+      expect not cars.any(car => car.overlaps(thing))
     }
   }
 }

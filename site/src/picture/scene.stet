@@ -4,6 +4,7 @@ import ../journey
 import ./geometry { Frame, Point, ground }
 import ./passengers { Passengers }
 import ./scenery { Scenery }
+import ./sidings { Sidings }
 import ./signs { DeadEndSign, Fireworks }
 import ./survey { Outline, Pegs }
 import ./terrain { Rock, Shelf }
@@ -39,6 +40,7 @@ pub view Scene() {
         <Shelf ledge={ledge} is_missed={is_missed}/>
       }
       for i, spot in @face.rocks key i { <Rock spot={spot}/> }
+      <Sidings route={game.route} time={game.ride_time}/>
       <Pegs route={game.route} shunt={game.shunt}/>
       <Track route={game.route}/>
       if game.considered is some(word) {

@@ -31,6 +31,11 @@ pub fn Spur.new(face: Cliff, shunt: Slope) -> Spur {
   }
 }
 
+pub fn Spur.path(self) -> Text {
+  places = @points.map(point => "{point.x.round_to(1)} {point.y.round_to(1)}")
+  "M{places[0]} C{places[1..].join(" ")}"
+}
+
 // A car that's this share of the way down from the siding.
 pub fn Spur.pose(self, share: F64) -> Pose {
   [from, to] = narrow(narrow(@points, share), share) else panic("two steps leave two points")
