@@ -61,10 +61,17 @@ const recipes = [
   Recipe { cars: 3, valley_depth: 21, words: 24 },
 ]
 
+// The lever takes up room under the cliff, so on a phone a deeper one would be drawn too small.
+const deepest_with_yards = 24
+
 // This is known without making the line's puzzle, which is too slow to do for a whole list.
 pub fn uncharted_recipe(number: LineNumber) -> Recipe {
   plain = recipes[(number - 1) % recipes.size]
-  if has_yards(number) { Recipe { ..plain, valley_depth: 24, has_yards: true } } else { plain }
+  if has_yards(number) {
+    Recipe { ..plain, valley_depth: min(plain.valley_depth, deepest_with_yards), has_yards: true }
+  } else {
+    plain
+  }
 }
 
 const landforms: List<Text> = ["Bluff", "Gorge", "Falls", "Pass", "Ridge", "Heights", "Drop"]

@@ -68,7 +68,8 @@ fn Draft.ledge_under(self, slope: Slope) -> Ledge {
 
 // Picks a new word that could leave the end of this slope.
 pub fn Draft.branch_from(self, slope: Slope, dictionary: Dictionary, edit rng: Rng) -> Slope? {
-  cars = if @has_yards and rng.chance(0.5) {
+  // The first branch is no shunt, so that the lever is never forced on the first word.
+  cars = if @has_yards and @slopes.size > 1 and rng.chance(0.5) {
     rng.choice(@shunted_trains(slope)) else slope.end_cars
   } else {
     slope.end_cars
@@ -98,10 +99,12 @@ fn Draft.shunted_trains(self, slope: Slope) -> List<Cars> {
   changes.filter_map(change => Cars.of(slope.end_cars + change))
 }
 
+pub fn Draft.yards(self) -> Int { @cliff.ledges.count(ledge => ledge.siding is not none) }
+
 fn Draft.has_room_for_yard(self, ledge: Ledge) -> Bool {
   yard = Ledge { ..ledge, siding: :empty }
   yard.depth >= 4
-    and @cliff.ledges.count(other => other.siding is not none) < most_yards
+    and @yards() < most_yards
     and not @cliff.ledges.any(other => overhangs_siding(other, yard))
     and not @cliff.rocks.any(rock => is_at_siding(rock, yard))
     and not @slopes.any(slope => crosses_siding(slope, yard))

@@ -22,12 +22,14 @@ pub fn make_puzzle(recipe: Recipe, seed: Int) -> Puzzle {
     var draft = open_draft(recipe, dictionary, edit rng) else continue
     if not add_descent(edit draft, 0, dictionary, edit rng) { continue }
     if not add_descent(edit draft, rng.below(2), dictionary, edit rng) { continue }
+    if recipe.has_yards and draft.yards() < 2 { continue }
     add_branches(edit draft, recipe.words - misfits, dictionary, edit rng)
     add_misfits(edit draft, recipe.words, dictionary, edit rng)
     if draft.words.size <= recipe.words { continue }
     scatter_rocks(edit draft, edit rng)
     puzzle = with_passengers(draft.puzzle(), edit rng) else continue
-    if is_worth_playing(puzzle) and (not recipe.has_yards or yards_matter(puzzle)) { return puzzle }
+    if recipe.has_yards and not yards_matter(puzzle) { continue }
+    if is_worth_playing(puzzle) { return puzzle }
   }
 }
 
@@ -131,17 +133,21 @@ fn is_blocked_by_rock(route: Route) -> Bool {
 }
 
 // Nobody can pick everyone up without shunting, and the train can arrive with different lengths.
-// Words that join up in ways that weren't planned have to keep off the sidings too.
+// Somewhere, words can leave with the lever either way. Words that join up in ways that weren't
+// planned have to keep off the sidings too.
 fn yards_matter(puzzle: Puzzle) -> Bool {
   routes = solver.routes_from(Route.begin(puzzle) else return false)
   ways_down = routes.filter(route => route.has_arrived())
-  yards = puzzle.cliff.ledges.filter(ledge => ledge.siding is not none)
   waiting = puzzle.cliff.ledges.count(ledge => ledge.has_passenger)
-  yards.size >= 2
-    and waiting >= 2
+  waiting >= 2
+    and routes.any(
+      route => route.lever() is not none
+        and route.has_way_out(none)
+        and route.has_way_out(route.lever())
+    )
     and ways_down.any(route => route.cars() != ways_down[0].cars())
     and ways_down.all(
       route => route.passengers() < waiting or route.slopes.any(slope => slope.shunt() is not none)
     )
-    and not routes.any(route => yards.any(yard => crosses_siding(route.last(), yard)))
+    and not routes.any(route => puzzle.cliff.ledges.any(yard => crosses_siding(route.last(), yard)))
 }

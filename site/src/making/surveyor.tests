@@ -21,7 +21,15 @@ test "a puzzle with yards takes a shunt to pick everyone up, and has trains of t
   expect puzzle.cars == cars and puzzle.words.size == 24
   expect puzzle.cliff.ledges.count(ledge => ledge.siding is not none) >= 2
 
-  ways_down = plain_rules.places(puzzle).filter(place => place.is_in_valley(puzzle))
+  // The lever is a choice, and isn't forced on the first word.
+  places = plain_rules.places(puzzle)
+  expect not places[0].ways_out(puzzle).is_empty()
+  expect places.any(
+    place => place.gains(puzzle).count(gain => not place.ways_out(puzzle, gain: gain).is_empty())
+      == 2
+  )
+
+  ways_down = places.filter(place => place.is_in_valley(puzzle))
   waiting = puzzle.cliff.ledges.count(ledge => ledge.has_passenger)
   full = ways_down.filter(place => place.passengers(puzzle) == waiting)
   expect not full.is_empty() and full.all(place => place.trains.any(length => length != cars))
