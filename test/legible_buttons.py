@@ -21,6 +21,8 @@ SCREENS = [
     (f"tab.set_dark_mode(true); {FAILED_SAVE}", "button:enabled"),
     (f'{FAILED_SAVE}; tab.click("Lines")', "dialog button:not(.postcard)"),
     ('tab.click("REWARD"); tab.click("DRIFTING"); tab.click("GNOCCHI")', "button:enabled"),
+    ('tab.visit("/?line=1000")', ".lever button"),
+    ('tab.visit("/?line=1000"); tab.press("s")', ".lever button"),
 ]
 
 

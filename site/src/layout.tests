@@ -2,7 +2,7 @@
 import test_tabs { BrowserTab, css, open_blank_tab }
 import ./network
 import ./plain_rules
-import ./playing { open_muted }
+import ./playing { lay, open_muted }
 
 with test_tabs
 
@@ -101,8 +101,8 @@ test "on a phone, the length marks' digits are as large as those on the words" {
 test "on a phone, the length marks are large enough on a cliff of any height, and stay apart" {
   set_time_limit(120s)
 
-  // The map has the tallest cliff, and the last three have the uncharted lines' three heights.
-  tab = open_muted("/?line={each(1..=12)}")
+  // The map has the tallest cliff, and the last four have the uncharted lines' four heights.
+  tab = open_muted("/?line={each(1, 2, 3, 4, 5, 6, 7, 8, 9, 1000, 10, 11, 12, 1001)}")
   tab.resize(375, 667)
   check_length_marks(tab)
   marks = tab.bounding_boxes(css(".peg"))
@@ -150,5 +150,24 @@ test "a sign says that there are more words above or below, just when some are o
     for (direction, hidden) in [("above", hidden_above), ("below", hidden_below)] {
       if not (0.0 < hidden < 12.0) { expect shows_more(tab, direction) == (hidden > 0.0) }
     }
+  }
+}
+
+test "in a window of any shape, the lever stays in view, clear of the cliff and its valley floor" {
+  set_time_limit(120s)
+
+  // The lever is at its widest with three cars at a spare. Line 1001 is as tall as any with yards.
+  number = each(1000, 1001)
+  puzzle = network.find(number).puzzle
+  yards = plain_rules.places(puzzle).filter(place => place.yard(puzzle) is not none)
+  tab = open_muted("/?line={number}")
+  lay(tab, yards.max_by(place => place.cars())?.moves() else panic("no yard can be reached"))
+  for (width, height) in [
+    (1280, 800), (1024, 520), (768, 1024), (375, 667), (320, 568), (667, 375), (568, 260),
+  ] {
+    tab.resize(width, height)
+    tab.scroll_by(css(".signal-box"), 0.0, 1000.0)
+    expect is_in_window(tab, ".lever", width, height)
+    expect tab.bounding_box(css(".lever")).y >= tab.bounding_box(css(".meadow")).y
   }
 }

@@ -11,9 +11,16 @@ import ./playing { track }
 // All that a player is given. It's written out here, so renaming a field changes no fingerprint.
 fn describe(found: Line) -> Text {
   (puzzle, face) = (found.puzzle, found.puzzle.cliff)
-  ledges = face.ledges.map(
-    ledge => "{ledge.from}-{ledge.to}/{ledge.depth}{if ledge.has_passenger { "*" } else { "" }}"
-  )
+  ledges = face.ledges.map(ledge => {
+    siding = match ledge.siding {
+      none => ""
+      some(:spare) => "+"
+      some(:empty) => "-"
+    }
+
+    "{ledge.from}-{ledge.to}/{ledge.depth}{if ledge.has_passenger { "*" } else { "" }}{siding}"
+  })
+
   rocks = face.rocks.map(rock => "{rock.column}/{rock.depth}")
   """
     {found.number} {found.name}, {puzzle.cars} cars
@@ -37,6 +44,16 @@ test "a description has the whole puzzle" {
     DREDGE DRIFTING DRIVER EGGSHELL GNOCCHI GNOME RECIPE RELAY RESERVOIR REWARD YACHT YAWNING
     ledges 8-9/3 4-5/6 1-2/9 8-9/9* 10-11/11 5-6/11*
     rocks 3/8 1/4 11/4 0/13 12/9
+    """
+}
+
+test "line 1000 is the one that the owner gave" {
+  expect describe(network.find(1000)) == """
+    1000 Shunter's Drop, 2 cars
+    SHUNTER from column 3, to depth 17
+    DEEPEN DELEGATES DERAILED DETERMINES RECEIVER RELIEVED REPEATED REPORTER REST RETALIATES RETIRED REVELER SENSATION SENSIBLE
+    ledges 8-9/4+ 2-4/8+ 6-8/10* 1-3/13* 9-11/13-
+    rocks 1/4 12/5 11/9 12/15
     """
 }
 
@@ -68,13 +85,14 @@ test "each uncharted line is the puzzle that it always was" {
     (700, 799, "ffb085333c69"),
     (800, 899, "644aff7a5de3"),
     (900, 999, "39ea0d8b77d3"),
+    (1001, 1099, "ecb4b95fb594"),
   )
   expect fingerprint(first, last) == pinned
 }
 
 // The tests above run as native code, and the page makes its puzzles in JavaScript.
 test "an address opens the puzzle that was pinned" with test_tabs {
-  found = network.find(each(10, 404, 999))
+  found = network.find(each(10, 404, 999, 1001, 1050, 1099))
   tab = open_tab("/?line={found.number}")
   expect tab.texts(css(".panel h2")) == [found.name] and track(tab) == found.puzzle.opening
   expect tab.texts(css(".word span")) == found.puzzle.words

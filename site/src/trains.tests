@@ -3,7 +3,7 @@ import test_tabs { BrowserTab, css, wait }
 import ./cliff { Spot }
 import ./network
 import ./plain_rules { Place }
-import ./playing { lay, message, open_muted, stamps, track }
+import ./playing { heading, lay, lever, message, open_muted, stamps, track }
 import ./puzzle { Puzzle }
 
 with test_tabs
@@ -37,16 +37,16 @@ fn check_warning(tab: BrowserTab, puzzle: Puzzle, place: Place) {
   }
 }
 
-fn check_marks(tab: BrowserTab, puzzle: Puzzle, place: Place) {
+fn check_marks(tab: BrowserTab, puzzle: Puzzle, place: Place, gain: Int = 0) {
   // The chalk line starts at the switch, under the car that's farthest from the buffer.
-  switch = place.next_leg(puzzle.cars)[puzzle.cars - 1]
+  switch = place.next_leg(place.cars())[place.cars() - 1]
   chalk = tab.attribute(css(".chalk"), "d") else panic("there's no chalk line")
   expect chalk.cut_text(" L").0 == "M{52 * switch.column} {20 * switch.depth}"
 
-  lengths = place.lengths_that_fit(puzzle)
+  lengths = place.lengths_that_fit(puzzle, gain: gain)
   expect tab.texts(css(".peg")) == lengths.map(length => "{length}")
   for length in lengths {
-    spot = place.next_leg(length)[length - puzzle.cars]
+    spot = place.next_leg(length, gain: gain)[length - place.cars() - gain]
     expect tab.texts(css(".peg{at(spot)}")) == ["{length}"]
   }
 }
@@ -54,7 +54,7 @@ fn check_marks(tab: BrowserTab, puzzle: Puzzle, place: Place) {
 fn check_letters(tab: BrowserTab, puzzle: Puzzle, place: Place) {
   plates = place.legs[place.legs.size - 1].flat_map(spot => tab.texts(css(".plate{at(spot)}")))
   expect plates.join("") == (place.words.last() else puzzle.opening)
-  expect tab.count(css(".plate.shared")) == place.legs.size * puzzle.cars
+  expect tab.count(css(".plate.shared")) == place.trains.sum()
   if place.is_in_valley(puzzle) { return }
   expect tab.texts(css(".next-letters b")).join("") == place.next_letters(puzzle)
   expect tab.texts(css(".word.next span")) == place.matches(puzzle)
@@ -89,6 +89,50 @@ test "wherever the track can reach, the page has the right warning, length marks
       expect track(tab) == before and tab.count(css(".dead-end")) == signs
     }
   }
+}
+
+// How the lever should read while it's off.
+fn lever_at(puzzle: Puzzle, place: Place) -> Text {
+  yard = place.yard(puzzle) else return "no lever"
+  match (place.spares.has(yard), place.cars()) {
+    (true, 3) => "Couple the car: Three cars can't couple another."
+    (true, _) => "Couple the car: off"
+    (false, 1) => "Leave a car: One car has none to leave."
+    (false, _) => "Leave a car: off"
+  }
+}
+
+test "wherever the track can reach among yards, the page is right with the lever either way" {
+  set_time_limit(5m)
+  number = each(1000, lone_engine_line())
+  (tab, puzzle) = (open_muted("/?line={number}"), network.find(number).puzzle)
+  var laid = 0
+  for place in plain_rules.places(puzzle) {
+    if place.moves().words().list().last() is some(move) {
+      for _ in place.words.size..=laid { tab.press("backspace") }
+      lay(tab, move)
+      laid = place.words.size
+    }
+
+    expect heading(tab) == "Line {number} · {place.cars().with_noun("car", "cars")}"
+    expect lever(tab) == lever_at(puzzle, place)
+    for gain in place.gains(puzzle) {
+      if gain != 0 { tab.press("s") }
+      check_marks(tab, puzzle, place, gain: gain)
+      check_letters(tab, puzzle, place)
+      expect tab.count(css(".dead-end")) == if place.is_dead_end(puzzle) { 1 } else { 0 }
+      expect tab.texts(css(".word u")).all(ending => ending.size == place.cars() + gain)
+      if gain != 0 { tab.press("s") }
+    }
+  }
+}
+
+// A line on which the engine can come to an empty siding alone.
+fn lone_engine_line() -> Int {
+  network.uncharted_with_yards().first_where(number => {
+    puzzle = network.find(number).puzzle
+    plain_rules.places(puzzle).any(place => lever_at(puzzle, place).contains("One car"))
+  }) else panic("there's no such line")
 }
 
 test "pointing at a word outlines just its new letters, and marks the words that would follow" {

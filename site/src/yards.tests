@@ -87,6 +87,20 @@ test "the lever goes off when the track changes or a line opens, and not for a h
   expect lever(tab) == "Couple the car: off"
 }
 
+test "the help explains yards and their key, which does nothing while the help is open" {
+  tab = open_after("")
+  tab.click("Help")
+  expect tab.is_visible("Shunt at a yard.") and tab.is_visible("Work a yard's lever")
+  tab.press("s")
+  tab.press("escape")
+  expect lever(tab) == "Couple the car: off"
+}
+
+test "a line with yards stands up to clicking at random" {
+  set_time_limit(120s)
+  open_after("").run_random_steps(80)
+}
+
 test "away from a yard S does nothing" {
   tab = open_muted()
   before = tab.screen()

@@ -14,7 +14,7 @@ pub view Help(on.close) {
     <ol>
       <li>
         <b>"Back out."</b>
-        " The train stops with a letter under each car, and leaves over them in reverse. So two cars that finish WINTER need a word that begins RE. Such words turn gold in the list."
+        " The train stops with a letter under each car, and leaves over them in reverse. So two cars that finish WINTER need a word that begins RE. It has to be exactly that many letters, so RETURN won't do. The words that will do turn gold."
       </li>
       <li>
         <b>"Find a ledge."</b>
@@ -23,6 +23,10 @@ pub view Help(on.close) {
       <li>
         <b>"Think ahead."</b>
         " Each word can be laid once, and many lead nowhere. The shortest way down earns one stamp, and stopping for every passenger earns another."
+      </li>
+      <li>
+        <b>"Shunt at a yard."</b>
+        " From line 1000 on, some ledges have a siding. Put the lever on there, and your next word couples the spare car, or leaves a car if the siding is empty. That word begins with a letter for each car that came, and ends level for the new train, which has one to three cars."
       </li>
     </ol>
     <div class="wide-only"><shortcuts.Sheet commands={keys.commands}/></div>

@@ -37,6 +37,11 @@ h3 { margin: 1rem 0 0; font: 700 1.1rem var(--font-heading) }
 .played-cliff b { min-width: 4.2rem }
 .played-cliff small { flex: 1; color: var(--faded-ink); font-size: inherit }
 
+/* The tenth postcard would be alone on its row, so it lies along it, and takes less height. */
+@media (width >= 34rem) {
+  .postcard:last-child { grid-column: 1 / -1; grid-template-columns: 9rem 1fr auto; place-items: center start; gap: 0.8rem; padding: 0 0.7rem 0 0 }
+}
+
 @media (width < 34rem) {
   .postcards { grid-template-columns: 1fr 1fr }
 }

@@ -32,7 +32,7 @@ pub data Frame { left: F64, top: F64, width: F64, height: F64 }
 
 pub fn Frame.around(face: Cliff) -> Frame {
   // A yard's lever is shown over the meadow, and mustn't hide the valley floor.
-  lever_room = if face.ledges.any(ledge => ledge.siding is not none) { 50.0 } else { 0.0 }
+  lever_room = if face.ledges.any(ledge => ledge.siding is not none) { 70.0 } else { 0.0 }
   Frame {
     left: -66.0,
     top: -100.0,
