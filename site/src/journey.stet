@@ -58,30 +58,41 @@ pub fn position(route: Route, time: F64) -> Position {
     0.0 <= result.distance <= F64(run_length(route.slopes[result.leg])) + 1e-9
   }
 
+  // It's short of its halt until the car rolls, and beyond it afterward.
+  spec halt_at = F64(run_to_halt(route.slopes[result.leg]))
+  claim if route.slopes[result.leg].shunt() is none { result.shunting is :done }
+  claim if route.slopes[result.leg].shunt() is not none and not result.distance.is_nan() {
+    match result.shunting {
+      :not_yet => result.distance <= halt_at + 1e-9
+      :rolling(_) => result.distance == halt_at
+      :done => result.distance >= halt_at
+    }
+  }
+
   var leg = 0
   while leg < route.slopes.size - 1 and time > arrival(route, leg) + pause { leg += 1 }
   (slope, time_left) = (route.slopes[leg], arrival(route, leg) - time)
   if slope.shunt() is none {
-    return Position { leg, distance: eased_distance(run_length(slope), time_left) }
+    return Position { leg, distance: eased_distance(0, run_length(slope), time_left) }
   }
 
   halt = run_to_halt(slope)
   roll_left = time_left - time_to_run(run_length(slope) - halt)
   if roll_left >= roll_time {
-    Position { leg, distance: eased_distance(halt, roll_left - roll_time), shunting: :not_yet }
+    Position { leg, distance: eased_distance(0, halt, roll_left - roll_time), shunting: :not_yet }
   } else if roll_left > 0.0 {
     Position { leg, distance: F64(halt), shunting: :rolling(ease(1.0 - roll_left / roll_time)) }
   } else {
-    Position { leg, distance: F64(halt) + eased_distance(run_length(slope) - halt, time_left) }
+    Position { leg, distance: eased_distance(halt, run_length(slope), time_left) }
   }
 }
 
-// How far the train has got with a run of this many letters, this long before it stops.
-fn eased_distance(letters: Int, time_left: F64) -> F64 {
-  proved require 0 <= letters <= cliff.columns
-  claim result.is_nan() or 0.0 <= result <= F64(letters) + 1e-10
+// Where the train is on a run from one distance to another, this long before it stops.
+fn eased_distance(from: Int, to: Int, time_left: F64) -> F64 {
+  proved require 0 <= from <= to <= cliff.columns
+  claim result.is_nan() or F64(from) <= result <= F64(to) + 1e-9
 
-  F64(letters) * ease(1.0 - time_left / time_to_run(letters))
+  F64(from) + F64(to - from) * ease(1.0 - time_left / time_to_run(to - from))
 }
 
 // Goes from 0 to 1, gently at both ends.
@@ -119,6 +130,30 @@ pub proof fn every_car_is_over_its_word(route: Route, time: F64, car: Int) {
       and not at.distance.is_nan() {
     0.0 <= at.of_car(route, car) <= F64(route.slopes[at.leg].word.size - 1) + 1e-6
   }
+
+  at = position(route, time)
+  slope = route.slopes[at.leg]
+  if car < 0 or car >= at.cars(route) or at.distance.is_nan() { return }
+
+  // The train is between these whole distances, and the car is over the word at both.
+  is_short_of_halt = slope.shunt() is not none and at.shunting is not :done
+  is_past_halt = slope.shunt() is not none and at.shunting is not :not_yet
+  least = if is_past_halt { run_to_halt(slope) } else { 0 }
+  most = if is_short_of_halt { run_to_halt(slope) } else { run_length(slope) }
+  first = first_letter(slope, car)
+  prove F64(least) <= at.distance <= F64(most) + 1e-9
+  prove 0 <= least + first and most + first <= slope.word.size - 1
+  sum_stays_between(at.distance, least, most, first, slope.word.size - 1)
+}
+
+proof fn sum_stays_between(distance: F64, least: Int, most: Int, first: Int, last: Int) {
+  require 0 <= least <= most <= cliff.columns,
+    -1 <= first <= 2,
+    0 <= least + first,
+    most + first <= last <= cliff.columns
+  require F64(least) <= distance <= F64(most) + 1e-9
+
+  claim 0.0 <= distance + F64(first) <= F64(last) + 1e-6
 }
 
 // Whatever the time, the train and the sidings have as many cars between them as at the start.

@@ -153,6 +153,12 @@ pub fn Route.sidings_after(self, leg: Int) -> List<Siding?> {
 
   var sidings = @puzzle.cliff.ledges.map(ledge => ledge.siding)
   for i in 0..leg {
+    invariant @slopes[i].end_cars + sidings.count(siding => siding == :spare)
+      == @puzzle.cars + @puzzle.cliff.ledges.count(ledge => ledge.siding == :spare)
+    invariant every j, ledge in @puzzle.cliff.ledges {
+      if ledge.depth >= @slopes[i].end().depth { sidings[j] == ledge.siding }
+    }
+
     shunt = @slopes[i + 1].shunt() else continue
     yard = @puzzle.cliff.yard_at(@slopes[i].end()) else panic("a shunt starts from a yard")
     sidings[yard] = if shunt == :couple { :empty } else { :spare }

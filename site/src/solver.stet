@@ -92,7 +92,17 @@ fn one_word_on(route: Route) -> List<Route> {
     }
   }
 
-  route.ways_out().map(move => with_move(route, move))
+  moves = route.ways_out()
+  prove every other: Route {
+    if continues(other, route) and other.slopes.get(route.slopes.size) is some(next) {
+      move = Move { word: next.word, shunt: next.shunt() }
+      goes_on_by(other, route, move)
+        and route.can_leave_on(move.word, move.shunt)
+        and moves.has(move)
+    }
+  }
+
+  moves.map(move => with_move(route, move))
 }
 
 // Whether `longer` goes on from this route by that move.
