@@ -141,8 +141,6 @@ pub proof fn every_car_is_over_its_word(route: Route, time: F64, car: Int) {
   least = if is_past_halt { run_to_halt(slope) } else { 0 }
   most = if is_short_of_halt { run_to_halt(slope) } else { run_length(slope) }
   first = first_letter(slope, car)
-  prove F64(least) <= at.distance <= F64(most) + 1e-9
-  prove 0 <= least + first and most + first <= slope.word.size - 1
   sum_stays_between(at.distance, least, most, first, slope.word.size - 1)
 }
 

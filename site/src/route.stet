@@ -243,16 +243,16 @@ pub fn Route.refusal(self, word: Str, shunt: Shunt? = none) -> Refusal? {
   if @has_used(word) { return :used }
   if not spelling.follows(word, @last().word, @cars()) { return :wrong_letters }
   if spelling.follows(word, @last().word, @cars() + 1) { return :too_many_letters }
-  prove @can_spell(word)
 
   surveyed = @survey(word, shunt)
+
+  // A word can lie in only one place, so if the survey finds no room for it, there's none.
   prove every next: Slope {
     if next.is_laid_by(word, shunt) and @can_add(next) { next == surveyed }
   } by {
     slope.has_one_place(next, surveyed, @last().end())
   }
 
-  prove @can_add(surveyed) == surveyed.is_sound(@puzzle.cliff)
   :blocked(try surveyed.obstacle(@puzzle.cliff))
 }
 

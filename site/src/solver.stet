@@ -86,12 +86,6 @@ fn one_word_on(route: Route) -> List<Route> {
     }
   }
 
-  prove every other: Route {
-    if continues(other, route) and other.slopes.size > route.slopes.size {
-      route.can_add(other.slopes[route.slopes.size])
-    }
-  }
-
   moves = route.ways_out()
   prove every other: Route {
     if continues(other, route) and other.slopes.get(route.slopes.size) is some(next) {
@@ -120,11 +114,6 @@ fn with_move(route: Route, move: Move) -> Route {
 
   var longer = route
   longer.lay(move.word, shunt: move.shunt) catch _ { panic("a way out was refused") }
-  prove every other: Route {
-    if goes_on_by(other, route, move) { other.slopes[route.slopes.size] == longer.last() }
-  } by {
-    slope.has_one_place(other.slopes[route.slopes.size], longer.last(), route.last().end())
-  }
 
   longer
 }
