@@ -19,7 +19,7 @@ pub fn press(event: KeyEvent) {
   match @listener.press(event, commands) else return {
     :next_word => focus_word(:next)
     :previous_word => focus_word(:previous)
-    :lever => game.work_lever()
+    :lever => if not event.repeat { game.work_lever() }
     :take_up => game.take_up()
     :hint => if not game.route.has_arrived() { game.ask_for_hint() }
   }

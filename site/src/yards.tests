@@ -101,6 +101,14 @@ test "a line with yards stands up to clicking at random" {
   open_after("").run_random_steps(80)
 }
 
+test "holding S down works the lever just once" {
+  tab = open_after("")
+  tab.key_down("s")
+  for _ in 0..3 { tab.key_repeat("s") }
+  tab.key_up("s")
+  expect lever(tab) == "Couple the car: on"
+}
+
 test "away from a yard S does nothing" {
   tab = open_muted()
   before = tab.screen()
