@@ -20,7 +20,8 @@ valley, **Send the train**. The keys are ←, →, Enter, Backspace, H and S.
 Each line has three stamps: for arriving, for using the fewest words, and for stopping for every
 passenger. Nine lines are on the map, with trains of one to three cars, and 990 more are made from
 their numbers. Lines 1000 to 1099 have yards, where the train can gain or lose a car. The page's
-address, such as `?line=404`, shares the one that you're on. Your browser keeps your track and stamps.
+address, such as `?line=404`, shares the one that you're on. Your browser keeps your track and
+stamps.
 
 A word begins with **exactly** as many reversed letters as the train has cars. RETURN has three of
 WINTER's, so for two cars it isn't gold, and is refused. Lines 1 to 999 list no such pair.
@@ -59,13 +60,18 @@ cars finish SHUNTER, and couple a third on REPORTER:
   cars at the track's end.
 - A yard is a dead end only if no word can leave it with the lever either way. If words can leave
   only with it the other way, the page says so.
-- Express counts words, with or without shunts. A hint whose word leaves a yard says whether to shunt.
+- Express counts words, with or without shunts. A hint whose word leaves a yard says whether to
+  shunt.
 - On the ride, the car goes between the train and the siding. No passenger is left in it.
 - Shunts are saved with the track, and shared between tabs. A saved shunt that the rules refuse ends
   the track there.
+- A tab that was left open from before yards can't erase a shunt. It's saved in its word's text, as
+  `+REPORTER` or `-DEEPEN`, on a line that the older page never opens and passes on unchanged. That
+  was tried by hand with the older page, and a test pins the save's format.
 
-Line 1000, Shunter's Drop, is on the map, and lines 1001 to 1099 are made from their numbers. Each has
-at least two yards, All aboard takes a shunt, and the ways down don't all end with the same cars.
+Line 1000, Shunter's Drop, is on the map, and lines 1001 to 1099 are made from their numbers. Each
+has at least two yards, All aboard takes a shunt, and the ways down don't all end with the same
+cars.
 
 ## What the owner has decided
 
@@ -79,7 +85,8 @@ at least two yards, All aboard takes a shunt, and the ways down don't all end wi
 Under the ten postcards are buttons for a random uncharted line, with one, two or three cars or with
 yards. Then it lists each uncharted line that has a word of your track or a stamp, lowest number
 first, with its starting cars, the word "yards" if it has any, and its three stamps. A line that you
-only looked at isn't listed, and nor is a saved number that's no line's. With none, there's no heading.
+only looked at isn't listed, and nor is a saved number that's no line's. With none, there's no
+heading.
 
 Its box opens a line by number, on Enter or by its button. That takes a whole number from 1 to 1099,
 with any spaces around it. Anything else leaves the map open, and says which numbers there are. Keys
@@ -87,36 +94,48 @@ that are pressed in the box never change the track.
 
 ## The rules that it keeps
 
-These are **proved** for any cliff, any list of words, and trains of one to three cars.
+These are **proved** for any cliff, any yards, any list of words, and trains of one to three cars.
 
 The track (route.stet and slope.stet):
 
 - It begins with the puzzle's opening, from the summit to the right.
 - Each word after the opening starts with the previous word's last letters reversed, one for each
-  car. It lies on those same letters, and heads the other way.
+  car that the train then has, and no more. It lies on those same letters, and heads the other way.
+- The train has one to three cars. It changes only as it leaves a yard, by one car, which it takes
+  from a siding that has a spare or leaves on an empty one.
+- After each word, the train and the sidings have as many cars between them as at the start.
 - No letter of track is on rock, under the valley floor or off the side of the cliff, and the track
   has no gaps.
-- A word is level for a train's length at each end, and falls a step at each letter in between. It
-  ends with a ledge or the valley floor under each car.
+- A word begins level for the train that leaves and ends level for the train that stops, and falls a
+  step at each letter in between. It ends with a ledge or the valley floor under each car.
 - Each word after the opening is from the list, and no word is laid twice.
-- Until the valley is reached, a word is accepted whenever it keeps those rules and is at least twice
-  as long as the train. A refused word changes nothing.
+- Until the valley is reached, a word is accepted whenever it keeps those rules and is at least as
+  long as both trains together. A refused word changes nothing.
 - The track is at a dead end exactly when it's short of the valley and no unused listed word can be
-  laid.
+  laid, with the lever either way.
+
+The lever (play.stet):
+
+- A word changes the train just if the lever was on. It's on only where the train can shunt, only
+  working it puts it on, and it goes off whenever the track changes. A line opens with it off.
 
 The advice (route.stet, pegs.stet, solver.stet, line.stet and hints.stet):
 
 - The letters that you're asked for are the last word's, reversed, as long as that word is in ASCII.
-- Every word that can be laid has its length marked, and every marked length has a clear run to a
-  ledge or the valley.
-- The solver misses no way down. Some way has just the Express target's words, and none has fewer.
-- A hint's word is on a way down that earns the stamp that it names.
+- For either setting of the lever, every word that can be laid has its length marked, and every
+  marked length has a clear run to a ledge or the valley.
+- The solver misses no way down, with or without shunts. Some way has just the Express target's
+  words, and none has fewer.
+- A hint's word, with its shunt or without one, is on a way down that earns the stamp that it names.
 
 The ride and the stamps (play.stet, journey.stet and logbook.stet):
 
 - The train can be sent exactly when the track has reached the valley. Changing the track ends the
   ride, and puts its clock back to zero.
-- No car is placed beyond either end of its word by more than a rounding, unless its place is NaN.
+- No car's place in the train is beyond either end of its word by more than a rounding, unless it's
+  NaN. The way of a car that's rolling to or from a siding is only tested.
+- At every moment of a ride, the train and the sidings have as many cars as at the start. Which
+  siding has which is only tested.
 - Stamps are given only when a ride ends or is skipped, and only for that line. It gets Arrived,
   Express just if no way down is shorter, and All aboard just if it stopped for every passenger.
 - Neither saving track nor giving a stamp takes a stamp out of the logbook, or changes another
@@ -125,9 +144,10 @@ The ride and the stamps (play.stet, journey.stet and logbook.stet):
   that save, it takes the track if that has changed, except in place of unsaved track on the screen.
   That the page merges and saves when it should is only tested.
 - A line has each stamp at most once, however often a save lists it.
-- The played cliffs are just the lines from 10 to 999 that have a saved word or a stamp, each once
-  and lowest first.
-- Saved words are laid again in order, up to the first that the rules refuse.
+- The played cliffs are just the lines from 10 to 999 and 1001 to 1099 that have a saved word or a
+  stamp, each once and lowest first.
+- Saved words are laid again in order, with their shunts, up to the first that the rules refuse. A
+  move is read back as it was written, unless its word begins with + or -.
 
 **Where the proofs stop.** They say nothing about a call that panics or never ends, or about what a
 view draws. Some indexes and sums are checked only as the page runs, and so is that a line's opening
@@ -141,29 +161,45 @@ These are **only tested,** many of them against plain_rules.tests, a second vers
 calls none of the game's functions:
 
 - That the page draws the track, rocks, ledges, letters and length marks, and warns just at a dead
-  end. A test visits every place that can be reached on one line for each length of train.
+  end. A test visits every place that can be reached on one line for each length of train, and on two
+  lines with yards, with the lever either way.
 - That the train waits at the summit, moves smoothly along the rail, and rests with every car on the
   ledge at each reversal, and that a ride ends by itself only in the valley. A test watches every
-  way down all 999 lines, and another reads three rides from the page.
-- On all 999 lines, that each stamp can be earned, that the words are in capitals, and that no letter
-  can be laid just above or below a rock, where it would seem to cross it.
-- That each of the 999 numbers goes on meaning the same puzzle. numbering.tests has their
+  way down all 1099 lines, and sees each shunted car roll between the train and its siding. Others
+  read four rides from the page, and count the passengers who get off after a car has been left.
+- On all 1099 lines, that each stamp can be earned, that the words are in capitals, and that no
+  letter can be laid just above or below a rock, where it would seem to cross it.
+- On the 100 lines with yards, that there are at least two, that All aboard takes a shunt, that the
+  ways down end with different trains, and that nothing that stands on the cliff covers a siding's
+  car.
+- That each of the 1099 numbers goes on meaning the same puzzle. numbering.tests has their
   fingerprints, and `stet test --js site/src/numbering.tests` checks them as JavaScript too.
-- That a hint is given, aims for a missing stamp, and gets there if you keep following it.
-- The reason that's given for a refusal, and that it tells of a dead end just at one.
+- That a hint is given, aims for a missing stamp, says whether to shunt, and gets there if you keep
+  following it.
+- The reason that's given for a refusal, that it tells of a dead end just at one, and that a message
+  says when words can leave only with the lever the other way.
 - The outline of a word that's pointed at, which goes back to the word that has the focus.
 - That the map shows the played cliffs with their cars and stamps, and what its box accepts.
-- That passengers stand clear of the buffer stops and the houses, wherever the track goes on all 999
+- That passengers stand clear of the buffer stops and the houses, wherever the track goes on all 1099
   lines.
 - That at 375 by 667 the length marks are as large as the lengths on the words, and that a sign
   shows when the panel has more words to scroll to. A script checks buttons' contrast in screenshots.
 - That the buttons and keys make the right moves, saving, full storage, damaged saves, two tabs,
-  the address, and the layout in windows of nine shapes. No test listens to the sounds.
+  the address, and the layout in windows of nine shapes. The lever is checked in seven. No test
+  listens to the sounds.
 
 ## Where the brief was open
 
 - **A dead end** includes a ledge where some words have the right letters but none fits the cliff.
   A route that's doomed but can still go on gets no warning, though a hint will say to go back.
+- **The lever** is over the meadow at the foot of the cliff, where it stays in view as the words
+  scroll. Working it clears a refusal, and leaves a hint showing. Each tab has its own, and it isn't
+  saved.
+- **While you lay track,** the train waits at the summit, so the sidings are shown as they first
+  were. A shunt shows as a spur from its siding. On the ride, the train halts while the car rolls
+  along that.
+- The map's Yards button picks from 1001 to 1099, and its other three from 10 to 999. On those lines
+  with yards, the first word never has to be a shunt, and no passenger waits at a yard.
 - The engine counts as a car. The opening word is laid for you, and doesn't count toward a stamp.
 - Stamps are given when a ride ends or is skipped.
 - The address always names the line, so a bookmark of it does too. An address with no line opens the
@@ -171,8 +207,9 @@ calls none of the game's functions:
 - Two tabs on one line share its track and stamps, so changing the track in one stops a ride in the
   other.
 - If a save fails, the page says so, and the tab's next move with room saves its stamps and track. A
-  hint, a refused word and sending the train count as moves. If another tab has changed a line's
-  track in the meantime, that's kept, unless the first tab has unsaved track for it on the screen.
+  hint, a refused word, the lever and sending the train count as moves. If another tab has changed a
+  line's track in the meantime, that's kept, unless the first tab has unsaved track for it on the
+  screen.
 - A played cliff is listed by what's saved, without making its puzzle. So one whose saved first word
   has been edited to break the rules is listed until it's chosen, and then has no track.
 - A damaged save keeps every stamp that can be read, and each track up to its first bad word. If it
@@ -183,9 +220,9 @@ calls none of the game's functions:
 
 | | |
 |-|-|
-| cliff, slope, spelling, puzzle, route | The rules |
+| cliff, move, slope, spelling, puzzle, route | The rules |
 | solver, stamps, hints, pegs, journey, play, logbook | What's worked out from them, with no vars or views |
-| line, network, winter_halt, making/ | The lines. A change to the dictionary or the surveyor changes what a line's number means, and fails numbering.tests |
+| line, network, winter_halt, shunters_drop, making/ | The lines. A change to the dictionary or the surveyor changes what a line's number means, and fails numbering.tests |
 | game, keys, sound | The state, and what changes it |
 | app, picture/, panel/, dialogs/ | The views |
 
