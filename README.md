@@ -33,6 +33,21 @@ It's written in Stet, whose pages are experimental, and it has been tried only i
     stet prove
     stet release        # writes the site to site/dist
 
+## Dead-end signs
+
+When your track is at a dead end, the game remembers the word that took you there. After you take
+it up, its button has a small red DEAD END sign, and a screen reader says "dead end" with it.
+
+- Only the last word is remembered, and never a refused one. A dead end counts however it came to be
+  on the screen, so also when a saved track opens at one, or another tab lays it.
+- A remembered word has its sign just while it's gold and laying it, with the lever as it stands,
+  would end at a dead end. The same word can go on from another ledge, or with the lever the other
+  way, and the brief allows a warning only where no word can leave. So there it has no sign, and
+  nor does it where it would be refused.
+- Several words can have signs. They outlast Take up, Start over and a ride. They aren't saved, and
+  each tab has its own, so opening a line or reloading forgets them.
+- Signs change nothing else. A word that has one can be laid, and ← and → stop on it.
+
 ## Yards
 
 A yard is a ledge with a siding, which holds a spare car or is empty. While the track ends at one,
@@ -62,7 +77,8 @@ cars finish SHUNTER, and couple a third on REPORTER:
   only with it the other way, the page says so.
 - Express counts words, with or without shunts. A hint whose word leaves a yard says whether to
   shunt.
-- On the ride, the car goes between the train and the siding. No passenger is left in it.
+- On the ride, the car goes between the train and the siding, and never through another car. No
+  passenger is left in it.
 - Shunts are saved with the track, and shared between tabs. A saved shunt that the rules refuse ends
   the track there.
 - A tab that was left open from before yards can't erase a shunt. It's saved in its word's text, as
