@@ -100,7 +100,7 @@ fn one_word_on(route: Route) -> List<Route> {
 }
 
 // Whether `longer` goes on from this route by that move.
-spec fn goes_on_by(longer: Route, route: Route, move: Move) -> Bool {
+pub spec fn goes_on_by(longer: Route, route: Route, move: Move) -> Bool {
   continues(longer, route)
     and longer.slopes.get(route.slopes.size) is some(next)
     and next.is_laid_by(move.word, move.shunt)
