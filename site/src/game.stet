@@ -1,6 +1,7 @@
 // The game in progress, and all that a player can do to it.
 import router
 import storage
+import ./dead_ends { DeadEnds }
 import ./hints { Hint }
 import ./journey
 import ./line { LineNumber }
@@ -33,6 +34,8 @@ pub live phase = @current.phase
 pub live stamps = @current.stamps()
 
 pub var notice: Notice = if @saved.is_unreadable { :unreadable_save } else { :nothing }
+
+pub var dead_ends_seen = DeadEnds()
 
 // The seconds since the train was sent. It changes at every frame, so it has a var of its own.
 var elapsed = 0.0
@@ -92,8 +95,19 @@ task catch_up_on_waking {
   }
 }
 
+// A task sees the track that's drawn, however it came, and not one that a save only passes through.
+task look_for_dead_end {
+  restart on @route
+
+  @dead_ends_seen.see(@route)
+}
+
 pub fn open(number: LineNumber) {
   @current = resume(number)
+  @dead_ends_seen = DeadEnds()
+
+  // The line may be the one that was open, and then its track is no different.
+  look_for_dead_end.restart()
   track_changed()
 }
 

@@ -25,6 +25,10 @@ pub view Help(on.close) {
         " Each word can be laid once, and many lead nowhere. The shortest way down earns one stamp, and stopping for every passenger earns another."
       </li>
       <li>
+        <b>"Heed the signs."</b>
+        " When you take up a word that led to a dead end, it gets a red DEAD END sign, which shows wherever it would lead to one again. You can still lay it. Opening a line or reloading forgets the signs."
+      </li>
+      <li>
         <b>"Shunt at a yard."</b>
         " From line 1000 on, some ledges have a siding. Put the lever on there, and your next word couples the spare car, or leaves a car if the siding is empty. That word begins with a letter for each car that came, and ends level for the new train, which has one to three cars."
       </li>

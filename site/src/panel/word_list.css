@@ -55,6 +55,21 @@ small { color: var(--faded-ink); font-size: 0.85em }
 .would-follow { border-color: var(--girder); box-shadow: 0 0 0 1.5px var(--girder) }
 .hinted, .hinted:hover { color: var(--cream); background: var(--girder) }
 
+/* The sign has a line of its own below the word's underline, in the room that the button already has. */
+.word:has(.sign) { display: grid; grid-template-columns: auto auto; align-content: center; line-height: 1 }
+
+.sign {
+  grid-column: 1 / -1;
+  justify-self: start;
+  margin-top: 0.25rem;
+  padding: 0 0.3rem;
+  color: var(--cream);
+  background: var(--signal-red);
+  border-radius: 0.2rem;
+  font: 700 0.68rem/1.2 var(--font-sans);
+  white-space: nowrap;
+}
+
 @media (width < 36rem) or (height < 32rem) {
   .words { grid-template-columns: repeat(auto-fill, minmax(6.9rem, 1fr)); gap: 0.3rem }
   .word { padding: 0 0.3rem; font-size: 0.74rem }

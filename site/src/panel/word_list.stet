@@ -30,6 +30,8 @@ view Word(word: Str) {
   live is_used = game.route.has_used(word)
   live is_next =
     not @is_used and spelling.follows_exactly(word, game.route.last().word, game.route.cars())
+  live has_sign = @is_next and game.dead_ends_seen.has_sign(word, game.route, game.shunt)
+  live remark = if @is_used { ", laid already" } else if @has_sign { ", dead end" } else { "" }
   live would_follow = game.considered is some(other)
     and other != word
     and not @is_used
@@ -42,7 +44,7 @@ view Word(word: Str) {
     class.would-follow={@would_follow}
     class.hinted={game.notice is :hint(advice) and advice.take_up == 0 and advice.move.word == word}
     aria-label={word}
-    aria-description="{word.size} letters{if @is_used { ", laid already" } else { "" }}"
+    aria-description="{word.size} letters{@remark}"
     on.click={game.lay(word)}
     on.pointerenter={if not event.touch { game.point_at(word) }}
     on.pointerleave={game.point_at_focus()}
@@ -51,5 +53,6 @@ view Word(word: Str) {
   >
     <span>{word[..word.size - @cars]}<u>{word[word.size - @cars..]}</u></span>
     <small>"{word.size}"</small>
+    if @has_sign { <b class="sign">"DEAD END"</b> }
   </button>
 }
