@@ -6,12 +6,16 @@ import ./slope { Cars, Slope }
 // The train rests this long at each buffer.
 const pause = 0.5
 
-// To shunt, it halts with the last coach's place on this letter, while that coach rolls from the
-// siding or to it.
+// To shunt, it halts while the last coach rolls from the siding or to it. Heading right, that
+// coach's place is then on this letter.
 const junction_letter = 3
-const roll_time = 1.0
 
-// How far a slope's shunt has got. A slope without one is `done`.
+// Heading left, the coach's place is at the far end of the train, so it has farther to roll.
+fn roll_time(slope: Slope) -> F64 {
+  if slope.heading == :right { 1.0 } else { 2.0 }
+}
+
+// How far a slope's shunt has got, as a share of the roll's time. A slope without one is `done`.
 pub type Shunting = not_yet | rolling(share: F64) | done
 
 // The train has run `distance` letters along the slope at index `leg`.
@@ -31,17 +35,26 @@ pub fn last_coach(slope: Slope) -> Int { max(slope.start_cars, slope.end_cars) -
 
 // On a short word the train halts sooner, so that it has shunted before it arrives.
 fn run_to_halt(slope: Slope) -> Int {
+  // Heading left, it halts after one letter, and leaves a letter clear beyond the coach's place.
+  if slope.heading == :left { return min(1, slope.word.size - 2 - last_coach(slope)) }
   min(junction_letter - first_letter(slope, last_coach(slope)), run_length(slope) - 1)
 }
 
-// The letter at which a shunted car joins this slope, or leaves it.
-pub fn junction(slope: Slope) -> Int { first_letter(slope, last_coach(slope)) + run_to_halt(slope) }
+// The letter on which a shunted car is coupled to the train, or uncoupled.
+pub fn coupling(slope: Slope) -> Int { first_letter(slope, last_coach(slope)) + run_to_halt(slope) }
+
+// The letter at which the spur meets this slope. Heading left, the spur has to pass over the train,
+// and needs room to come down beyond it.
+pub fn junction(slope: Slope) -> Int {
+  coupling(slope) + (if slope.heading == :left { 1 } else { 0 })
+}
 
 fn time_to_run(letters: Int) -> F64 { 0.5 + 0.25 * F64(letters) }
 
 fn run_time(slope: Slope) -> F64 {
   if slope.shunt() is none { return time_to_run(run_length(slope)) }
-  time_to_run(run_to_halt(slope)) + roll_time + time_to_run(run_length(slope) - run_to_halt(slope))
+  halt = run_to_halt(slope)
+  time_to_run(halt) + roll_time(slope) + time_to_run(run_length(slope) - halt)
 }
 
 // When the train comes to rest at the end of this leg.
@@ -76,12 +89,12 @@ pub fn position(route: Route, time: F64) -> Position {
     return Position { leg, distance: eased_distance(0, run_length(slope), time_left) }
   }
 
-  halt = run_to_halt(slope)
+  (halt, roll) = (run_to_halt(slope), roll_time(slope))
   roll_left = time_left - time_to_run(run_length(slope) - halt)
-  if roll_left >= roll_time {
-    Position { leg, distance: eased_distance(0, halt, roll_left - roll_time), shunting: :not_yet }
+  if roll_left >= roll {
+    Position { leg, distance: eased_distance(0, halt, roll_left - roll), shunting: :not_yet }
   } else if roll_left > 0.0 {
-    Position { leg, distance: F64(halt), shunting: :rolling(ease(1.0 - roll_left / roll_time)) }
+    Position { leg, distance: F64(halt), shunting: :rolling(1.0 - roll_left / roll) }
   } else {
     Position { leg, distance: eased_distance(halt, run_length(slope), time_left) }
   }

@@ -19,11 +19,12 @@ test "the engine stops on the R of WINTER, and leaves from the R of REWARD" {
 
 test "the train sets off from a yard as it came, and halts while the car rolls" {
   // SHUNTER takes 2.25 seconds with its rest, and the train then backs one letter in 0.75.
+  // It's heading left, so the car rolls for 2.
   route = route_on(shunters_puzzle(), "+REPORTER")
   (time, distance, shunting, cars, siding): (F64, F64, Shunting, Cars, Siding) = each(
     (2.625, 0.5, :not_yet, 2, :spare),
-    (3.5, 1.0, :rolling(0.5), 3, :empty),
-    (4.75, 3.0, :done, 3, :empty),
+    (4.0, 1.0, :rolling(0.5), 3, :empty),
+    (5.75, 3.0, :done, 3, :empty),
     (99.0, 5.0, :done, 3, :empty),
   )
   at = position(route, time)

@@ -32,9 +32,9 @@ test "the ride gains a car and leaves one, and riding again starts as the first 
       () => {
         for (time, engine, cars, sidings) in [
           (2000ms, "468 60", 2, "SPARE SPARE EMPTY"),
-          (3750ms, "208 140", 3, "EMPTY SPARE EMPTY"),
+          (4750ms, "208 140", 3, "EMPTY SPARE EMPTY"),
           (2750ms, "572 240", 3, "EMPTY SPARE EMPTY"),
-          (5000ms, "260 320", 2, "EMPTY SPARE SPARE"),
+          (6000ms, "260 320", 2, "EMPTY SPARE SPARE"),
         ] {
           wait(time)
           expect tab.attribute(css(".engine"), "transform") == "translate({engine})"

@@ -5,6 +5,9 @@ import ../slope { Slope }
 import ./geometry { Point, column_width, step_height }
 import ./train { Pose }
 
+// Any wider, and a car that's coming down would clip the roof of the one below.
+const descent_width = 1.8 * column_width
+
 // Where a car stands on a yard's siding, which is behind the track and above the train's roof.
 pub fn stand(yard: Ledge) -> Point {
   Point {
@@ -13,18 +16,23 @@ pub fn stand(yard: Ledge) -> Point {
   }
 }
 
-// A Bézier curve that leaves the siding level, and meets the track at the track's own angle.
-pub data Spur { points: List<Point> } where points.size == 4
+// It runs level from `top` to the first of `points`. They make a Bézier curve, which meets the
+// track at the track's own angle.
+pub data Spur { top: Point, points: List<Point> } where points.size == 4
 
 pub fn Spur.new(face: Cliff, shunt: Slope) -> Spur {
   top = stand(face.ledges[face.yard_at(shunt.spots[0]) else panic("a shunt starts from a yard")])
   foot = train.pose_on(shunt, F64(journey.junction(shunt)))
-  reach = F64(shunt.heading.step) * max((foot.point.x - top.x).abs() * 0.4, 8.0)
+
+  // Heading left, the train halts under the spur, which comes down only at the train's far end.
+  brow = if shunt.heading == :left { Point { ..top, x: foot.point.x + descent_width } } else { top }
+  reach = F64(shunt.heading.step) * max((foot.point.x - brow.x).abs() * 0.4, 8.0)
   rise = reach * foot.degrees.to_radians().tan()
   Spur {
+    top,
     points: [
-      top,
-      Point { ..top, x: top.x + reach },
+      brow,
+      Point { ..brow, x: brow.x + reach },
       Point { x: foot.point.x - reach, y: foot.point.y - rise },
       foot.point,
     ],
@@ -33,14 +41,21 @@ pub fn Spur.new(face: Cliff, shunt: Slope) -> Spur {
 
 pub fn Spur.path(self) -> Text {
   places = @points.map(point => "{point.x.round_to(1)} {point.y.round_to(1)}")
-  "M{places[0]} C{places[1..].join(" ")}"
+  "M{@top.x} {@top.y} L{places[0]} C{places[1..].join(" ")}"
 }
 
 // A car that's this share of the way down from the siding.
 pub fn Spur.pose(self, share: F64) -> Pose {
-  [from, to] = narrow(narrow(@points, share), share) else panic("two steps leave two points")
+  (brow, foot) = (@points[0], @points[3])
+  level = if brow == @top { 0.0 } else { (brow.x - @top.x) / (foot.x - @top.x) }
+  if share < level {
+    return Pose { point: @top.toward(brow, share / level), degrees: 0.0 }
+  }
+
+  along = (share - level) / (1.0 - level)
+  [from, to] = narrow(narrow(@points, along), along) else panic("two steps leave two points")
   Pose {
-    point: from.toward(to, share),
+    point: from.toward(to, along),
     degrees: ((to.y - from.y) / (to.x - from.x)).atan().to_degrees(),
   }
 }

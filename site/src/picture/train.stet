@@ -1,4 +1,5 @@
 // The train and its smoke, which are drawn from nothing but the time since departure.
+import ../cliff { Cliff }
 import ../journey
 import ../route { Route }
 import ../slope { Slope }
@@ -22,11 +23,21 @@ pub fn pose(route: Route, time: F64, car: Int) -> Pose {
   position = journey.position(route, time)
   slope = route.slopes[position.leg]
   if position.shunting is :rolling(share) and car == journey.last_coach(slope) {
-    return Spur(route.puzzle.cliff, slope)
-      .pose(if slope.shunt() == :couple { share } else { 1.0 - share })
+    from_siding = if slope.shunt() == :couple { share } else { 1.0 - share }
+    return rolling_pose(route.puzzle.cliff, slope, from_siding)
   }
 
   pose_on(slope, position.of_car(route, car))
+}
+
+// A car that has rolled from the siding for this share of its time. If the spur comes down beyond
+// the car's place, the car reverses there, and rolls back along the track.
+fn rolling_pose(face: Cliff, shunt: Slope, share: F64) -> Pose {
+  (junction, coupling) = (journey.junction(shunt), journey.coupling(shunt))
+  on_spur = if junction == coupling { 1.0 } else { 0.75 }
+  if share <= on_spur { return Spur(face, shunt).pose(journey.ease(share / on_spur)) }
+  back = journey.ease((share - on_spur) / (1.0 - on_spur))
+  pose_on(shunt, F64(junction) + F64(coupling - junction) * back)
 }
 
 pub fn pose_on(slope: Slope, letter: F64) -> Pose {
