@@ -1,6 +1,7 @@
 // The words that have led the player to a dead end, and when each has a sign to say so.
 import ./move { Move, Shunt }
 import ./route { Route }
+import ./slope
 import ./solver
 
 pub type DeadEnds { pub readonly words: List<Text> }
@@ -45,5 +46,26 @@ pub fn DeadEnds.has_sign(self, word: Str, route: Route, shunt: Shunt?) -> Bool {
   if not @words.has(word) { return false }
   var longer = route
   longer.lay(word, shunt: shunt) catch _ { return false }
+  prove every way_down: Route {
+    if way_down.has_arrived() and solver.goes_on_by(way_down, route, Move { word, shunt }) {
+      not longer.is_dead_end()
+    }
+  } by {
+    slope.has_one_place(way_down.slopes[route.slopes.size], longer.last(), route.last().end())
+    no_dead_end_on_the_way(way_down, longer)
+  }
+
   longer.is_dead_end()
+}
+
+proof fn no_dead_end_on_the_way(way_down: Route, route: Route) {
+  require way_down.has_arrived(), solver.continues(way_down, route)
+
+  claim not route.is_dead_end()
+
+  if way_down.slopes.get(route.slopes.size) is some(next) {
+    prove route.can_add(next)
+    move = Move { word: next.word, shunt: next.shunt() }
+    prove route.can_leave_on(move.word, move.shunt)
+  }
 }
