@@ -1,5 +1,8 @@
 // The dead-end signs on the words, as they're seen on the page.
+import random
 import test_tabs { BrowserTab, css, open_tab }
+import ./network
+import ./plain_rules
 import ./playing { lay, lever, message, open_muted, ride, stamps, track }
 
 with test_tabs
@@ -140,6 +143,44 @@ test "a word that led to a dead end has no sign where it can go on" {
   tab.press("s")
   lay(tab, "REVELER")
   expect signed(tab) == "REPORTER"
+}
+
+test "as two tabs play and reload at random, each has signs for just the dead ends that it has shown" {
+  set_time_limit(120s)
+  (number, seed) = (each(1, 1000), each(0..2))
+  puzzle = network.find(number).puzzle
+  places = plain_rules.places(puzzle)
+  dead_ends = places.filter(place => place.is_dead_end(puzzle)).map(place => place.moves())
+  tabs = [open_muted("/?line={number}"), open_tab("/?line={number}")]
+  var rng = random.new(seed), here = 0, seen = List.filled(2, Set<Text>()), signs = 0
+  for _ in 0..40 {
+    (mover, laid) = (rng.below(2), places[here].words.size)
+    onward = places.filter(
+      place => place.words.size == laid + 1 and place.moves().starts_with(places[here].moves())
+    )
+    if rng.below(10) == 0 {
+      tabs[mover].reload()
+      seen[mover].clear()
+    } else if rng.choice(onward.filter(place => not place.is_in_valley(puzzle))) is some(next) {
+      lay(tabs[mover], next.moves().words().list()[laid])
+      here = places.find(next) else panic("it's one of the places")
+    } else {
+      tabs[mover].click("Start over")
+      here = 0
+    }
+
+    now = places[here]
+    for i, tab in tabs {
+      if now.is_dead_end(puzzle) { seen[i].add(now.words[now.words.size - 1]) }
+      expected = puzzle.words.filter(
+        word => seen[i].has(word) and dead_ends.has("{now.moves()} {word}".trim())
+      )
+      expect signed(tab) == expected.join(" ")
+      signs += expected.size
+    }
+  }
+
+  expect signs > 0
 }
 
 test "a sign changes neither a hint nor the save" {
