@@ -144,6 +144,13 @@ The advice (route.stet, pegs.stet, solver.stet, line.stet and hints.stet):
   words, and none has fewer.
 - A hint's word, with its shunt or without one, is on a way down that earns the stamp that it names.
 
+The dead-end signs (dead_ends.stet):
+
+- Taking note of a track remembers its last word just if it's at a dead end, and adds or forgets no
+  other. That the page takes note of each track that it shows, and of no other, is only tested.
+- A word has a sign just if it's remembered, can be laid with the lever as it stands, and would then
+  be at a dead end. So no way down goes on from there by that move.
+
 The ride and the stamps (play.stet, journey.stet and logbook.stet):
 
 - The train can be sent exactly when the track has reached the valley. Changing the track ends the
@@ -183,6 +190,12 @@ calls none of the game's functions:
   ledge at each reversal, and that a ride ends by itself only in the valley. A test watches every
   way down all 1099 lines, and sees each shunted car roll between the train and its siding. Others
   read four rides from the page, and count the passengers who get off after a car has been left.
+- That no car is drawn through another, on every way down the 100 lines with yards, and in one ride
+  that's read from the page. Coupled cars' roofs still touch at the foot of a slope, and a roof can
+  brush the underside of a spare car. No spur crosses a rock, though on a few lines the car that
+  rolls on it passes in front of one's edge.
+- That the buttons show the dead-end signs and are described with them, and when signs are kept and
+  forgotten, in one tab or two. In four windows, a sign is clear of its word and its length.
 - On all 1099 lines, that each stamp can be earned, that the words are in capitals, and that no
   letter can be laid just above or below a rock, where it would seem to cross it.
 - On the 100 lines with yards, that there are at least two, that All aboard takes a shunt, that the
@@ -213,7 +226,9 @@ calls none of the game's functions:
   saved.
 - **While you lay track,** the train waits at the summit, so the sidings are shown as they first
   were. A shunt shows as a spur from its siding. On the ride, the train halts while the car rolls
-  along that.
+  along that. The engine is always at the right, so when the train backs out to the left, the spur
+  passes over it. The car comes down beyond the train and rolls back to couple, or does the reverse
+  to be left. That takes two seconds, and a shunt to the right takes one.
 - The map's Yards button picks from 1001 to 1099, and its other three from 10 to 999. On those lines
   with yards, the first word never has to be a shunt, and no passenger waits at a yard.
 - The engine counts as a car. The opening word is laid for you, and doesn't count toward a stamp.
@@ -237,7 +252,7 @@ calls none of the game's functions:
 | | |
 |-|-|
 | cliff, move, slope, spelling, puzzle, route | The rules |
-| solver, stamps, hints, pegs, journey, play, logbook | What's worked out from them, with no vars or views |
+| solver, stamps, hints, pegs, dead_ends, journey, play, logbook | What's worked out from them, with no vars or views |
 | line, network, winter_halt, shunters_drop, making/ | The lines. A change to the dictionary or the surveyor changes what a line's number means, and fails numbering.tests |
 | game, keys, sound | The state, and what changes it |
 | app, picture/, panel/, dialogs/ | The views |
