@@ -111,6 +111,8 @@ that are pressed in the box never change the track.
 ## The rules that it keeps
 
 These are **proved** for any cliff, any yards, any list of words, and trains of one to three cars.
+The proofs cover what the game works out. That the page shows it, and calls on it at the right
+moments, is only tested.
 
 The track (route.stet and slope.stet):
 
@@ -121,79 +123,82 @@ The track (route.stet and slope.stet):
   from a siding that has a spare or leaves on an empty one.
 - After each word, the train and the sidings have as many cars between them as at the start.
 - No letter of track is on rock, under the valley floor or off the side of the cliff, and the track
-  has no gaps.
+  has no gaps. This doesn't cover a siding's spur.
 - A word begins level for the train that leaves and ends level for the train that stops, and falls a
   step at each letter in between. It ends with a ledge or the valley floor under each car.
 - Each word after the opening is from the list, and no word is laid twice.
-- Until the valley is reached, a word is accepted whenever it keeps those rules and is at least as
-  long as both trains together. A refused word changes nothing.
+- Until the valley is reached, a word is accepted whenever it keeps those rules, and has a letter
+  for each car that leaves and another for each that stops. A refused word changes nothing.
 - The track is at a dead end exactly when it's short of the valley and no unused listed word can be
   laid, with the lever either way.
 
 The lever (play.stet):
 
-- A word changes the train just if the lever was on. It's on only where the train can shunt, only
-  working it puts it on, and it goes off whenever the track changes. A line opens with it off.
+- A word changes the train if the lever is on, and never if it's off.
+- Only you can put the lever on, and only where the train can shunt. It's off when a line opens, and
+  goes off whenever the track changes.
 
 The advice (route.stet, pegs.stet, solver.stet, line.stet and hints.stet):
 
-- The letters that you're asked for are the last word's, reversed, as long as that word is in ASCII.
+- The letters that you're asked for are the end of the last word, reversed, for any word that's
+  spelled with A to Z.
 - For either setting of the lever, every word that can be laid has its length marked, and every
   marked length has a clear run to a ledge or the valley.
-- The solver misses no way down, with or without shunts. Some way has just the Express target's
-  words, and none has fewer.
-- A hint's word, with its shunt or without one, is on a way down that earns the stamp that it names.
+- The solver misses no way down, with or without shunts, and the Express target is the number of
+  words in the shortest.
+- After you do all that a hint says, there's a way down from there that earns the stamp that it names.
 
 The dead-end signs (dead_ends.stet):
 
-- Taking note of a track remembers its last word just if it's at a dead end, and adds or forgets no
-  other. That the page takes note of each track that it shows, and of no other, is only tested.
-- A word has a sign just if it's remembered, can be laid with the lever as it stands, and would then
-  be at a dead end. So no way down goes on from there by that move.
+- A word is remembered just when it's the last one at a dead end. Remembering it forgets no other.
+- A word has a sign exactly when it's remembered and laying it, with the lever as it stands, would end
+  at a dead end. So a sign never puts you off a move that could reach the valley.
 
 The ride and the stamps (play.stet, journey.stet and logbook.stet):
 
 - The train can be sent exactly when the track has reached the valley. Changing the track ends the
   ride, and puts its clock back to zero.
-- No car's place in the train is beyond either end of its word by more than a rounding, unless it's
-  NaN. The way of a car that's rolling to or from a siding is only tested.
+- No coupled car runs off either end of its word. This allows for rounding, and takes for granted that
+  the car's position is a number.
 - At every moment of a ride, the train and the sidings have as many cars as at the start. Which
   siding has which is only tested.
-- Stamps are given only when a ride ends or is skipped, and only for that line. It gets Arrived,
-  Express just if no way down is shorter, and All aboard just if it stopped for every passenger.
+- Stamps are given only when a ride ends or is skipped, and only for that line. Every ride earns
+  Arrived. It earns Express exactly when no way down has fewer words, and All aboard exactly when it
+  stops for every passenger.
 - Neither saving track nor giving a stamp takes a stamp out of the logbook, or changes another
   line's track.
-- Merging another tab's save into one that failed gives just the stamps of both. For each line in
-  that save, it takes the track if that has changed, except in place of unsaved track on the screen.
-  That the page merges and saves when it should is only tested.
+- When a tab that couldn't save catches up with another, it keeps the stamps of both, and gains no
+  others. On each line in the other's save, it takes any track that has changed, unless that would
+  replace unsaved track on the screen.
 - A line has each stamp at most once, however often a save lists it.
 - The played cliffs are just the lines from 10 to 999 and 1001 to 1099 that have a saved word or a
   stamp, each once and lowest first.
-- Saved words are laid again in order, with their shunts, up to the first that the rules refuse. A
-  move is read back as it was written, unless its word begins with + or -.
+- Saved words are laid again in order, with their shunts, up to the first that the rules refuse. That
+  takes for granted that no listed word begins with + or -.
 
-**Where the proofs stop.** They say nothing about a call that panics or never ends, or about what a
-view draws. Some indexes and sums are checked only as the page runs, and so is that a line's opening
-fits and that it has a way down. The claims about stamps cover the logbook, and not the browser's
-storage. The compiler checks that only `save_track` and `save_stamps` in game.stet, and the Sound
-button, write there, but what they write is only tested, and so is reading it back. A browser can
-lose one of two saves that are made within milliseconds, and one that's killed can lose a minute of
-them.
+**Where the proofs stop.** They say nothing about code that panics or never ends. Some indexes and
+sums are checked only as the page runs, and so is that a line's opening fits and that it has a way
+down. The proofs about stamps and saves cover the logbook, which is the page's own record of them,
+and not the browser's storage.
+
+The compiler checks that only `save_track` and `save_stamps` in game.stet, and the Sound button,
+write to that storage. What they write is only tested, and so is reading it back. A browser can lose
+one of two saves that are made within milliseconds, and one that's killed can lose a minute of them.
 
 These are **only tested,** many of them against plain_rules.tests, a second version of the rules that
 calls none of the game's functions:
 
-- That the page draws the track, rocks, ledges, letters and length marks, and warns just at a dead
-  end. A test visits every place that can be reached on one line for each length of train, and on two
-  lines with yards, with the lever either way.
+- That the page draws the track, rocks, ledges, letters and length marks, turns the right words gold,
+  and warns just at a dead end. A test visits every place that can be reached on one line for each
+  length of train, and on two lines with yards, with the lever either way.
 - That the train waits at the summit, moves smoothly along the rail, and rests with every car on the
   ledge at each reversal, and that a ride ends by itself only in the valley. A test watches every
   way down all 1099 lines, and sees each shunted car roll between the train and its siding. Others
   read four rides from the page, and count the passengers who get off after a car has been left.
 - That no car is drawn through another, on every way down the 100 lines with yards, and in one ride
   that's read from the page. Coupled cars' roofs still touch at the foot of a slope, and a roof can
-  brush the underside of a spare car. No spur crosses a rock, though on a few lines the car that
-  rolls on it passes in front of one's edge.
+  brush the underside of a spare car. No spur's rail crosses a rock, but the car on it isn't
+  checked, and on a few lines it's drawn through one (see REVIEWS.md).
 - That the buttons show the dead-end signs and are described with them, and when signs are kept and
   forgotten, in one tab or two. In four windows, a sign is clear of its word and its length.
 - On all 1099 lines, that each stamp can be earned, that the words are in capitals, and that no
@@ -210,7 +215,7 @@ calls none of the game's functions:
 - The outline of a word that's pointed at, which goes back to the word that has the focus.
 - That the map shows the played cliffs with their cars and stamps, and what its box accepts.
 - That passengers stand clear of the buffer stops and the houses, wherever the track goes on all 1099
-  lines.
+  lines. Nothing keeps them clear of the train, which can run over one who's waiting (see REVIEWS.md).
 - That at 375 by 667 the length marks are as large as the lengths on the words, and that a sign
   shows when the panel has more words to scroll to. A script checks buttons' contrast in screenshots.
 - That the buttons and keys make the right moves, saving, full storage, damaged saves, two tabs,
