@@ -62,3 +62,57 @@ All of it was in Chromium, on the page that `stet run` serves.
   second, and take it up. The first has the sign too, though that track was never on its screen.
 - **Should gold words and earned stamps show without color?** In high contrast, gold words look like
   the rest, and an earned stamp differs only by a tilt and a dotted border.
+
+## 2027-01-08, a second review, at 71698bc
+
+I looked where the review above didn't, and found two more bugs. One loses saved track. The code
+hasn't changed since that review, so its bugs and questions are still open.
+
+### What I tried
+
+All of it was in Chromium, on the build that `stet release` makes. Touch screens were emulated.
+
+- Every word at every place short of the valley, with the lever either way, on lines 1 to 30 and all
+  100 with yards. That's 101,930 tries against my own version of the rules. The length marks, outlines,
+  underlined endings, words that would follow and reasons for refusal all agreed, and nothing panicked.
+- The Express target on all 1099 lines, which agreed with my own solver. No two lines have one list.
+- Taps and clicks while a line is opening, at full speed and with the processor slowed four times.
+- Over 20 windows, most of them phones, with the browser's font at 16, 20 and 24 pixels.
+- Which tones are played, with Sound on, off, changed in another tab, damaged or unsaved. I didn't
+  listen to them, and nor did I try a real phone, a screen reader or another browser.
+- Holding Enter, where the focus goes as buttons vanish, and Tab through the played cliffs.
+
+### Bugs, worst first
+
+1. **A double tap on a line in the map can erase that line's saved track.**
+   - Input: on a touch screen of 375 by 667, lay DETERMINES -SENTENCES SENATES on line 1002. Open line
+     1, and then Lines. Scroll until "Line 1002" is just in full view at the bottom, and tap it twice at
+     (188, 630), 0.2 s apart.
+   - Right: the line opens with its track, as it does for one tap, and as line 77 does for the same
+     two. The owner asked that a played cliff "opens with its track when chosen".
+   - Seen: the page freezes for about a second, and then the second tap presses Start over, which was
+     behind the map. The track is just MOTIVATED, after a reload too, and nothing says why. It happened
+     every time, and on lines 1029 and 1092 as well. With the processor slowed four times, as on a
+     cheap phone, it also erased lines 8, 9, 77, 404 and 1024.
+   - With a mouse, a double click is safe. But at 1280 by 720, a second click 0.7 s into line 1002's
+     freeze pressed Take up, and removed SENATES.
+2. **On a small phone, a line opens with no words in sight, and no sign that there are any.**
+   - Input: open line 1 on a touch screen of 320 by 480, or on its side at 568 by 260 or 740 by 280.
+   - Right: a word shows, or "More words below" does. The owner asked to "make it plain when there are
+     more to scroll to", and README.md says that a sign shows when there are.
+   - Seen: the page says to pick a word, and shows neither a word nor the sign until the panel is
+     scrolled. At 320 by 454, the message also covers Take up, Start over and Hint, and scrolling shows
+     the words through a gap that's less than one button high.
+
+### For the owner to decide
+
+- **Should a phone scroll back to the gold words?** At 375 by 667, scroll to the end of line 8's words,
+  and open line 9 from the map. It opens at the end of its list too, with its name, stamps and gold
+  words out of sight. Hint doesn't bring its word into view either. "More words above" does show.
+- **Should the buttons fit a narrow touch screen, or larger text?** At 320 wide, Hint runs off the edge,
+  and the panel scrolls sideways by 6 pixels. At 360 wide with a 20-pixel font, that's 47 pixels, and
+  most of Hint and Sound are cut off.
+- **May the cliff's DEAD END sign cover a siding's board?** On line 1007, lay LANDMARK. All that's left
+  of EMPTY is part of its Y, though the car's outline still shows. 78 lines have a dead end at a yard.
+- **Is a line that was only looked at "the one that was played last"?** Lay REWARD on line 1, open Owl
+  Leap from the map, and lay nothing. An address with no line then opens Owl Leap.
