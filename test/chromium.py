@@ -55,25 +55,35 @@ def open_tab():
 
 class Tab:
     def __init__(self, pipe, origin):
-        self.pipe, self.origin, self.unread, self.last_id, self.session = pipe, origin, b"", 0, {}
+        self.pipe, self.origin, self.session = pipe, origin, {}
+        self.unread, self.last_id, self.awaited = b"", 0, set()
         target = self.call("Target.createTarget", url="about:blank")
         self.session = self.call("Target.attachToTarget", flatten=True, **target)
 
     def send(self, method, **params):
         """Doesn't wait for an answer, which a frozen page can't give."""
         self.last_id += 1
+        self.awaited.add(self.last_id)
         message = {"id": self.last_id, "method": method, "params": params, **self.session}
         self.pipe.sendall(json.dumps(message).encode() + b"\0")
 
-    def call(self, method, **params):
-        self.send(method, **params)
-        while True:
+    def wait_for_answers(self):
+        """Waits until all that was sent has been answered, and gives the last answer."""
+        result = None
+        while self.awaited:
             while b"\0" not in self.unread:
                 self.unread += self.pipe.recv(1 << 20) or fail("Chromium has gone")
             text, self.unread = self.unread.split(b"\0", 1)
             reply = json.loads(text)
-            if reply.get("id") == self.last_id:
-                return reply["result"] if "result" in reply else fail(f"{method}: {reply}")
+            if "id" in reply:
+                self.awaited.remove(reply["id"])
+                result = reply["result"] if "result" in reply else fail(reply)
+        return result
+
+    def call(self, method, **params):
+        self.wait_for_answers()
+        self.send(method, **params)
+        return self.wait_for_answers()
 
     def run(self, script):
         reply = self.call("Runtime.evaluate", expression=script, returnByValue=True, awaitPromise=True)
@@ -87,9 +97,8 @@ class Tab:
             time.sleep(0.05)
 
     def settle(self):
-        """Waits until the page has drawn what it has been told, and any double press is over."""
+        """Waits until the page has drawn what it has been told."""
         self.run("(async () => { for (let i = 0; i < 4; i++) await new Promise(requestAnimationFrame) })()")
-        time.sleep(0.6)
 
     def resize(self, width, height, has_touch=False):
         self.has_touch = has_touch
@@ -125,17 +134,25 @@ class Tab:
         x, y = point
         if self.has_touch:
             kind, points = ("touchStart", [{"x": x, "y": y}]) if is_down else ("touchEnd", [])
-            self.send("Input.dispatchTouchEvent", type=kind, touchPoints=points)
+            self.send("Input.dispatchTouchEvent", type=kind, touchPoints=points, timestamp=time.time())
         else:
             kind = "mousePressed" if is_down else "mouseReleased"
-            self.send("Input.dispatchMouseEvent", type=kind, x=x, y=y, button="left", clickCount=1)
+            press = {"x": x, "y": y, "button": "left", "clickCount": 1}
+            self.send("Input.dispatchMouseEvent", type=kind, timestamp=time.time(), **press)
 
     def press_at(self, point):
         self.set_pressed(point, True)
         self.set_pressed(point, False)
 
+    def press_key(self, key):
+        text = {"text": "\r"} if key == "Enter" else {}
+        self.send("Input.dispatchKeyEvent", type="keyDown", key=key, timestamp=time.time(), **text)
+        self.send("Input.dispatchKeyEvent", type="keyUp", key=key, timestamp=time.time())
+
     def press(self, label):
+        self.run("clicked = false; addEventListener('click', () => clicked = true, { capture: true })")
         self.press_at(self.middle(label))
+        self.wait_until("clicked")
         self.settle()
 
 
