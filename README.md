@@ -108,6 +108,9 @@ Its box opens a line by number, on Enter or by its button. That takes a whole nu
 with any spaces around it. Anything else leaves the map open, and says which numbers there are. Keys
 that are pressed in the box never change the track.
 
+Choosing a line never changes its track. A tap, a click or a key that's pressed before the line is on
+the screen does nothing, even if it's let go afterward. That goes for Next line too.
+
 ## The rules that it keeps
 
 These are **proved** for any cliff, any yards, any list of words, and trains of one to three cars.
@@ -214,6 +217,8 @@ calls none of the game's functions:
   says when words can leave only with the lever the other way.
 - The outline of a word that's pointed at, which goes back to the word that has the focus.
 - That the map shows the played cliffs with their cars and stamps, and what its box accepts.
+- That nothing can be pressed while a line is opening. A script stalls the opening in Chromium, and
+  taps, clicks and types in the meantime.
 - That passengers stand clear of the buffer stops and the houses, wherever the track goes on all 1099
   lines. Nothing keeps them clear of the train, which can run over one who's waiting (see REVIEWS.md).
 - That at 375 by 667 the length marks are as large as the lengths on the words, and that a sign
@@ -259,7 +264,7 @@ calls none of the game's functions:
 | cliff, move, slope, spelling, puzzle, route | The rules |
 | solver, stamps, hints, pegs, dead_ends, journey, play, logbook | What's worked out from them, with no vars or views |
 | line, network, winter_halt, shunters_drop, making/ | The lines. A change to the dictionary or the surveyor changes what a line's number means, and fails numbering.tests |
-| game, keys, sound | The state, and what changes it |
+| game, keys, opening, sound | The state, and what changes it |
 | app, picture/, panel/, dialogs/ | The views |
 
 It uses Stet's look, icons, dialog, shortcuts and list_keys. It leaves out these parts:

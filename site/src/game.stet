@@ -7,6 +7,7 @@ import ./journey
 import ./line { LineNumber }
 import ./logbook { Backlog, Logbook }
 import ./network
+import ./opening
 import ./play { Play }
 import ./route { Refusal }
 import ./sound
@@ -103,6 +104,7 @@ task look_for_dead_end {
 }
 
 pub fn open(number: LineNumber) {
+  opening.begin()
   @current = resume(number)
   @dead_ends_seen = DeadEnds()
 
