@@ -1,7 +1,7 @@
 import test_tabs { BrowserTab, css, wait }
 import ../line
 import ../network
-import ../playing { lay, open_muted, ride }
+import ../playing { lay, open_muted, ride, stamps }
 import ../solver
 import ./scenery
 import ./spur
@@ -24,6 +24,28 @@ test "on line 8, the passengers get off clear of the houses" with test_tabs {
   ride(tab)
   wait(5s)
   expect tab.count(css(".delivered")) == 3 and are_apart(tab, ".person", ".roof, .wall, .buffer")
+}
+
+test "on the page, no car is drawn through anyone who's waiting" with test_tabs {
+  set_time_limit(120s)
+  (number, words, left_behind, earned) = each(
+    (1, "REWARD DRIFTING GNOCCHI", 2, "Arrived, Express"),
+    (1, "REWARD DRIVER RELAY YAWNING", 0, "Arrived, All aboard"),
+    (1027, "BISCUIT TORCHES +STANDARD -DREAM", 2, "Arrived, Express"),
+  )
+  tab = open_muted("/?line={number}")
+  passengers = tab.count(css(".waiting"))
+  lay(tab, words)
+  expect tab.count(css(".waiting")) == passengers
+  tab.set_frame_rate(8)
+  tab.click("Send the train")
+  while tab.is_visible("Skip to the valley") {
+    wait(125ms)
+    expect tab.count(css(".waiting")) == 0 or are_apart(tab, ".waiting", ".car")
+  }
+
+  expect tab.count(css(".waiting")) == left_behind and stamps(tab) == earned
+  expect tab.count(css(".delivered")) == passengers - left_behind
 }
 
 // The room that something takes up in the picture, with its outline.
