@@ -5,6 +5,7 @@ import ../playing { lay, open_muted, ride, stamps }
 import ../solver
 import ./scenery
 import ./spur
+import ./train { Pose }
 
 fn are_apart(tab: BrowserTab, people: Str, things: Str) -> Bool {
   boxes = tab.bounding_boxes(css(things))
@@ -98,6 +99,67 @@ test "wherever the track goes on any line, passengers are clear of the buffers a
       expect not taken.any(thing => thing.overlaps(person_at(feet)))
       taken.push(person_at(feet))
     }
+  }
+}
+
+// Whether a car, from its wheels to its roof and with the ends of its chassis, meets a person. Two
+// boxes are apart if there's a gap between them along a side of either.
+fn runs_into(car: Pose, person: Extent) -> Bool {
+  (across, down) = ((person.left + person.right) / 2.0, (person.top + person.bottom) / 2.0)
+  if (across - car.point.x).abs() > 90.0 or (down - car.point.y).abs() > 90.0 { return false }
+  [0.0, 90.0, car.degrees, car.degrees + 90.0].all(degrees => {
+    (along, turn) = (degrees.to_radians(), (degrees - car.degrees).to_radians())
+    gap = (across - car.point.x) * along.cos()
+      + (down - car.point.y) * along.sin()
+      + 19.5 * turn.sin()
+    car_reach = 27.0 * turn.cos().abs() + 20.0 * turn.sin().abs()
+    gap.abs() < car_reach + 9.0 * along.cos().abs() + 20.5 * along.sin().abs()
+  })
+}
+
+const level_car = Pose { point: Point { x: 0.0, y: 0.0 }, degrees: 0.0 }
+
+expect runs_into(level_car, person_at(Point { x: 35.0, y: -38.0 }))
+expect runs_into(level_car, person_at(Point { x: -35.0, y: 40.0 }))
+expect not runs_into(level_car, person_at(Point { x: 37.0, y: 0.0 }))
+expect not runs_into(level_car, person_at(Point { x: 0.0, y: -41.0 }))
+
+// The train, with any car that's rolling on a spur, and the cars on the sidings.
+fn cars_at(route: Route, time: F64) -> List<Pose> {
+  at = journey.position(route, time)
+  var cars = List.filled_by(at.cars(route), car => train.pose(route, time, car))
+  for i, siding in at.sidings(route) {
+    if siding != :spare { continue }
+    cars.push(Pose { point: spur.stand(route.puzzle.cliff.ledges[i]), degrees: 0.0 })
+  }
+
+  cars
+}
+
+fn check_ride(route: Route) {
+  // The last frame is the one that stays on the screen.
+  end = journey.duration(route)
+  frames = (end * 47.0).to_int_clamped(1, 9999)
+  film = List.filled_by(frames + 1, frame => {
+    time = end * F64(frame) / F64(frames)
+    (time, cars_at(route, time))
+  })
+
+  for ledge in route.puzzle.cliff.ledges.filter(ledge => ledge.has_passenger) {
+    person = person_at(waiting_place(route, ledge))
+    stop = route.slopes.find_where(slope => ledge.holds(slope.end()))
+    for (time, cars) in film {
+      if stop is some(leg) and time > journey.arrival(route, leg) + 0.2 { break }
+      expect not cars.any(car => runs_into(car, person))
+    }
+  }
+}
+
+test "on every way down any line, no car is ever drawn through anyone who's waiting" {
+  set_time_limit(120s)
+  opened = network.find(each(1..=line.last_number))
+  for route in solver.routes_from(opened.start()) {
+    if route.has_arrived() { check_ride(route) }
   }
 }
 
