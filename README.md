@@ -220,7 +220,9 @@ calls none of the game's functions:
 - That nothing can be pressed while a line is opening. A script stalls the opening in Chromium, and
   taps, clicks and types in the meantime.
 - That passengers stand clear of the buffer stops and the houses, wherever the track goes on all 1099
-  lines. Nothing keeps them clear of the train, which can run over one who's waiting (see REVIEWS.md).
+  lines.
+- That no car is drawn through anyone who's waiting, on every way down all 1099 lines, and in three
+  rides that are read from the page.
 - That at 375 by 667 the length marks are as large as the lengths on the words, and that a sign
   shows when the panel has more words to scroll to. A script checks buttons' contrast in screenshots.
 - That the buttons and keys make the right moves, saving, full storage, damaged saves, two tabs,
@@ -239,6 +241,9 @@ calls none of the game's functions:
   along that. The engine is always at the right, so when the train backs out to the left, the spur
   passes over it. The car comes down beyond the train and rolls back to couple, or does the reverse
   to be left. That takes two seconds, and a shunt to the right takes one.
+- **A passenger who's in the train's way** ducks out of sight until it has gone by. If the ride ends
+  just under their ledge, they come back standing on their trunk. While you lay track, everyone is on
+  their ledge.
 - The map's Yards button picks from 1001 to 1099, and its other three from 10 to 999. On those lines
   with yards, the first word never has to be a shunt, and no passenger waits at a yard.
 - The engine counts as a car. The opening word is laid for you, and doesn't count toward a stamp.

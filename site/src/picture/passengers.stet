@@ -5,6 +5,7 @@ import ../route { Route }
 import ../slope { Slope }
 import ./geometry { Point, center, ground }
 import ./scenery
+import ./shelter { Shelter, Stance }
 
 pub view Passengers(route: Route, time: F64) {
   for number, ledge in route.puzzle.cliff.ledges.filter(ledge => ledge.has_passenger) key number {
@@ -15,21 +16,46 @@ pub view Passengers(route: Route, time: F64) {
 view Passenger(route: Route, time: F64, ledge: Ledge, number: Int) {
   live leg = route.slopes.find_where(slope => ledge.holds(slope.end()))
   live has_boarded = @leg is some(leg) and time > journey.arrival(route, leg) + 0.2
+  live cover = shelter_on(route, ledge)
+  live stance = @cover?.stance(time) else Stance {}
 
   if @leg is some(leg) { <Platform slope={route.slopes[leg]}/> }
   if not @has_boarded {
-    <g
-      class="waiting"
-      class.cheering={@leg is not none}
-      transform={waiting_place(route, ledge).translation()}
-    >
-      <Person number={number}/>
-    </g>
+    if @stance.share > 0.0 {
+      <Waiting
+        feet={waiting_place(route, ledge)}
+        stance={@stance}
+        is_cheering={@leg is not none}
+        number={number}
+      />
+    }
   } else if time >= journey.duration(route) {
     <g class="delivered cheering" transform={delivered_place(route, number).translation()}>
       <Person number={number}/>
     </g>
   }
+}
+
+view Waiting(feet: Point, stance: Stance, is_cheering: Bool, number: Int) {
+  Stance { share, lift } = stance
+  place = Point { ..feet, y: feet.y - lift }.translation()
+
+  if lift > 0.0 {
+    <path
+      class="trunk"
+      transform={place}
+      opacity={share}
+      d="M-12 0 h24 v{lift} h-24 Z M-6 0 v{lift} M6 0 v{lift}"
+    />
+  }
+  <g class="waiting" class.cheering={is_cheering} transform={place} opacity={share}>
+    <g transform="scale(1 {share.round_to(2)})"><Person number={number}/></g>
+  </g>
+}
+
+// Someone whom the train stops for is beyond the buffer, where no car comes.
+fn shelter_on(route: Route, ledge: Ledge) -> Shelter? {
+  if route.calls_at(ledge) { none } else { Shelter.needed_at(waiting_place(route, ledge), route) }
 }
 
 // The buffer takes up the end of the ledge, so a plank is put out beyond it to stand on.

@@ -49,6 +49,16 @@ test "on the page, no car is drawn through anyone who's waiting" with test_tabs 
   expect tab.count(css(".delivered")) == passengers - left_behind
 }
 
+test "someone whom the train stops just under is still in sight, on a trunk" with test_tabs {
+  tab = open_muted("/?line=5")
+  passengers = tab.count(css(".waiting"))
+  lay(tab, "STALLION NOTATION NOTABLE ELEVATES")
+  expect tab.count(css(".trunk")) == 0
+  ride(tab)
+  expect tab.count(css(".trunk")) == 1 and are_apart(tab, ".waiting", ".car")
+  expect tab.count(css(".waiting[opacity='1'], .delivered")) == passengers
+}
+
 // The room that something takes up in the picture, with its outline.
 data Extent { left: F64, right: F64, top: F64, bottom: F64 }
 
@@ -141,16 +151,22 @@ fn check_ride(route: Route) {
   end = journey.duration(route)
   frames = (end * 47.0).to_int_clamped(1, 9999)
   film = List.filled_by(frames + 1, frame => {
-    time = end * F64(frame) / F64(frames)
+    time = end * (F64(frame) / F64(frames))
     (time, cars_at(route, time))
   })
 
   for ledge in route.puzzle.cliff.ledges.filter(ledge => ledge.has_passenger) {
-    person = person_at(waiting_place(route, ledge))
+    (feet, cover) = (waiting_place(route, ledge), shelter_on(route, ledge))
     stop = route.slopes.find_where(slope => ledge.holds(slope.end()))
     for (time, cars) in film {
       if stop is some(leg) and time > journey.arrival(route, leg) + 0.2 { break }
-      expect not cars.any(car => runs_into(car, person))
+      stance = cover?.stance(time) else Stance {}
+      person = person_at(Point { ..feet, y: feet.y - stance.lift })
+      expect stance.share == 0.0 or not cars.any(car => runs_into(car, person))
+
+      // Everyone is on their ledge before the ride, and whoever is left is in sight after it.
+      if time == 0.0 { expect stance == Stance { share: 1.0, lift: 0.0 } }
+      if time == end { expect stance.share == 1.0 and 0.0 <= stance.lift <= 40.0 }
     }
   }
 }
