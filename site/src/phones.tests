@@ -15,22 +15,28 @@ fn open_phone(address: Str, width: Int, height: Int) -> BrowserTab {
 
 fn bottom(box: BoundingBox) -> F64 { box.y + box.height }
 
-// Pointing fails if the spot is off the screen, or something else is in front of it.
+// If a spot is off the screen or behind something, pointing at it scrolls the heading, or fails.
 fn check_uncovered(tab: BrowserTab, target: Str) {
-  box = tab.bounding_box(target)
+  (box, heading) = (tab.bounding_box(target), tab.bounding_box(css("hgroup")))
   tab.point_at(target, 4.0, 3.0)
   tab.point_at(target, box.width - 4.0, box.height - 3.0)
+  expect tab.bounding_box(css("hgroup")) == heading
 }
 
 fn check_tools(tab: BrowserTab) {
   check_uncovered(tab, css(".tools"))
-  expect not tab.overflows_horizontally(css("html, .panel, .tools, .tools button"))
+  expect not tab.overflows_horizontally(css("html, .panel, .signal-box, .tools, .tools button"))
 }
 
 fn check_opening(tab: BrowserTab) {
   expect tab.bounding_box(css("hgroup")).y > tab.bounding_box(css(".panel")).y
   check_uncovered(tab, css("hgroup"))
   check_tools(tab)
+  if tab.is_visible("Send the train") {
+    check_uncovered(tab, "Send the train")
+    return
+  }
+
   first_row = tab.bounding_boxes(css(".word")).map(bottom).min() else panic("there are no words")
   if first_row > tab.bounding_box(css(".more-words.below")).y {
     check_uncovered(tab, css(".more-words.below"))
@@ -74,4 +80,57 @@ test "a line opens at the top of its list, however far the last one was scrolled
   }
 
   expect tab.bounding_box(css(".more-words.above")) == tab.bounding_box(css(".cover.above"))
+}
+
+// These take the most room: the longest list, the longest name, the longest greeting and warning,
+// the longest word with three cars, and a track that's ready for the train.
+const crowded: List<(Int, Text)> = [
+  (8, ""),
+  (1062, ""),
+  (1077, ""),
+  (1091, "DECORATOR +ROSETTES"),
+  (993, "STENCIL LICENSES SESSIONS SNOWMOBILES"),
+  (1, "REWARD DRIVER RELAY YAWNING"),
+]
+
+fn crowded_save() -> Text {
+  entries = crowded.map(((number, track)) => {
+    words = track.words().list().map(word => "\"{word}\"").join(",")
+    "[{number},\{\"words\":[{words}]}]"
+  })
+
+  `{"entries":[` + entries.join(",") + "]}"
+}
+
+// A word in the middle has both signs of more words beside it.
+fn check_words(tab: BrowserTab) {
+  words = tab.texts(css(".word.next span")) + tab.texts(css(".word:not(.next) span"))
+  for at in [0, words.size / 2, words.size - 1] {
+    scroll_to(tab, words[at])
+    check_tools(tab)
+  }
+}
+
+test "on a touch screen of any size, each line opens at the top, and all of it can be reached" {
+  set_time_limit(240s)
+
+  // These are the limits, and the smallest windows that have each roomier layout.
+  (width, height) =
+    each((320, 454), (320, 568), (576, 577), (568, 260), (576, 260), (568, 320), (576, 512))
+  tab = open_phone("/?line=2", width, height)
+  tab.store(:local, "logbook", crowded_save())
+  for (number, _) in crowded {
+    tab.scroll_by(css(".tools"), 0.0, 1000.0)
+    tab.tap("Lines")
+    tab.type(css("#line-number"), "{number}")
+    tab.press("enter")
+    check_opening(tab)
+    if tab.count(css(".word")) > 0 { check_words(tab) }
+  }
+
+  tab.tap("Send the train")
+  tab.tap("Skip to the valley")
+  check_tools(tab)
+  tab.tap("Next line")
+  check_opening(tab)
 }
