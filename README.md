@@ -89,6 +89,19 @@ Line 1000, Shunter's Drop, is on the map, and lines 1001 to 1099 are made from t
 has at least two yards, All aboard takes a shunt, and the ways down don't all end with the same
 cars.
 
+## Phones
+
+These hold on touch screens down to **320 by 454** upright and **568 by 260** on their side, with the
+browser's usual font size:
+
+- A line opens scrolled to the top, and shows a whole row of words or "More words below". If its
+  track has reached the valley, it shows Send the train instead.
+- Every word can be scrolled wholly into view.
+- Take up, Start over and Hint are whole and uncovered, and nothing scrolls sideways.
+
+Under 568 pixels high upright, or 320 on its side, the message box leaves out its picture of the
+reversed letters, to make room for the words.
+
 ## What the owner has decided
 
 - **A ledge isn't rock.** Track may pass in front of one, as RESERVOIR does on line 1.
@@ -225,6 +238,8 @@ calls none of the game's functions:
   rides that are read from the page.
 - That at 375 by 667 the length marks are as large as the lengths on the words, and that a sign
   shows when the panel has more words to scroll to. A script checks buttons' contrast in screenshots.
+- What's said under Phones, for the most crowded lines in seven windows, and for line 1 in four. Touch
+  is emulated, and no real phone has been tried.
 - That the buttons and keys make the right moves, saving, full storage, damaged saves, two tabs,
   the address, and the layout in windows of nine shapes. The lever is checked in seven. No test
   listens to the sounds.

@@ -1,3 +1,5 @@
+// A line opens scrolled to the top, and takes no press until it's on the screen.
+//
 // Making a line freezes the page, and the browser keeps whatever is pressed in the meantime. That
 // was aimed at another screen, so it's dropped here before any button can hear it.
 import browser
@@ -10,10 +12,13 @@ var pressed_at: F64? = none
 
 pub fn begin() {
   @shown_at = none
-  wait_for_screen.restart()
+  show_line.restart()
 }
 
-task wait_for_screen {
+task show_line {
+  await next_draw()
+  for scroller in ["panel", "html"] { Window.scroll(scroller, 0, 0) }
+
   // The line is drawn in the first frame, so it's on the screen by the second.
   for _ in 0..2 { _ = await Window.next_frame() }
 

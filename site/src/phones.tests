@@ -1,5 +1,5 @@
 // A line opens ready to play on touch screens down to 320 by 454, or 568 by 260 on their side.
-import test_tabs { BoundingBox, BrowserTab, css, open_blank_tab }
+import test_tabs { BoundingBox, BrowserTab, css, open_blank_tab, wait }
 import ./playing { stamps }
 
 with test_tabs
@@ -47,7 +47,10 @@ fn check_opening(tab: BrowserTab) {
 fn scroll_to(tab: BrowserTab, word: Str) {
   sign = tab.bounding_box(css(".more-words.below"))
   tab.scroll_by(css(".tools"), 0.0, (bottom(tab.bounding_box(word)) - sign.y).ceil())
-  check_uncovered(tab, word)
+  (box, panel) = (tab.bounding_box(word), tab.bounding_box(css(".panel")))
+  expect panel.y <= box.y and bottom(box) <= bottom(panel)
+  expect not tab.bounding_boxes(css(".signal-box, .more-words, .tools"))
+    .any(part => part.overlaps(box))
 }
 
 test "on the smallest phones, line 1 opens with something to pick in sight, and can be played" {
@@ -64,6 +67,7 @@ test "on the smallest phones, line 1 opens with something to pick in sight, and 
 
   check_uncovered(tab, "Send the train")
   tab.tap("Send the train")
+  wait(1s)
   tab.tap("Skip to the valley")
   expect stamps(tab) == "Arrived, Express"
 }
@@ -129,8 +133,10 @@ test "on a touch screen of any size, each line opens at the top, and all of it c
   }
 
   tab.tap("Send the train")
+  wait(1s)
   tab.tap("Skip to the valley")
   check_tools(tab)
+  wait(1s)
   tab.tap("Next line")
   check_opening(tab)
 }

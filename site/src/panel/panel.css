@@ -24,8 +24,8 @@ hgroup { display: flex; align-items: baseline; justify-content: space-between; g
 h2 { margin: 0; font: 700 1.4rem var(--font-heading) }
 hgroup p { margin: 0; color: var(--faded-ink); white-space: nowrap }
 
-.tools { position: sticky; bottom: 0; display: flex; gap: 0.35rem; height: var(--tools-height); padding: 0.4rem 0 0.6rem; background: var(--paper) }
-.tools button { flex: 1; white-space: nowrap }
+.tools { position: sticky; bottom: 0; z-index: 4; display: flex; gap: 0.35rem; height: var(--tools-height); padding: 0.4rem 0 0.6rem; background: var(--paper) }
+.tools button { flex: 1; padding-inline: 0.25rem; white-space: nowrap }
 
 @media (pointer: coarse) {
   .panel { --button-height: 2.75rem }
@@ -42,4 +42,22 @@ hgroup p { margin: 0; color: var(--faded-ink); white-space: nowrap }
 
   h2 { font-size: 1.1rem }
   .tools { padding: 0.25rem 0 }
+}
+
+@media (width < 23rem) {
+  .tools button { font-size: 0.875rem }
+}
+
+/* On the smallest phones, the panel is only about 200 pixels high. */
+@media (height < 20rem) or ((orientation: portrait) and (height < 35.5rem)) {
+  .panel {
+    --panel-gap: 0.25rem;
+    --panel-top: 0.25rem;
+    --box-height: 3.5rem;
+    --tools-height: calc(var(--button-height) + 0.25rem);
+  }
+
+  hgroup :is(h2, p) { line-height: 1.15 }
+  hgroup p { font-size: 0.82rem }
+  .tools { padding: 0.125rem 0 }
 }

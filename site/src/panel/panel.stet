@@ -8,7 +8,7 @@ import ./ticket { Ticket }
 import ./word_list { WordList }
 
 pub view Panel() {
-  <div class="panel" tabindex="-1">
+  <div id="panel" class="panel" tabindex="-1">
     <hgroup>
       <h2>{game.line.name}</h2>
       <p>"Line {game.line.number} · {game.route.cars().with_noun("car", "cars")}"</p>

@@ -23,7 +23,7 @@ pub view Ride() {
       </button>
     </div>
   } else {
-    <button class="primary go" autofocus on.click={game.send_train()}>
+    <button class="primary go send" autofocus on.click={game.send_train()}>
       <Icon name={icons.play}/>"Send the train"
     </button>
   }

@@ -6,11 +6,15 @@ import ../spelling
 pub view WordList() {
   <div class="word-list">
     <MoreWords side={:above}/>
+    <div class="cover above"></div>
     <div class="words" role="group" aria-label="Words">
       for word in game.route.puzzle.words { <Word word={word}/> }
     </div>
-    <MoreWords side={:below}/>
+    <div class="cover below"></div>
   </div>
+
+  // Inside the list, this could rise no higher than its top, which may itself be out of sight.
+  <MoreWords side={:below}/>
 }
 
 type Side = above | below
@@ -22,7 +26,6 @@ view MoreWords(side: Side) {
     <span>"More words {side.name}"</span>
     <Icon name={if side == :above { icons.chevrons_up } else { icons.chevrons_down }}/>
   </p>
-  <div class="cover {side.name}"></div>
 }
 
 view Word(word: Str) {
