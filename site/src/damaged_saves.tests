@@ -29,6 +29,31 @@ test "the player is told if none of a save can be read, and a copy of it is kept
   expect message(tab).starts_with("Pick a word that begins DR")
 }
 
+test "a save with no list of entries can't be read" {
+  save = each(
+    `{"last_line":1,"entrics":[[1,{"words":["REWARD"],"stamps":["arrived"]}]]}`,
+    `{}`,
+    `{"last_line":5}`,
+    `{"entries":null}`,
+  )
+  tab = open_with_save(save)
+  expect message(tab).starts_with("Your saved game couldn't be read")
+  lay(tab, "RECIPE")
+  expect tab.stored(:local, "logbook.unread") == save and message(tab).starts_with("Dead end!")
+}
+
+test "an empty list of entries is a good save, and having none needs no message either" {
+  tab = if each(true, false) {
+    open_with_save(`{"last_line":1,"entries":[]}`)
+  } else {
+    open_muted()
+  }
+
+  expect message(tab).starts_with("The train backs out")
+  lay(tab, "RECIPE")
+  expect tab.stored(:local, "logbook.unread") is none
+}
+
 test "a stamp that's in a save twice counts once" {
   tab = open_with_save(`{"entries":[[1,{"stamps":["arrived","arrived","express","express"]}]]}`)
   tab.click("Lines")
