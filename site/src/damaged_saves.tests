@@ -42,6 +42,18 @@ test "a save with no list of entries can't be read" {
   expect tab.stored(:local, "logbook.unread") == save and message(tab).starts_with("Dead end!")
 }
 
+test "the player is told of a save that goes bad while the page is open, too" {
+  (save, is_asleep) = (each(`{}`, "junk"), each(false, true))
+  tab = open_muted("/?line=1")
+  lay(tab, "REWARD")
+  if is_asleep { tab.hide() }
+  tab.store(:local, "logbook", save, is_heard: not is_asleep)
+  if is_asleep { tab.show() }
+  expect message(tab) == "Your saved game couldn't be read, so only this track is left."
+  lay(tab, "DRIVER")
+  expect tab.stored(:local, "logbook.unread") == save and track(tab) == "WINTERWARDIVER"
+}
+
 test "an empty list of entries is a good save, and having none needs no message either" {
   tab = if each(true, false) {
     open_with_save(`{"last_line":1,"entries":[]}`)

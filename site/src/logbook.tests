@@ -46,3 +46,14 @@ test "whatever else is damaged, a line keeps just the stamps and track that can 
   // The next move saves the logbook as it was read.
   expect read_save(json.encode(log)) == log
 }
+
+type Key = entries | entrics | last_line
+
+test "a save can be read just when it has a list of entries, whatever else it has" (
+  members: List<(Key, json.Sample)>,
+) {
+  fields = Map.of(members, ((name, value)) => (Text(name.name), value))
+  save = json.Sample.object(fields.map((name, value) => (Text(name), value)))
+  expect (read_save(json.encode(save.tree())) is not none)
+    == (fields.get("entries") is some(:list(_)))
+}
