@@ -275,7 +275,8 @@ calls none of the game's functions:
   has been edited to break the rules is listed until it's chosen, and then has no track.
 - A damaged save keeps every stamp that can be read, and each track up to its first bad word. If it
   isn't JSON, or has no list of entries, the page says so and starts afresh. The browser then keeps
-  the old text under `logbook.unread`.
+  the old text under `logbook.unread`. An empty list is a good save. If a save goes bad while the page
+  is open, the page says so then, and keeps the track that's on the screen.
 
 ## The code, in site/src
 

@@ -34,7 +34,7 @@ pub live shunt = @current.shunt
 pub live phase = @current.phase
 pub live stamps = @current.stamps()
 
-pub var notice: Notice = if @saved.is_unreadable { :unreadable_save } else { :nothing }
+pub var notice: Notice = :nothing
 
 pub var dead_ends_seen = DeadEnds()
 
@@ -94,6 +94,12 @@ task catch_up_on_waking {
     @saved.read_again()
     catch_up()
   }
+}
+
+task tell_of_unreadable_save {
+  run while @saved.is_unreadable
+
+  @notice = :unreadable_save
 }
 
 // A task sees the track that's drawn, however it came, and not one that a save only passes through.

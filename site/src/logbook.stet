@@ -29,15 +29,18 @@ pub fn Logbook.new() -> Logbook {
 // A value that can't be read costs only itself, and not the rest of the save. This is none if the
 // text has no list of entries to go through.
 pub fn read_save(text: Str) -> Logbook? {
+  save = json.parse(text) catch _ { return none }
+
+  // This comes first, since decoding would take a missing list for an empty one.
+  pairs = try save.at("entries").as_list()
   if json.try_decode<Logbook>(text) is some(whole) { return whole }
 
-  save = json.parse(text) catch _ { return none }
   var salvaged = Logbook {}
   if save.at("last_line").as_int() is some(number) and LineNumber.of(number) is some(last_line) {
     salvaged.last_line = last_line
   }
 
-  for pair in try save.at("entries").as_list() {
+  for pair in pairs {
     number = pair.item(0).as_int() else continue
     salvaged.entries.get_or_insert(number, Entry {}).salvage(pair.item(1))
   }

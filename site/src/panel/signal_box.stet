@@ -7,7 +7,7 @@ pub view SignalBox() {
   live message = match game.notice {
     :nothing if game.phase == :riding => "The train is on its way down."
     :nothing => wording.situation(@route, game.shunt)
-    :unreadable_save => "Your saved game couldn't be read, so this is a fresh start. Pick a word that begins {@route.next_letters()}."
+    :unreadable_save => wording.unreadable_save(@route)
     :hint(advice) => wording.hint(advice)
     :refused(word, why) => wording.refusal(word, why, @route, game.shunt)
   }

@@ -29,6 +29,15 @@ pub fn situation(route: Route, shunt: Shunt?) -> Text {
   "Pick a word that begins {letters} and stops on a ledge, or on the valley floor."
 }
 
+// There's track only if the save went bad while the page was open.
+pub fn unreadable_save(route: Route) -> Text {
+  if not route.moves().is_empty() {
+    return "Your saved game couldn't be read, so only this track is left."
+  }
+
+  "Your saved game couldn't be read, so this is a fresh start. Pick a word that begins {route.next_letters()}."
+}
+
 fn can_shunt(route: Route) -> Bool { route.lever() is not none and route.allows(route.lever()) }
 
 // What to say at a yard that words can leave, but not with the lever as it stands.
