@@ -1,7 +1,9 @@
 """Drives the built site in Chromium, for what a page test can't do.
 
 A page test's clock stands still while the page works, so nothing is ever pressed during a freeze.
+Nor has it a high-contrast theme.
 """
+import base64
 import contextlib
 import functools
 import http.server
@@ -105,6 +107,13 @@ class Tab:
         self.call("Emulation.setTouchEmulationEnabled", enabled=has_touch)
         size = {"width": width, "height": height, "deviceScaleFactor": 1, "mobile": has_touch}
         self.call("Emulation.setDeviceMetricsOverride", **size)
+
+    def set_high_contrast(self, scheme):
+        features = {"forced-colors": "active", "prefers-color-scheme": scheme, "prefers-reduced-motion": "reduce"}
+        self.call("Emulation.setEmulatedMedia", features=[{"name": k, "value": v} for k, v in features.items()])
+
+    def screenshot(self):
+        return base64.b64decode(self.call("Page.captureScreenshot")["data"])
 
     def visit(self, address, save=None):
         """Loads the page, after putting `save` in the place of the logbook, if there is one."""
