@@ -113,7 +113,7 @@ class Tab:
         self.call("Emulation.setEmulatedMedia", features=[{"name": k, "value": v} for k, v in features.items()])
 
     def screenshot(self):
-        return base64.b64decode(self.call("Page.captureScreenshot")["data"])
+        return base64.b64decode(self.call("Page.captureScreenshot", optimizeForSpeed=True)["data"])
 
     def visit(self, address, save=None):
         """Loads the page, after putting `save` in the place of the logbook, if there is one."""

@@ -7,6 +7,53 @@ import time
 from chromium import open_tab
 from pixels import LEAST_CONTRAST, luminance, read_png
 
+# The name and box of each piece of text and each icon that's in full view on a button.
+LABELS = """[...document.querySelectorAll('button')].flatMap(button => {
+  const parts = [...button.querySelectorAll('svg:not(.postcard > svg)')]
+  const texts = document.createTreeWalker(button, NodeFilter.SHOW_TEXT)
+  while (texts.nextNode()) {
+    parts.push(new Range())
+    parts.at(-1).selectNode(texts.currentNode)
+  }
+  const is_seen = (x, y) => button.contains(document.elementFromPoint(x, y))
+  return parts
+    .map(part => part.getBoundingClientRect().toJSON())
+    .filter(box => box.width > 0 && is_seen(box.left, box.top) && is_seen(box.right, box.bottom))
+    .map(box => [button.ariaLabel ?? button.textContent, box])
+})"""
+
+SAVE = {
+    "entries": [
+        [1, {"words": ["REWARD"], "stamps": ["arrived", "express"]}],
+        [77, {"stamps": ["express"]}],
+    ]
+}
+
+RIDE = ["DRIFTING", "GNOCCHI", "Send the train", "Skip to the valley"]
+
+# The parts that a mark picks out, and the like parts that don't have it.
+GOLD = (".word.next", ".word:not(.next)")
+HINTED = (".word.hinted", ".word:not(.hinted)")
+FOLLOWING = (".word.would-follow", ".word:not(.would-follow, .next)")
+STAMPS = (".panel .inked", ".panel .seal:not(.inked)")
+MAP_STAMPS = (".postcard:first-child .inked", ".postcard:first-child .seal:not(.inked)")
+PLAYED_STAMPS = (".played .inked", ".played .seal:not(.inked)")
+
+# A line, the buttons to press on it, and the marks that then show. Between them, these have every
+# kind of button in each of its states.
+SCREENS = [
+    (1, ["DREDGE", "Take up", "Hint"], [HINTED, STAMPS]),
+    (1, ["Take up", "RELAY"], [GOLD, FOLLOWING]),
+    (1, ["Help"], []),
+    (1, ["Lines"], [MAP_STAMPS]),
+    (77, ["Lines", "Open"], [PLAYED_STAMPS]),
+    (1000, [], []),
+    (1000, ["Couple the car"], []),
+    (1000, ["Couple the car", "REPORTER"], []),
+    (1, ["DRIFTING", "GNOCCHI"], []),
+    (1, RIDE, [STAMPS]),
+]
+
 
 class Picture:
     """The screen in shades of gray, so that no hue can count."""
@@ -39,13 +86,17 @@ class Picture:
         return min(map(self.ink, self.boxes(marked))) > 1.5 * max(map(self.ink, self.boxes(plain)))
 
 
+def press_each(tab, labels):
+    for label in labels:
+        # This takes the place of Send the train, so a quick press would count as a double one.
+        if label == "Skip to the valley":
+            time.sleep(0.6)
+        tab.press(label)
+
+
 def ticket_faults(tab, scheme):
     tab.visit("/?line=1", {"entries": []})
-    for label in ["REWARD", "DRIFTING", "GNOCCHI", "Send the train"]:
-        tab.press(label)
-    time.sleep(0.6)
-    for label in ["Skip to the valley", "Start over", "REWARD"]:
-        tab.press(label)
+    press_each(tab, ["REWARD", *RIDE, "Start over", "REWARD"])
     assert tab.texts(".word.next span") == ["DREDGE", "DRIFTING", "DRIVER"]
     assert tab.texts(".stamp.earned b") == ["Arrived", "Express"]
 
@@ -61,10 +112,27 @@ def ticket_faults(tab, scheme):
         yield "earned stamps look like the rest"
 
 
+def screen_faults(tab, scheme, number, presses, marks):
+    tab.visit(f"/?line={number}", SAVE)
+    press_each(tab, presses)
+    tab.run("document.querySelector('.played [aria-current=true]')?.scrollIntoView()")
+    tab.settle()
+    picture, labels = Picture(tab, scheme), tab.run(LABELS)
+    assert labels, f"no button shows after {presses}"
+    for name, box in labels:
+        if picture.contrast(box) < LEAST_CONTRAST:
+            yield f"{name} has a contrast of {picture.contrast(box):.1f}"
+    for marked, plain in marks:
+        if not picture.stands_out(marked, plain):
+            yield f"{marked} looks like the rest"
+
+
 with open_tab() as tab:
     faults = []
     tab.resize(480, 720)
     for scheme in ["light", "dark"]:
         tab.set_high_contrast(scheme)
         faults += [f"in {scheme}, {fault}" for fault in ticket_faults(tab, scheme)]
-    sys.exit("\n".join(faults) or None)
+        for screen in SCREENS:
+            faults += [f"in {scheme}, {fault}" for fault in screen_faults(tab, scheme, *screen)]
+    sys.exit("\n".join(dict.fromkeys(faults)) or None)
