@@ -102,6 +102,12 @@ browser's usual font size:
 Under 568 pixels high upright, or 320 on its side, the message box leaves out its picture of the
 reversed letters, to make room for the words.
 
+## High contrast
+
+In a light or dark high-contrast theme, every button takes the theme's colors. Gold words are bold
+and have a thick border, a hinted word is filled in, and the words that would follow have round ends.
+An earned stamp is a solid disk, and the others are dashed rings. The cliff keeps its colors.
+
 ## What the owner has decided
 
 - **A ledge isn't rock.** Track may pass in front of one, as RESERVOIR does on line 1.
@@ -238,6 +244,8 @@ calls none of the game's functions:
   rides that are read from the page.
 - That at 375 by 667 the length marks are as large as the lengths on the words, and that a sign
   shows when the panel has more words to scroll to. A script checks buttons' contrast in screenshots.
+- In screenshots of both high-contrast themes, that each button's text and icon can be read, and that
+  the marks on words and stamps show in shades of gray.
 - What's said under Phones, for the most crowded lines in seven windows, and for line 1 in four. Touch
   is emulated, and no real phone has been tried.
 - That the buttons and keys make the right moves, saving, full storage, damaged saves, two tabs,

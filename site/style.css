@@ -18,6 +18,19 @@
 button:not(.primary, .ghost, .plain, :where(#notices *)) { background: #e9ddbf }
 button:not(.primary, .ghost, .plain, :disabled, :where(#notices *)):hover { background: var(--rule) }
 
+/* In high contrast, every button takes the theme's colors. Stet's look would leave one that's pressed
+   or current with half of its own and half of ours, and would fade a disabled one. */
+@media (forced-colors: active) {
+  button:is([aria-pressed="true"], [aria-current="true"]) {
+    forced-color-adjust: auto;
+    color: ButtonText;
+    background: ButtonFace;
+    border: 3px solid ButtonText;
+  }
+
+  button:disabled { color: GrayText; border: 1px dashed GrayText; opacity: 1 }
+}
+
 /* Each line is seen under one of these skies. */
 .sky-frost {
   --zenith: #6ea9d8; --horizon: #e9f1f5; --peaks: #a3bbd6;

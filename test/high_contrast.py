@@ -31,13 +31,16 @@ SAVE = {
 
 RIDE = ["DRIFTING", "GNOCCHI", "Send the train", "Skip to the valley"]
 
-# The parts that a mark picks out, and the like parts that don't have it.
-GOLD = (".word.next", ".word:not(.next)")
+# The parts that a mark picks out, and the like parts that don't have it. The theme tints the border
+# under the mouse, which then counts as less ink than it has.
+GOLD = (".word.next:not(:hover)", ".word:not(.next)")
 HINTED = (".word.hinted", ".word:not(.hinted)")
-FOLLOWING = (".word.would-follow", ".word:not(.would-follow, .next)")
 STAMPS = (".panel .inked", ".panel .seal:not(.inked)")
 MAP_STAMPS = (".postcard:first-child .inked", ".postcard:first-child .seal:not(.inked)")
 PLAYED_STAMPS = (".played .inked", ".played .seal:not(.inked)")
+
+# These have round ends, so it's the other words that have more ink, in their top left corners.
+FOLLOWING = (".word:not(.would-follow, .used)", ".word.would-follow", 5)
 
 # A line, the buttons to press on it, and the marks that then show. Between them, these have every
 # kind of button in each of its states.
@@ -81,9 +84,15 @@ class Picture:
         lights = self.lights(box)
         return sum(abs(light - self.paper) for light in lights) / len(lights)
 
-    def stands_out(self, marked, plain):
+    def inks(self, selector, corner):
+        boxes = self.boxes(selector)
+        if corner:
+            boxes = [{**box, "right": box["left"] + corner, "bottom": box["top"] + corner} for box in boxes]
+        return map(self.ink, boxes)
+
+    def stands_out(self, marked, plain, corner=None):
         """Whether each that's marked has half as much ink again as any that's plain."""
-        return min(map(self.ink, self.boxes(marked))) > 1.5 * max(map(self.ink, self.boxes(plain)))
+        return min(self.inks(marked, corner)) > 1.5 * max(self.inks(plain, corner))
 
 
 def press_each(tab, labels):
@@ -122,9 +131,9 @@ def screen_faults(tab, scheme, number, presses, marks):
     for name, box in labels:
         if picture.contrast(box) < LEAST_CONTRAST:
             yield f"{name} has a contrast of {picture.contrast(box):.1f}"
-    for marked, plain in marks:
-        if not picture.stands_out(marked, plain):
-            yield f"{marked} looks like the rest"
+    for mark in marks:
+        if not picture.stands_out(*mark):
+            yield f"{mark[0]} looks like {mark[1]}"
 
 
 with open_tab() as tab:

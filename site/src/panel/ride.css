@@ -18,3 +18,7 @@ li {
 
 .current { background: var(--brass) }
 .more { margin: 0; color: var(--faded-ink); font-size: 0.85rem; text-align: center }
+
+@media (forced-colors: active) {
+  .current { outline: 3px solid; outline-offset: -2px }
+}

@@ -28,3 +28,8 @@ small { display: block; color: var(--faded-ink); font-size: 0.75rem; line-height
 }
 
 @keyframes press { from { scale: 3; opacity: 0 } }
+
+/* In high contrast, an earned stamp is a solid disk, and the others are dashed rings. */
+@media (forced-colors: active) {
+  .inked { forced-color-adjust: none; color: Canvas; background: CanvasText; border: none }
+}

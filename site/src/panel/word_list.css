@@ -79,3 +79,12 @@ small { color: var(--faded-ink); font-size: 0.85em }
   /* Only a few rows show on a phone, so the words that could be next come first. */
   .next { order: -1 }
 }
+
+/* High contrast takes away fills and shadows, so the marks are borders and shapes. */
+@media (forced-colors: active) {
+  .word { font-weight: 400 }
+  .next { padding-inline: 0.15rem; border-width: 4px; font-weight: 700 }
+  .would-follow { border-radius: 1.1rem }
+  .hinted, .hinted:hover { forced-color-adjust: none; color: ButtonFace; background: ButtonText; border-color: ButtonText; outline-color: Highlight; box-shadow: none }
+  .sign { margin-top: 0.15rem; line-height: 1 }
+}
