@@ -114,6 +114,11 @@ An earned stamp is a solid disk, and the others are dashed rings. The cliff keep
 - **There will be no Redo,** and Start over clears the track at once.
 - **Saves stay where they are,** so a browser that's killed can lose a minute of them.
 - **The map lists played cliffs,** so that a random one can be found again.
+- **A shunted car may pass in front of a rock,** as on lines 1029 and 1083.
+- **A word's sign follows the lever,** and a hidden tab remembers a dead end too.
+- **A dismissed notice of a failed save stays away** until a save has worked.
+- **The cliff's DEAD END sign may cover a siding's board.**
+- **The line that was played last is the one that was opened last.**
 
 ## The map
 
@@ -219,8 +224,8 @@ calls none of the game's functions:
   read four rides from the page, and count the passengers who get off after a car has been left.
 - That no car is drawn through another, on every way down the 100 lines with yards, and in one ride
   that's read from the page. Coupled cars' roofs still touch at the foot of a slope, and a roof can
-  brush the underside of a spare car. No spur's rail crosses a rock, but the car on it isn't
-  checked, and on a few lines it's drawn through one (see REVIEWS.md).
+  brush the underside of a spare car. No spur's rail crosses a rock, though the car on it may pass
+  in front of one.
 - That the buttons show the dead-end signs and are described with them, and when signs are kept and
   forgotten, in one tab or two. In four windows, a sign is clear of its word and its length.
 - On all 1099 lines, that each stamp can be earned, that the words are in capitals, and that no

@@ -1,5 +1,9 @@
 # Reviews
 
+Each review describes the commit that it names. All that these two raise has since been fixed, or is
+in README.md under what the owner has decided, except that the buttons are only sure to fit with the
+browser's usual font size, and that Hint doesn't scroll to its word.
+
 ## 2027-01-08, at 73ae311
 
 I found four bugs. Three are in what's drawn, and one is in reading a damaged save. I found none in
