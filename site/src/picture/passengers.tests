@@ -166,7 +166,10 @@ fn check_ride(route: Route) {
 
       // Everyone is on their ledge before the ride, and whoever is left is in sight after it.
       if time == 0.0 { expect stance == Stance { share: 1.0, lift: 0.0 } }
-      if time == end { expect stance.share == 1.0 and 0.0 <= stance.lift <= 40.0 }
+      if time == end {
+        expect stance.share == 1.0 and 0.0 <= stance.lift <= 40.0
+        expect not buffers(route).any(buffer => buffer.overlaps(person))
+      }
     }
   }
 }
