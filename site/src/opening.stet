@@ -41,8 +41,8 @@ fn is_early(time: F64) -> Bool {
 
 fn drop_if_early(event: MouseEvent) {
   // A click that a key makes has no count, and no pointer went down for it.
-  began = if event.detail > 0 and @pressed_at is some(time) { time } else { event.time_stamp }
-  if not is_early(began) { return }
+  began_early = event.detail > 0 and @pressed_at is some(time) and is_early(time)
+  if not began_early and not is_early(event.time_stamp) { return }
   event.prevent_default()
   event.stop_immediate_propagation()
 }
