@@ -1,19 +1,13 @@
 // A save may have been edited by hand, or written by another version of the page.
-import test_tabs { BrowserTab, css }
+import test_tabs { css }
 import ./playing { lay, message, open_muted, stamps, track }
+import ./sample_saves { entry, open_with_save, save_of }
 
 with test_tabs
 
-fn open_with_save(save: Str) -> BrowserTab {
-  tab = open_muted("/?line=1")
-  tab.store(:local, "logbook", save)
-  tab.reload()
-  tab
-}
-
 test "an unknown stamp on one line doesn't cost another line its stamps and track" {
-  winter = `[1,{"words":["REWARD"],"stamps":["arrived","express"]}]`
-  tab = open_with_save(`{"entries":[[2,{"stamps":["night_owl"]}],` + winter + `]}`)
+  winter = entry(1, words: "REWARD", stamps: "arrived express")
+  tab = open_with_save(save_of([entry(2, stamps: "night_owl"), winter]))
   lay(tab, "DRIVER")
   tab.reload()
   expect stamps(tab) == "Arrived, Express" and track(tab) == "WINTERWARDIVER"
@@ -67,7 +61,7 @@ test "an empty list of entries is a good save, and having none needs no message 
 }
 
 test "a stamp that's in a save twice counts once" {
-  tab = open_with_save(`{"entries":[[1,{"stamps":["arrived","arrived","express","express"]}]]}`)
+  tab = open_with_save(save_of([entry(1, stamps: "arrived arrived express express")]))
   tab.click("Lines")
   expect tab.attribute(css(".postcard[aria-label='Winter Halt']"), "aria-description")
     == "2 cars, 2 of 3 stamps"

@@ -1,10 +1,10 @@
 // Two tabs play at random while the storage fills and empties, beside a plain model of what each
 // should show and what should be saved.
 import random
-import test_tabs { BrowserTab, css, open_tab }
+import test_tabs { BrowserTab, open_tab }
 import ./logbook
 import ./network
-import ./playing { open_muted, ride, stamps, track }
+import ./playing { open_from_map, open_muted, ride, stamps, track }
 
 with test_tabs
 
@@ -46,8 +46,7 @@ fn Player.make(edit self, move: Move) -> Bool {
     }
     :change_line => {
       @line = 1 - @line
-      @tab.click("Lines")
-      @tab.click(css("[aria-label='{network.charted[@line].name}']"))
+      open_from_map(@tab, network.charted[@line].name)
     }
     :hint => @tab.click("Hint")
     :refused_word => @tab.click(words[0])

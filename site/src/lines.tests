@@ -2,7 +2,7 @@ import test_tabs { css, open_tab, wait }
 import ./line { LineNumber }
 import ./network
 import ./plain_rules
-import ./playing { lay, message, open_muted, ride, stamps, track }
+import ./playing { lay, message, open_from_map, open_muted, ride, stamps, track }
 
 with test_tabs
 
@@ -53,8 +53,7 @@ test "changing lines during a ride stamps neither" {
   lay(tab, "REWARD DRIFTING GNOCCHI")
   tab.click("Send the train")
   wait(5s)
-  tab.click("Lines")
-  tab.click("Larkrise")
+  open_from_map(tab, "Larkrise")
   wait(10s)
   tab.click("Lines")
   expect track(tab) == "RAVINE" and tab.count(css(".inked")) == 0
@@ -82,11 +81,7 @@ test "however a line was reached, its address opens that line in another browser
   tab = open_muted()
   tab.store(:local, "logbook", `{"last_line":6}`)
   tab.visit(each("/", "/?line=0", "/?line=two", "/?line=3"))
-  if each(false, true) {
-    tab.click("Lines")
-    tab.click("Goat Steps")
-  }
-
+  if each(false, true) { open_from_map(tab, "Goat Steps") }
   friend = open_tab(tab.address(), browser: "friend")
   expect friend.texts(css("hgroup")) == tab.texts(css("hgroup")) and tab.count(css("hgroup")) == 1
 }

@@ -1,6 +1,7 @@
 // A line opens ready to play on touch screens down to 320 by 454, or 568 by 260 on their side.
 import test_tabs { BoundingBox, BrowserTab, css, open_blank_tab, wait }
 import ./playing { stamps }
+import ./sample_saves { entry, save_of }
 
 with test_tabs
 
@@ -97,15 +98,6 @@ const crowded: List<(Int, Text)> = [
   (1, "REWARD DRIVER RELAY YAWNING"),
 ]
 
-fn crowded_save() -> Text {
-  entries = crowded.map(((number, track)) => {
-    words = track.words().list().map(word => "\"{word}\"").join(",")
-    "[{number},\{\"words\":[{words}]}]"
-  })
-
-  `{"entries":[` + entries.join(",") + "]}"
-}
-
 // A word in the middle has both signs of more words beside it.
 fn check_words(tab: BrowserTab) {
   words = tab.texts(css(".word.next span")) + tab.texts(css(".word:not(.next) span"))
@@ -122,7 +114,11 @@ test "on a touch screen of any size, each line opens at the top, and all of it c
   (width, height) =
     each((320, 454), (320, 568), (576, 577), (568, 260), (576, 260), (568, 320), (576, 512))
   tab = open_phone("/?line=2", width, height)
-  tab.store(:local, "logbook", crowded_save())
+  tab.store(
+    :local,
+    "logbook",
+    save_of(crowded.map(((number, words)) => entry(number, words: words))),
+  )
   for (number, _) in crowded {
     tab.scroll_by(css(".tools"), 0.0, 1000.0)
     tab.tap("Lines")

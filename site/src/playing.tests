@@ -8,6 +8,11 @@ pub fn open_muted(address: Str = "/") -> BrowserTab {
   tab
 }
 
+pub fn open_from_map(tab: BrowserTab, name: Str) {
+  tab.click("Lines")
+  tab.click(css("[aria-label=\"{name}\"]"))
+}
+
 // +WORD couples the car and lays the word, and -WORD leaves a car and lays it.
 pub fn lay(tab: BrowserTab, words: Str) {
   for word in words.words() {

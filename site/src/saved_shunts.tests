@@ -1,17 +1,11 @@
 import random
-import test_tabs { BrowserTab, open_tab }
+import test_tabs { open_tab }
 import ./network
 import ./plain_rules
 import ./playing { heading, lay, lever, open_muted, stamps, track }
+import ./sample_saves { entry, open_with_save, save_of }
 
 with test_tabs
-
-fn open_with_save(number: Int, entry: Str) -> BrowserTab {
-  tab = open_muted("/?line={number}")
-  tab.store(:local, "logbook", `{"entries":[[` + "{number},{entry}" + "]]}")
-  tab.reload()
-  tab
-}
 
 test "a shunt outlasts a reload, shows in a second tab, and is taken up with its word" {
   first = open_muted("/?line=1000")
@@ -32,19 +26,19 @@ test "a shunt outlasts a reload, shows in a second tab, and is taken up with its
 
 test "a saved shunt that the rules refuse ends the track there" {
   (words, letters, cars) = each(
-    (`"+REPORTER","+RETIRED","DERAILED"`, "SHUNTERPORTER", 3),
-    (`"+REPORTER","RETIRED","-DERAILED"`, "SHUNTERPORTERIRED", 3),
-    (`"REVELER","REPEATED","+DEEPEN"`, "SHUNTERVELERPEATED", 2),
-    (`"-REPORTER"`, "SHUNTER", 2),
-    (`"++REPORTER"`, "SHUNTER", 2),
-    (`"+"`, "SHUNTER", 2),
+    ("+REPORTER +RETIRED DERAILED", "SHUNTERPORTER", 3),
+    ("+REPORTER RETIRED -DERAILED", "SHUNTERPORTERIRED", 3),
+    ("REVELER REPEATED +DEEPEN", "SHUNTERVELERPEATED", 2),
+    ("-REPORTER", "SHUNTER", 2),
+    ("++REPORTER", "SHUNTER", 2),
+    ("+", "SHUNTER", 2),
   )
-  tab = open_with_save(1000, `{"words":[` + words + "]}")
+  tab = open_with_save(save_of([entry(1000, words: words)]), "/?line=1000")
   expect track(tab) == letters and heading(tab) == "Line 1000 · {cars} cars"
 }
 
 test "a save from before there were yards opens as it did" {
-  tab = open_with_save(1, `{"words":["REWARD","DRIVER"],"stamps":["arrived"]}`)
+  tab = open_with_save(save_of([entry(1, words: "REWARD DRIVER", stamps: "arrived")]))
   expect track(tab) == "WINTERWARDIVER" and stamps(tab) == "Arrived" and lever(tab) == "no lever"
 }
 

@@ -1,6 +1,7 @@
 import random
 import test_tabs { css, open_tab, wait }
-import ./playing { lay, open_muted, ride, stamps, track }
+import ./playing { lay, open_from_map, open_muted, ride, stamps, track }
+import ./sample_saves { open_with_save }
 
 with test_tabs
 
@@ -67,10 +68,7 @@ test "whichever of two tabs makes a move, both show the track that all the moves
         laid = 0
       }
       :ride => if tab.is_visible("Send the train") { ride(tab) }
-      :reopen => {
-        tab.click("Lines")
-        tab.click(css(`[aria-label="Winter Halt"]`))
-      }
+      :reopen => open_from_map(tab, "Winter Halt")
       :reload => tab.reload()
     }
 
@@ -194,11 +192,9 @@ test "a ride that's cut short earns nothing" {
 }
 
 test "a save from the first version keeps its stamps through a ride that earns fewer" {
-  tab = open_muted()
   winter = `[1,{"words":["REWARD"],"stamps":["arrived","express","all_aboard"]}]`
   goat = `[2,{"words":[],"stamps":["arrived"]}]`
-  tab.store(:local, "logbook", `{"last_line":1,"entries":[` + "{winter},{goat}" + `]}`)
-  tab.reload()
+  tab = open_with_save(`{"last_line":1,"entries":[` + "{winter},{goat}" + `]}`)
   lay(tab, "DRIFTING GNOCCHI")
   ride(tab)
   expect stamps(tab) == "Arrived, Express"

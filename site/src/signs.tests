@@ -3,7 +3,7 @@ import random
 import test_tabs { BrowserTab, css, open_tab }
 import ./network
 import ./plain_rules
-import ./playing { lay, lever, message, open_muted, ride, stamps, track }
+import ./playing { lay, lever, message, open_from_map, open_muted, ride, stamps, track }
 
 with test_tabs
 
@@ -19,11 +19,6 @@ fn signed(tab: BrowserTab) -> Text {
 fn try_out(tab: BrowserTab, words: Str) {
   lay(tab, words)
   tab.click("Take up")
-}
-
-fn open_from_map(tab: BrowserTab, name: Str) {
-  tab.click("Lines")
-  tab.click(css("[aria-label='{name}']"))
 }
 
 test "a word that led to a dead end has a sign, and can be laid again from the keyboard" {

@@ -1,6 +1,8 @@
 // Shunter's Drop, as it's played on the page.
 import test_tabs { BrowserTab, css }
-import ./playing { heading, lay, lever, message, open_muted, outline, ride, stamps, track }
+import ./playing {
+  heading, lay, lever, message, open_from_map, open_muted, outline, ride, stamps, track,
+}
 
 with test_tabs
 
@@ -77,10 +79,7 @@ test "the lever goes off when the track changes or a line opens, and not for a h
   match each("Take up", "Start over", "S", "reload", "map") {
     "S" => tab.press("s")
     "reload" => tab.reload()
-    "map" => {
-      tab.click("Lines")
-      tab.click("Shunter's Drop")
-    }
+    "map" => open_from_map(tab, "Shunter's Drop")
     button => tab.click(button)
   }
 

@@ -1,11 +1,13 @@
 import test_tabs { BrowserTab, css }
 import ../playing { lay, message, open_muted, ride, track }
+import ../sample_saves { entry, save_of }
 
 with test_tabs
 
-fn open_map_with(entries: [Text]) -> BrowserTab {
+// The stamps come as another tab's save, so the map has to follow that too.
+fn open_map_with(stamp: Str, numbers: [Int]) -> BrowserTab {
   tab = open_muted()
-  tab.store(:local, "logbook", `{"entries":[` + entries.join(",") + "]}")
+  tab.store(:local, "logbook", save_of(numbers.map(number => entry(number, stamps: stamp))))
   tab.click("Lines")
   tab
 }
@@ -49,13 +51,13 @@ test "the map lists the uncharted lines that have track or a stamp, lowest first
 }
 
 test "a saved number that's no uncharted line's isn't listed" {
-  tab = open_map_with([-1, 0, 9, 10, 1100].map(number => "[{number}," + `{"stamps":["arrived"]}]`))
+  tab = open_map_with("arrived", [-1, 0, 9, 10, 1100])
   expect played(tab) == ["Line 10, 1 car, x--"]
 }
 
 test "with all 1089 listed, few are drawn at once, and the last and the other controls are at hand" {
   set_time_limit(120s)
-  tab = open_map_with(List.filled_by(1090, i => "[{i + 10}," + `{"stamps":["express"]}]`))
+  tab = open_map_with("express", List.filled_by(1090, i => i + 10))
   (width, height) = each((1280, 800), (375, 667))
   tab.resize(width, height)
   list = tab.bounding_box(css(".played"))
@@ -133,7 +135,7 @@ test "the box opens the lines with yards" {
 }
 
 test "line 1000 has the tenth postcard, and a played cliff with yards says so" {
-  tab = open_map_with([1000, 1001, 1100].map(number => "[{number}," + `{"stamps":["arrived"]}]`))
+  tab = open_map_with("arrived", [1000, 1001, 1100])
   expect tab.texts(css(".postcard:nth-child(10) b")) == ["1000. Shunter's Drop"]
   expect tab.count(css(".postcard .inked")) == 1
   expect tab.count(css(".postcard:nth-child(10) .inked:first-child")) == 1
