@@ -19,15 +19,15 @@ data Progress { laid: List<Int> = [0, 0], is_stamped: List<Bool> = [false, false
 
 data Player { tab: BrowserTab, line: Int, known: Progress = Progress {} }
 
-type Move = lay_next | backspace | ride | change_line | hint | refused_word
+type Turn = lay_next | backspace | ride | change_line | hint | refused_word
 
 // Laying and riding get extra turns, so that stamps are often earned.
-const turns: List<Move> = Move.all[..] + [:lay_next, :lay_next, :lay_next, :ride, :ride]
+const turns: List<Turn> = Turn.all[..] + [:lay_next, :lay_next, :lay_next, :ride, :ride]
 
-// Returns false if the move can't be made just now.
-fn Player.make(edit self, move: Move) -> Bool {
+// Returns false if the turn can't be taken just now.
+fn Player.make(edit self, turn: Turn) -> Bool {
   (words, laid) = (ways_down[@line], @known.laid[@line])
-  match move {
+  match turn {
     :lay_next | :hint | :refused_word if laid == words.size => return false
     :backspace | :refused_word if laid == 0 => return false
     :ride if laid < words.size => return false

@@ -2,7 +2,7 @@ import ./sample { route_on, sample_route }
 import ./shunters_drop { shunters_puzzle }
 
 test "the train runs each slope, rests at its buffer, and stays in the valley" {
-  route = sample_route(["REWARD", "DRIFTING"])
+  route = sample_route("REWARD DRIFTING")
   expect position(route, 0.0) == Position { leg: 0, distance: 0.0 }
   expect position(route, 0.75) == Position { leg: 0, distance: 2.0 }
   expect position(route, 1.9) == Position { leg: 0, distance: 4.0 }
@@ -12,7 +12,7 @@ test "the train runs each slope, rests at its buffer, and stays in the valley" {
 }
 
 test "the engine stops on the R of WINTER, and leaves from the R of REWARD" {
-  route = sample_route(["REWARD"])
+  route = sample_route("REWARD")
   expect Position { leg: 0, distance: 4.0 }.of_car(route, 0) == 5.0
   expect Position { leg: 1, distance: 0.0 }.of_car(route, 0) == 0.0
 }

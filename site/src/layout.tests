@@ -33,7 +33,7 @@ test "on a small laptop, the word that an arrow key picks isn't behind the butto
 
 test "on a phone on its side, Send the train isn't behind the signal box" {
   (tab, puzzle) = (open_sized(568, 260), network.find(8).puzzle)
-  ways_down = plain_rules.places(puzzle).filter(place => place.is_in_valley(puzzle))
+  ways_down = plain_rules.ways_down(puzzle)
   longest = ways_down.max_by(place => place.words.size) else panic("there's no way down")
   for word in longest.words { tab.press_in(word, "enter") }
   expect is_above(tab, ".signal-box", ".go") and is_above(tab, ".go", ".tools")

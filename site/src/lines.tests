@@ -39,8 +39,7 @@ test "line 999 leads on to the yards, and the last line leads back to the first"
   (number, next, opening): (LineNumber, Str, Str) =
     each((999, "Line 1000 · 2 cars", "SHUNTER"), (1099, "Line 1 · 2 cars", "WINTER"))
   puzzle = network.find(number).puzzle
-  way_down = plain_rules.places(puzzle).first_where(place => place.is_in_valley(puzzle))
-    else panic("there's no way down")
+  way_down = plain_rules.ways_down(puzzle).first() else panic("there's no way down")
   tab = open_muted("/?line={number}")
   lay(tab, way_down.moves())
   ride(tab)

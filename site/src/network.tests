@@ -35,7 +35,7 @@ fn check_against_plain_rules(found: Line) {
     }
   }
 
-  ways_down = places.filter(place => place.is_in_valley(puzzle))
+  ways_down = plain_rules.ways_down(puzzle)
   fewest_words = ways_down.map(place => place.words.size).min() else panic("there's no way down")
   passengers = puzzle.cliff.ledges.count(ledge => ledge.has_passenger)
   expect found.targets() == Targets { fewest_words, passengers }

@@ -18,6 +18,10 @@ pub fn places(puzzle: Puzzle) -> List<Place> {
   })
 }
 
+pub fn ways_down(puzzle: Puzzle) -> List<Place> {
+  places(puzzle).filter(place => place.is_in_valley(puzzle))
+}
+
 fn places_from(puzzle: Puzzle, place: Place) -> List<Place> {
   var found: List<Place> = [place]
   for gain in place.gains(puzzle) {

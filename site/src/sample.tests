@@ -24,12 +24,6 @@ pub fn sample_puzzle() -> Puzzle {
   }
 }
 
-pub fn sample_route(words: [Text]) -> Route {
-  var route = Route.begin(sample_puzzle()) else panic("WINTER doesn't fit")
-  for word in words { route.lay(word) }
-  route
-}
-
 // The track after these moves, which are written as in "+REPORTER RETIRED".
 pub fn route_on(puzzle: Puzzle, moves: Str) -> Route {
   var route = Route.begin(puzzle) else panic("the opening doesn't fit")
@@ -40,5 +34,7 @@ pub fn route_on(puzzle: Puzzle, moves: Str) -> Route {
 
   route
 }
+
+pub fn sample_route(moves: Str) -> Route { route_on(sample_puzzle(), moves) }
 
 pub fn written(moves: [Move]) -> Text { moves.map(move => move.written()).join(" ") }

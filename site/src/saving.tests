@@ -43,7 +43,7 @@ test "a click in a tab that was left open doesn't erase the track that another h
   expect track(newer) == "WINTERWARDIVERLAY"
 }
 
-type Move = lay_next | backspace | start_over | ride | reopen | reload
+type Turn = lay_next | backspace | start_over | ride | reopen | reload
 
 test "whichever of two tabs makes a move, both show the track that all the moves have made" {
   set_time_limit(120s)
@@ -54,7 +54,7 @@ test "whichever of two tabs makes a move, both show the track that all the moves
     tab = tabs[rng.below(2)]
 
     // Most moves lay a word, so that the track often reaches the valley.
-    match Move.all.get(rng.below(2 * Move.all.size)) else :lay_next {
+    match Turn.all.get(rng.below(2 * Turn.all.size)) else :lay_next {
       :lay_next => if laid < way_down.size {
         tab.click(way_down[laid])
         laid += 1

@@ -167,7 +167,7 @@ fn stands_on(tab: BrowserTab, spots: [Spot]) -> Bool {
 test "every car is drawn on the ledge at each reversal, and the stamps come only at the end" {
   set_time_limit(5m)
   (tab, puzzle) = open_line(each(1, 2, 3))
-  ways_down = plain_rules.places(puzzle).filter(place => place.is_in_valley(puzzle))
+  ways_down = plain_rules.ways_down(puzzle)
   fullest = ways_down.max_by(place => place.passengers(puzzle)) else panic("there's no way down")
   lay(tab, fullest.words.join(" "))
   expect stands_on(tab, fullest.legs[0][..puzzle.cars])

@@ -29,7 +29,7 @@ test "a puzzle with yards takes a shunt to pick everyone up, and has trains of t
       == 2
   )
 
-  ways_down = places.filter(place => place.is_in_valley(puzzle))
+  ways_down = plain_rules.ways_down(puzzle)
   waiting = puzzle.cliff.ledges.count(ledge => ledge.has_passenger)
   full = ways_down.filter(place => place.passengers(puzzle) == waiting)
   expect not full.is_empty() and full.all(place => place.trains.any(length => length != cars))

@@ -7,7 +7,7 @@ import ../stamps { Stamp }
 
 test "the valley floor, a crag and the cliff's side are told apart" {
   (route, under_floor, on_floor) =
-    (sample_route([]), Spot { column: 4, depth: 12 }, Spot { column: 4, depth: 11 })
+    (sample_route(""), Spot { column: 4, depth: 12 }, Spot { column: 4, depth: 11 })
   expect refusal("RELAY", :blocked(:rock(under_floor)), route, none)
     == "RELAY is too long, and would dig into the valley floor."
   expect refusal("RELAY", :blocked(:rock(on_floor)), route, none) == "RELAY would run into rock."

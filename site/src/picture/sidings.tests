@@ -52,10 +52,8 @@ test "passengers who boarded before a car was left still get off in the valley" 
   for number in network.uncharted_with_yards() {
     puzzle = network.find(number).puzzle
     waiting = puzzle.cliff.ledges.count(ledge => ledge.has_passenger)
-    way_down = plain_rules.places(puzzle).first_where(place => {
-      place.is_in_valley(puzzle)
-        and place.passengers(puzzle) == waiting
-        and place.cars() < place.trains[place.trains.size - 2]
+    way_down = plain_rules.ways_down(puzzle).first_where(place => {
+      place.passengers(puzzle) == waiting and place.cars() < place.trains[place.trains.size - 2]
     }) else continue
 
     tab = open_muted("/?line={number}")

@@ -62,7 +62,7 @@ fn check_cars(route: Route, time: F64) {
 test "on every way down a line with yards, no car is ever drawn through another" {
   set_time_limit(120s)
   puzzle = network.find(each(1000..=1099)).puzzle
-  for place in plain_rules.places(puzzle).filter(place => place.is_in_valley(puzzle)) {
+  for place in plain_rules.ways_down(puzzle) {
     route = route_on(puzzle, place.moves())
     for frame in 0..=(journey.duration(route) * 60.0).to_int_clamped(0, 9999) {
       check_cars(route, F64(frame) / 60.0)

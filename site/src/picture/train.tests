@@ -114,7 +114,7 @@ fn check_ride(puzzle: Puzzle, place: Place) {
 test "cars stay on the rail or roll to and from a siding, and all stand on the ledge at each reversal" {
   set_time_limit(120s)
   puzzle = network.find(each(1..=line.last_number)).puzzle
-  ways_down = plain_rules.places(puzzle).filter(place => place.is_in_valley(puzzle))
+  ways_down = plain_rules.ways_down(puzzle)
   expect not ways_down.is_empty()
   for place in ways_down { check_ride(puzzle, place) }
 }
