@@ -3,8 +3,8 @@ import ../line
 import ../network
 import ../playing { lay, open_muted, ride, stamps }
 import ../solver
+import ./measuring { Extent, buffers, person_at, spares_at, train_at }
 import ./scenery
-import ./spur
 import ./train { Pose }
 
 fn are_apart(tab: BrowserTab, people: Str, things: Str) -> Bool {
@@ -57,26 +57,6 @@ test "someone whom the train stops just under is still in sight, on a trunk" wit
   ride(tab)
   expect tab.count(css(".trunk")) == 1 and are_apart(tab, ".waiting", ".car")
   expect tab.count(css(".waiting[opacity='1'], .delivered")) == passengers
-}
-
-// The room that something takes up in the picture, with its outline.
-data Extent { left: F64, right: F64, top: F64, bottom: F64 }
-
-fn Extent.overlaps(self, other: Extent) -> Bool {
-  @left < other.right and other.left < @right and @top < other.bottom and other.top < @bottom
-}
-
-// This includes the height of a hop.
-fn person_at(feet: Point) -> Extent {
-  Extent { left: feet.x - 9.0, right: feet.x + 9.0, top: feet.y - 41.0, bottom: feet.y }
-}
-
-fn buffers(route: Route) -> List<Extent> {
-  route.slopes.map(slope => {
-    (x, y) = (F64(52 * slope.end().column), F64(20 * slope.end().depth))
-    left = if slope.heading == :right { x + 12.0 } else { x - 30.0 }
-    Extent { left, right: left + 18.0, top: y - 32.0, bottom: y - 2.0 }
-  })
 }
 
 test "wherever the track goes on any line, passengers are clear of the buffers and houses" {
@@ -134,25 +114,13 @@ expect runs_into(level_car, person_at(Point { x: -35.0, y: 40.0 }))
 expect not runs_into(level_car, person_at(Point { x: 37.0, y: 0.0 }))
 expect not runs_into(level_car, person_at(Point { x: 0.0, y: -41.0 }))
 
-// The train, with any car that's rolling on a spur, and the cars on the sidings.
-fn cars_at(route: Route, time: F64) -> List<Pose> {
-  at = journey.position(route, time)
-  var cars = List.filled_by(at.cars(route), car => train.pose(route, time, car))
-  for i, siding in at.sidings(route) {
-    if siding != :spare { continue }
-    cars.push(Pose { point: spur.stand(route.puzzle.cliff.ledges[i]), degrees: 0.0 })
-  }
-
-  cars
-}
-
 fn check_ride(route: Route) {
   // The last frame is the one that stays on the screen.
   end = journey.duration(route)
   frames = (end * 47.0).to_int_clamped(1, 9999)
   film = List.filled_by(frames + 1, frame => {
     time = end * (F64(frame) / F64(frames))
-    (time, cars_at(route, time))
+    (time, train_at(route, time) + spares_at(route, time))
   })
 
   for ledge in route.puzzle.cliff.ledges.filter(ledge => ledge.has_passenger) {
@@ -182,35 +150,9 @@ test "on every way down any line, no car is ever drawn through anyone who's wait
   }
 }
 
-// A thing on the cliff that reaches this far to each side of a spot, above it and below it.
-fn around(spot: Spot, side: F64, above: F64, below: F64) -> Extent {
-  Point { x, y } = center(spot)
-  Extent { left: x - side, right: x + side, top: y - above, bottom: y + below }
-}
-
-test "wherever the track goes, no letter, rock, ledge, buffer or passenger covers a siding's car" {
-  set_time_limit(120s)
-  opened = network.find(each(1000..=line.last_number))
-  face = opened.puzzle.cliff
-  cars = face.ledges.filter(ledge => ledge.siding is not none).map(yard => {
-    Point { x, y } = spur.stand(yard)
-    Extent { left: x - 25.0, right: x + 25.0, top: y - 39.0, bottom: y }
-  })
-
-  var terrain = face.rocks.map(rock => around(rock, 26.0, 20.0, 16.0))
-  for ledge in face.ledges {
-    for column in ledge.from..=ledge.to {
-      terrain.push(around(Spot { column, depth: ledge.depth }, 34.0, -16.0, 41.0))
-    }
-  }
-
-  for route in solver.routes_from(opened.start()) {
-    letters = route.last().spots.map(spot => around(spot, 26.0, 22.0, 17.0))
-    people = face.ledges
-      .filter(ledge => ledge.has_passenger)
-      .map(ledge => person_at(waiting_place(route, ledge)))
-    for thing in terrain + letters + people + buffers(route) {
-      expect not cars.any(car => car.overlaps(thing))
-    }
-  }
+// For the tests of what else is on the cliff.
+pub fn people_waiting(route: Route) -> List<Extent> {
+  route.puzzle.cliff.ledges
+    .filter(ledge => ledge.has_passenger)
+    .map(ledge => person_at(waiting_place(route, ledge)))
 }

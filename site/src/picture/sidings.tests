@@ -1,7 +1,13 @@
 import test_tabs { BrowserTab, css, wait }
+import ../cliff { Spot }
+import ../line
 import ../network
 import ../plain_rules
 import ../playing { lay, open_muted, ride, stamps }
+import ../solver
+import ./geometry { Point, center }
+import ./measuring { Extent, buffers }
+import ./passengers { people_waiting }
 
 // What Shunter's Drop shows on its sidings, from the top down. Each has to agree with its board.
 fn shown(tab: BrowserTab) -> Text {
@@ -71,4 +77,34 @@ test "on a phone, a siding's board has letters at least ten pixels high" with te
   tab.resize(375, 667)
   boards = tab.bounding_boxes(css(".board text"))
   expect boards.size >= 2 and boards.all(board => board.height >= 10.0)
+}
+
+// A thing on the cliff that reaches this far to each side of a spot, above it and below it.
+fn around(spot: Spot, side: F64, above: F64, below: F64) -> Extent {
+  Point { x, y } = center(spot)
+  Extent { left: x - side, right: x + side, top: y - above, bottom: y + below }
+}
+
+test "wherever the track goes, no letter, rock, ledge, buffer or passenger covers a siding's car" {
+  set_time_limit(120s)
+  opened = network.find(each(1000..=line.last_number))
+  face = opened.puzzle.cliff
+  cars = face.ledges.filter(ledge => ledge.siding is not none).map(yard => {
+    Point { x, y } = spur.stand(yard)
+    Extent { left: x - 25.0, right: x + 25.0, top: y - 39.0, bottom: y }
+  })
+
+  var terrain = face.rocks.map(rock => around(rock, 26.0, 20.0, 16.0))
+  for ledge in face.ledges {
+    for column in ledge.from..=ledge.to {
+      terrain.push(around(Spot { column, depth: ledge.depth }, 34.0, -16.0, 41.0))
+    }
+  }
+
+  for route in solver.routes_from(opened.start()) {
+    letters = route.last().spots.map(spot => around(spot, 26.0, 22.0, 17.0))
+    for thing in terrain + letters + people_waiting(route) + buffers(route) {
+      expect not cars.any(car => car.overlaps(thing))
+    }
+  }
 }

@@ -5,6 +5,7 @@ import ../plain_rules
 import ../playing { lay, open_muted }
 import ../route { Route }
 import ../sample { route_on }
+import ./measuring { spares_at, train_at }
 
 // Where the box around a car, from its wheels to its roof, begins and ends along a direction.
 fn extent(car: Pose, degrees: F64) -> (F64, F64) {
@@ -42,17 +43,11 @@ fn are_apart(cars: [Pose]) -> Bool {
 }
 
 fn check_cars(route: Route, time: F64) {
-  at = journey.position(route, time)
-  cars = List.filled_by(at.cars(route), car => train.pose(route, time, car))
-  var spares = List<Pose>()
-  for i, siding in at.sidings(route) {
-    if siding != :spare { continue }
-    spares.push(Pose { point: stand(route.puzzle.cliff.ledges[i]), degrees: 0.0 })
-  }
-
+  (cars, spares) = (train_at(route, time), spares_at(route, time))
   expect are_apart(cars + spares)
 
   // A car that rolls over the train doesn't even touch it.
+  at = journey.position(route, time)
   if at.shunting is :rolling(_) and route.slopes[at.leg].heading == :left {
     rolling = cars[cars.size - 1]
     expect (cars[..cars.size - 1] + spares).all(other => overlap(rolling, other) < 0.0)

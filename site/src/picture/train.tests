@@ -4,6 +4,7 @@ import ../network
 import ../plain_rules { Place }
 import ../puzzle { Puzzle }
 import ../sample { route_on }
+import ./measuring { spares_at, train_at }
 
 const frames_a_second = 30
 
@@ -27,26 +28,12 @@ fn standing_on(spots: [Spot]) -> List<Pose> {
   spots.sorted_by(spot => -spot.column).map(spot => Pose { point: above(spot), degrees: 0.0 })
 }
 
-fn train_at(route: Route, time: F64) -> List<Pose> {
-  List.filled_by(journey.position(route, time).cars(route), car => pose(route, time, car))
-}
-
 // A car that stands on this yard's siding.
 fn parked_at(yard: Ledge) -> Pose {
   Pose {
     point: Point { x: F64(26 * (yard.from + yard.to)), y: F64(20 * yard.depth - 62) },
     degrees: 0.0,
   }
-}
-
-fn spares_at(route: Route, time: F64) -> List<Pose> {
-  sidings = journey.position(route, time).sidings(route)
-  var spares = List<Pose>()
-  for i, ledge in route.puzzle.cliff.ledges {
-    if sidings[i] == :spare { spares.push(parked_at(ledge)) }
-  }
-
-  spares
 }
 
 fn is_close(a: Pose, b: Pose) -> Bool {
