@@ -1,6 +1,6 @@
 // A save may have been edited by hand, or written by another version of the page.
-import test_tabs { css }
-import ./playing { lay, message, open_muted, stamps, track }
+import test_tabs { css, open_tab }
+import ./playing { heading, lay, message, open_muted, stamps, track }
 import ./sample_saves { entry, open_with_save, save_of }
 
 with test_tabs
@@ -65,4 +65,27 @@ test "a stamp that's in a save twice counts once" {
   tab.click("Lines")
   expect tab.attribute(css(".postcard[aria-label='Winter Halt']"), "aria-description")
     == "2 cars, 2 of 3 stamps"
+}
+
+test "an edited save is laid only as far as the rules allow" {
+  tab = open_tab("/")
+  tab.store(:local, "logbook", `{"entries":[[1,{"words":["REWARD","YACHT","DRIVER"]}]]}`)
+  tab.reload()
+  expect track(tab) == "WINTERWARD"
+  tab.store(:local, "logbook", `{"last_line":0}`)
+  tab.reload()
+  expect track(tab) == "WINTER"
+}
+
+test "a saved shunt that the rules refuse ends the track there" {
+  (words, letters, cars) = each(
+    ("+REPORTER +RETIRED DERAILED", "SHUNTERPORTER", 3),
+    ("+REPORTER RETIRED -DERAILED", "SHUNTERPORTERIRED", 3),
+    ("REVELER REPEATED +DEEPEN", "SHUNTERVELERPEATED", 2),
+    ("-REPORTER", "SHUNTER", 2),
+    ("++REPORTER", "SHUNTER", 2),
+    ("+", "SHUNTER", 2),
+  )
+  tab = open_with_save(save_of([entry(1000, words: words)]), "/?line=1000")
+  expect track(tab) == letters and heading(tab) == "Line 1000 · {cars} cars"
 }

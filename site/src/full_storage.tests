@@ -1,12 +1,92 @@
-// Two tabs play at random while the storage fills and empties, beside a plain model of what each
-// should show and what should be saved.
+// The game goes on when a save fails, and what it couldn't save is saved once there's room.
 import random
 import test_tabs { BrowserTab, open_tab }
 import ./logbook
 import ./network
-import ./playing { open_from_map, open_muted, ride, stamps, track }
+import ./playing { heading, lay, lever, open_from_map, open_muted, ride, stamps, track }
 
 with test_tabs
+
+test "the game can be played when nothing can be saved" {
+  tab = open_tab("/")
+  tab.set_storage_full(true)
+  lay(tab, "REWARD DRIFTING GNOCCHI")
+  ride(tab)
+  expect stamps(tab) == "Arrived, Express"
+}
+
+test "stamps that couldn't be saved outlast their ticket, and are saved once there's room" {
+  tab = open_muted()
+  tab.set_storage_full(true)
+  lay(tab, "REWARD DRIFTING GNOCCHI")
+  ride(tab)
+  tab.click("Start over")
+  expect stamps(tab) == "Arrived, Express"
+  tab.set_storage_full(false)
+  lay(tab, "REWARD")
+  tab.reload()
+  expect stamps(tab) == "Arrived, Express"
+}
+
+test "track that couldn't be saved is still there when its tab is shown again" {
+  tab = open_muted()
+  lay(tab, "REWARD")
+  tab.set_storage_full(true)
+  lay(tab, "DRIVER")
+  tab.hide()
+  tab.show()
+  expect track(tab) == "WINTERWARDIVER"
+}
+
+test "stamps that couldn't be saved are saved at the next move, though another tab has saved since" {
+  first = open_muted("/?line=1")
+  first.set_storage_full(true)
+  lay(first, "REWARD DRIFTING GNOCCHI")
+  ride(first)
+  first.set_storage_full(false)
+  second = open_tab("/?line=7")
+  lay(second, "DRUM")
+  first.click("Start over")
+  lay(first, "REWARD")
+  for tab in [first, second] { tab.reload() }
+  expect stamps(first) == "Arrived, Express" and track(first) == "WINTERWARD"
+  expect track(second) == "DANGLEDRUM"
+}
+
+test "a shunt that couldn't be saved is saved at the next move, beside another tab's save" {
+  first = open_muted("/?line=1000")
+  first.set_storage_full(true)
+  lay(first, "+REPEATED DETERMINES")
+  first.set_storage_full(false)
+  second = open_tab("/?line=1")
+  lay(second, "REWARD")
+  first.press("s")
+  expect lever(first) == "Leave a car: on"
+  for tab in [first, second] { tab.reload() }
+  expect track(first) == "SHUNTERPEATEDERMINES" and heading(first) == "Line 1000 · 3 cars"
+  expect track(second) == "WINTERWARD"
+}
+
+test "a save that follows a failed one keeps another tab's, even if this tab never heard of it" {
+  tab = open_muted()
+  theirs = `{"entries":[[7,{"words":["DRUM"],"stamps":["arrived"]}]]}`
+  is_before_failure = each(true, false)
+  if is_before_failure { tab.store(:local, "logbook", theirs, is_heard: false) }
+  tab.set_storage_full(true)
+  lay(tab, "REWARD")
+  tab.set_storage_full(false)
+  if not is_before_failure { tab.store(:local, "logbook", theirs, is_heard: false) }
+  expect tab.is_visible("Dismiss")
+  lay(tab, "DRIVER")
+  expect not tab.is_visible("Dismiss")
+  tab.reload()
+  other = open_tab("/?line=7")
+  expect track(tab) == "WINTERWARDIVER" and track(other) == "DANGLEDRUM"
+  expect stamps(other) == "Arrived"
+}
+
+// In the rest of this file, two tabs play at random while the storage fills and empties, beside a
+// plain model of what each should show and what should be saved.
 
 // A way down each of the first two lines. Both earn Arrived and Express.
 const ways_down: List<List<Text>> = [
