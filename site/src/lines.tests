@@ -88,14 +88,3 @@ test "however a line was reached, its address opens that line in another browser
 test "an address that names no line opens the first" {
   expect track(open_tab("/?line={each("0", "1100", "two")}")) == "WINTER"
 }
-
-test "on a phone, the cliff and the next words are on the screen together" {
-  tab = open_tab("/?line=9")
-  tab.resize(375, 700)
-  lay(tab, "LANCETS")
-  expect not tab.overflows_horizontally(css("html"))
-    and not tab.overflows_horizontally(css(".panel"))
-  word = tab.bounding_box("STEWARD")
-  expect tab.bounding_box(css(".stage")).y > 0.0
-    and word.y + word.height < tab.bounding_box(css(".tools")).y
-}

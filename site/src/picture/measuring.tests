@@ -1,4 +1,5 @@
-// What the picture's tests share. Sizes are written out here, and not taken from the drawing's code.
+// What the picture's tests share. Sizes are written out here, and not taken from the drawing's
+// code.
 import ../journey
 import ../route { Route }
 import ./geometry { Point }

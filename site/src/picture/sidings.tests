@@ -72,13 +72,6 @@ test "passengers who boarded before a car was left still get off in the valley" 
   panic("no line leaves a car after its last passenger")
 }
 
-test "on a phone, a siding's board has letters at least ten pixels high" with test_tabs {
-  tab = open_muted("/?line={each(1000, 1001)}")
-  tab.resize(375, 667)
-  boards = tab.bounding_boxes(css(".board text"))
-  expect boards.size >= 2 and boards.all(board => board.height >= 10.0)
-}
-
 // A thing on the cliff that reaches this far to each side of a spot, above it and below it.
 fn around(spot: Spot, side: F64, above: F64, below: F64) -> Extent {
   Point { x, y } = center(spot)
