@@ -103,7 +103,8 @@ def press_each(tab, labels):
         tab.press(label)
 
 
-def ticket_faults(tab, scheme):
+def faults_after_a_ride(tab, scheme):
+    """Looks at Sound, on and off, and at the gold words and the stamps that a ride has earned."""
     tab.visit("/?line=1", {"entries": []})
     press_each(tab, ["REWARD", *RIDE, "Start over", "REWARD"])
     assert tab.texts(".word.next span") == ["DREDGE", "DRIFTING", "DRIVER"]
@@ -141,7 +142,7 @@ with open_tab() as tab:
     tab.resize(480, 720)
     for scheme in ["light", "dark"]:
         tab.set_high_contrast(scheme)
-        faults += [f"in {scheme}, {fault}" for fault in ticket_faults(tab, scheme)]
+        faults += [f"in {scheme}, {fault}" for fault in faults_after_a_ride(tab, scheme)]
         for screen in SCREENS:
             faults += [f"in {scheme}, {fault}" for fault in screen_faults(tab, scheme, *screen)]
     sys.exit("\n".join(dict.fromkeys(faults)) or None)

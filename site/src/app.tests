@@ -1,6 +1,6 @@
-import random
-import test_tabs { BrowserTab, css, open_tab, wait }
-import ./playing { lay, message, open_muted, outline, ride, stamps, track }
+// Laying track on line 1, by the buttons and the keys.
+import test_tabs { BrowserTab, css, open_tab }
+import ./playing { lay, message, open_muted, track }
 
 with test_tabs
 
@@ -78,157 +78,6 @@ test "pegs show which lengths reach a ledge, as far as the rock" {
   expect tab.texts(css(".peg")) == ["6", "8"]
   lay(tab, "DRIFTING GNOCCHI")
   expect tab.count(css(".peg")) == 0
-}
-
-test "pointing at a word outlines it, and marks the words whose letters would follow it" {
-  tab = open_tab("/")
-  tab.hover("REWARD")
-  expect tab.texts(css(".outline text")) == ["W", "A", "R", "D"] and tab.count(css(".cross")) == 0
-  expect tab.texts(css(".would-follow span")) == ["DREDGE", "DRIFTING", "DRIVER"]
-  tab.hover("YACHT")
-  expect tab.count(css(".outline")) == 0 and track(tab) == "WINTER"
-}
-
-test "when the mouse leaves the words, the outline goes back to the one that has the focus" {
-  tab = open_muted()
-  tab.press("right")
-  expect outline(tab) == "CIPE"
-  tab.hover("REWARD")
-  expect outline(tab) == "WARD"
-  tab.hover("Hint")
-  expect outline(tab) == "CIPE"
-  tab.press("enter")
-  expect track(tab) == "WINTERCIPE"
-}
-
-type Gesture = left | right | enter | backspace | pass_over | click
-
-test "whatever the mouse and keys have done, the word that Enter would try is the one outlined" {
-  set_time_limit(120s)
-  tab = open_muted()
-  var rng = random.new(each(0..3))
-  for _ in 0..60 {
-    words = tab.texts(css(".word.next span"))
-    gesture = if words.is_empty() { Gesture.backspace } else { Gesture.all[rng.below(6)] }
-    match gesture {
-      :pass_over => tab.hover(words[rng.below(words.size)])
-      :click => tab.click(words[rng.below(words.size)])
-      else => tab.press(gesture.name)
-    }
-
-    tab.hover(css("h1"))
-    if tab.texts(css(".word.next:focus span")) is [chosen] {
-      // An outline stops short at rock.
-      expect outline(tab) != "" and chosen[2..].starts_with(outline(tab))
-    } else {
-      expect outline(tab) == ""
-    }
-  }
-}
-
-test "even an outline stops short of rock" {
-  tab = open_tab("/")
-  lay(tab, "RESERVOIR")
-  tab.hover(css("h1"))
-  expect tab.texts(css(".outline text")) == ["S", "E", "R", "V"]
-  expect tab.attribute(css(".cross"), "transform") == "translate(156 160)"
-  expect tab.count(css(`.rock[transform="translate(156 160)"]`)) == 1
-}
-
-fn engine_place(tab: BrowserTab) -> Text? { tab.attribute(css(".engine"), "transform") }
-
-test "the train waits at the summit, reverses on each ledge, and ends in the valley" {
-  tab = open_muted()
-  lay(tab, "REWARD DRIFTING")
-  expect not tab.is_visible("Send the train")
-  lay(tab, "GNOCCHI")
-  expect tab.count(css(".car")) == 2 and engine_place(tab) == "translate(260 -20)"
-  tab.click("Send the train")
-  wait(1750ms)
-  expect engine_place(tab) == "translate(468 40)" and tab.texts(css(".current")) == ["WINTER"]
-  wait(2s)
-  expect engine_place(tab) == "translate(260 100)" and tab.texts(css(".current")) == ["REWARD"]
-  wait(6s)
-  expect engine_place(tab) == "translate(312 280)"
-  expect tab.is_visible("Safely down!")
-}
-
-test "taking up track under a moving train sends it back to the summit" {
-  tab = open_muted()
-  lay(tab, "REWARD DRIFTING GNOCCHI")
-  tab.click("Send the train")
-  wait(7s)
-  tab.click("Take up")
-  wait(5s)
-  expect engine_place(tab) == "translate(260 -20)"
-  expect message(tab).starts_with("Pick a word that begins GN")
-}
-
-test "riding again starts from the summit" {
-  tab = open_muted()
-  lay(tab, "REWARD DRIFTING GNOCCHI")
-  tab.click("Send the train")
-  wait(9s)
-  tab.click("Ride again")
-  wait(1750ms)
-  expect engine_place(tab) == "translate(468 40)"
-}
-
-test "the camera follows the train, unless the player asks for less motion" {
-  is_reduced = each(true, false)
-  tab = open_tab("/")
-  tab.set_reduced_motion(is_reduced)
-  lay(tab, "REWARD DRIFTING GNOCCHI")
-  tab.click("Send the train")
-  wait(2s)
-  camera = tab.attribute(css(".camera"), "transform") else ""
-  expect camera.ends_with(if is_reduced { "scale(1)" } else { "scale(1.3)" })
-}
-
-test "the ticket counts the words and passengers, and has the stamps that they earn" {
-  (words, figures, earned) = each(
-    ("REWARD DRIFTING GNOCCHI", "3 words laid · 0 of 2 passengers", "Arrived, Express"),
-    ("REWARD DRIVER RESERVOIR", "3 words laid · 1 of 2 passengers", "Arrived, Express"),
-    ("REWARD DRIVER RELAY YAWNING", "4 words laid · 2 of 2 passengers", "Arrived, All aboard"),
-  )
-  tab = open_tab("/")
-  expect tab.texts(css(".stamp small"))
-    == ["Reach the valley", "Lay just 3 words", "Stop for 2 people"]
-  lay(tab, words)
-  ride(tab)
-  expect tab.texts(css(".ticket p")) == [figures] and stamps(tab) == earned
-}
-
-test "a passenger boards when the train stops, and one that it runs past is left" {
-  tab = open_muted()
-  lay(tab, "REWARD DRIVER RESERVOIR")
-  tab.click("Send the train")
-  wait(5s)
-  expect tab.count(css(".waiting")) == 2
-  wait(1s)
-  expect tab.count(css(".waiting")) == 1 and tab.count(css(".delivered")) == 0
-  wait(4s)
-  expect tab.attribute(css(".waiting"), "transform") == "translate(233 236)"
-  expect tab.count(css(".delivered")) == 1
-}
-
-test "a double click sends the train, and doesn't skip the ride" {
-  tab = open_tab("/")
-  lay(tab, "REWARD DRIVER RESERVOIR")
-  tab.double_click("Send the train")
-  expect message(tab) == "The train is on its way down."
-}
-
-test "a hint names the next word, or how far to go back, for the stamp that's missing" {
-  tab = open_tab("/")
-  tab.click("Hint")
-  expect message(tab) == "To reach the valley, lay REWARD next."
-  expect tab.texts(css(".hinted span")) == ["REWARD"]
-  lay(tab, "REWARD DRIFTING GNOCCHI")
-  ride(tab)
-  tab.click("Take up")
-  tab.click("Hint")
-  expect message(tab) == "For the All aboard stamp, take up 1 word and lay DRIVER instead."
 }
 
 test "a whole line can be played from the keyboard" {

@@ -1,4 +1,6 @@
+import test_tabs { css, open_tab }
 import ./network
+import ./playing { lay, message, open_muted, ride }
 import ./solver { Descent }
 
 test "from anywhere on a charted line, following the hints earns the missing stamp" {
@@ -22,4 +24,24 @@ test "a first-time player is told to take up track only if it can't reach the va
     goes_back = hint(opened, route, []) is some(advice) and advice.take_up > 0
     expect goes_back == solver.descents(route).is_empty()
   }
+}
+
+test "a hint names the next word, or how far to go back, for the stamp that's missing"
+    with test_tabs {
+  tab = open_tab("/")
+  tab.click("Hint")
+  expect message(tab) == "To reach the valley, lay REWARD next."
+  expect tab.texts(css(".hinted span")) == ["REWARD"]
+  lay(tab, "REWARD DRIFTING GNOCCHI")
+  ride(tab)
+  tab.click("Take up")
+  tab.click("Hint")
+  expect message(tab) == "For the All aboard stamp, take up 1 word and lay DRIVER instead."
+}
+
+test "a hint aims for a stamp that this line is missing" with test_tabs {
+  tab = open_muted("/?line=6")
+  tab.store(:local, "logbook", `{"entries":[[6,{"stamps":["arrived","express"]}]]}`)
+  tab.click("Hint")
+  expect message(tab) == "For the All aboard stamp, lay REGIONAL next."
 }

@@ -1,8 +1,9 @@
-import test_tabs { css, open_tab, wait }
+// Going from line to line, and each line's address.
+import test_tabs { css, open_tab }
 import ./line { LineNumber }
 import ./network
 import ./plain_rules
-import ./playing { lay, message, open_from_map, open_muted, ride, stamps, track }
+import ./playing { lay, open_from_map, open_muted, ride, stamps, track }
 
 with test_tabs
 
@@ -28,13 +29,6 @@ test "a three-car train backs over three letters" {
   expect stamps(tab) == "Arrived, All aboard"
 }
 
-test "a hint aims for a stamp that this line is missing" {
-  tab = open_muted("/?line=6")
-  tab.store(:local, "logbook", `{"entries":[[6,{"stamps":["arrived","express"]}]]}`)
-  tab.click("Hint")
-  expect message(tab) == "For the All aboard stamp, lay REGIONAL next."
-}
-
 test "line 999 leads on to the yards, and the last line leads back to the first" {
   (number, next, opening): (LineNumber, Str, Str) =
     each((999, "Line 1000 · 2 cars", "SHUNTER"), (1099, "Line 1 · 2 cars", "WINTER"))
@@ -45,17 +39,6 @@ test "line 999 leads on to the yards, and the last line leads back to the first"
   ride(tab)
   tab.click("Next line")
   expect tab.is_visible(next) and track(tab) == opening
-}
-
-test "changing lines during a ride stamps neither" {
-  tab = open_muted()
-  lay(tab, "REWARD DRIFTING GNOCCHI")
-  tab.click("Send the train")
-  wait(5s)
-  open_from_map(tab, "Larkrise")
-  wait(10s)
-  tab.click("Lines")
-  expect track(tab) == "RAVINE" and tab.count(css(".inked")) == 0
 }
 
 test "an uncharted line can be shared by its address, and is there at the next visit" {

@@ -90,13 +90,6 @@ test "on every line, each stamp can be earned, yards matter, and track is clear 
   for number in 1..=last_number { check_line(number) }
 }
 
-// Saved games and shared links name a line by its number, so a change to the dictionary or the
-// surveyor changes what they mean.
-test "a line's number goes on meaning the same puzzle" {
-  expect charted.map(listing => find(listing.number).puzzle.opening).join(" ")
-    == "WINTER SHELTER RAVINE ZEBRA DROPLETS STRANGER DANGLED FALCON TERMINAL SHUNTER"
-}
-
 test "an uncharted line has the train that was asked for" {
   cars: Cars = each(1, 2, 3)
   numbers = uncharted_numbers(cars)

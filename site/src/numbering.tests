@@ -57,6 +57,11 @@ test "line 1000 is the one that the owner gave" {
     """
 }
 
+test "the map has its ten lines in order, by their opening words" {
+  expect network.charted.map(listing => network.find(listing.number).puzzle.opening).join(" ")
+    == "WINTER SHELTER RAVINE ZEBRA DROPLETS STRANGER DANGLED FALCON TERMINAL SHUNTER"
+}
+
 test "each line on the map is the puzzle that it always was" {
   (number, pinned) = each(
     (1, "b353ef8ddb03"),

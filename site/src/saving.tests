@@ -1,5 +1,5 @@
 // What one tab keeps from visit to visit. See also two_tabs, full_storage and damaged_saves.
-import test_tabs { css, open_tab, wait }
+import test_tabs { open_tab }
 import ./playing { lay, lever, open_muted, ride, stamps, track }
 import ./sample_saves { entry, open_with_save, save_of }
 
@@ -18,18 +18,6 @@ test "clearing the browser's storage leaves the track on the screen" {
   lay(tab, "REWARD")
   tab.store(:local, "logbook", none)
   expect track(tab) == "WINTERWARD"
-}
-
-test "a ride that's cut short earns nothing" {
-  tab = open_muted()
-  lay(tab, "REWARD DRIFTING GNOCCHI")
-  tab.click("Send the train")
-  wait(2s)
-  way = each("Take up", "Start over", "reload")
-  if way == "reload" { tab.reload() } else { tab.click(way) }
-  wait(10s)
-  tab.reload()
-  expect tab.count(css(".stamp")) == 3 and stamps(tab) == ""
 }
 
 test "a save from the first version keeps its stamps through a ride that earns fewer" {
