@@ -1,5 +1,5 @@
 // A save may have been edited by hand, or written by another version of the page.
-import test_tabs { css, open_tab }
+import test_tabs { css }
 import ./playing { heading, lay, message, open_muted, stamps, track }
 import ./sample_saves { entry, open_with_save, save_of }
 
@@ -68,13 +68,14 @@ test "a stamp that's in a save twice counts once" {
 }
 
 test "an edited save is laid only as far as the rules allow" {
-  tab = open_tab("/")
-  tab.store(:local, "logbook", `{"entries":[[1,{"words":["REWARD","YACHT","DRIVER"]}]]}`)
-  tab.reload()
-  expect track(tab) == "WINTERWARD"
-  tab.store(:local, "logbook", `{"last_line":0}`)
-  tab.reload()
-  expect track(tab) == "WINTER"
+  expect track(open_with_save(save_of([entry(1, words: "REWARD YACHT DRIVER")]))) == "WINTERWARD"
+}
+
+test "a save whose last line is no line opens the first, and loses nothing else" {
+  save = `{"last_line":0,"entries":[[1,{"words":["REWARD"],"stamps":["arrived"]}]]}`
+  tab = open_with_save(save, "/")
+  expect tab.address() == "/?line=1" and track(tab) == "WINTERWARD" and stamps(tab) == "Arrived"
+  expect message(tab).starts_with("Pick a word that begins DR")
 }
 
 test "a saved shunt that the rules refuse ends the track there" {

@@ -3,7 +3,8 @@ import test_tabs { css, open_tab }
 import ./line { LineNumber }
 import ./network
 import ./plain_rules
-import ./playing { lay, open_from_map, open_muted, ride, stamps, track }
+import ./playing { heading, lay, open_from_map, open_muted, ride, stamps, track }
+import ./sample_saves { open_with_save }
 
 with test_tabs
 
@@ -60,9 +61,9 @@ test "a reload stays on its line, though another tab has played a different one 
 }
 
 test "however a line was reached, its address opens that line in another browser" {
-  tab = open_muted()
-  tab.store(:local, "logbook", `{"last_line":6}`)
-  tab.visit(each("/", "/?line=0", "/?line=two", "/?line=3"))
+  (address, opened) = each(("/", 6), ("/?line=0", 6), ("/?line=two", 6), ("/?line=3", 3))
+  tab = open_with_save(`{"last_line":6,"entries":[]}`, address)
+  expect heading(tab).starts_with("Line {opened} ") and tab.address() == "/?line={opened}"
   if each(false, true) { open_from_map(tab, "Goat Steps") }
   friend = open_tab(tab.address(), browser: "friend")
   expect friend.texts(css("hgroup")) == tab.texts(css("hgroup")) and tab.count(css("hgroup")) == 1
