@@ -80,6 +80,19 @@ test "pegs show which lengths reach a ledge, as far as the rock" {
   expect tab.count(css(".peg")) == 0
 }
 
+test "ledges that the track has left behind fade, and whoever it stops for cheers on a plank" {
+  tab = open_muted()
+  lay(tab, "REWARD")
+  expect tab.count(css(".missed")) == 0
+  lay(tab, "DRIFTING")
+  expect tab.count(css(".missed")) == 3
+  tab.click("Take up")
+  expect tab.count(css(".missed")) == 0 and tab.count(css(".platform, .cheering")) == 0
+  lay(tab, "DRIVER")
+  expect tab.count(css(".missed")) == 1 and tab.count(css(".platform")) == 1
+  expect tab.count(css(".waiting")) == 2 and tab.count(css(".waiting.cheering")) == 1
+}
+
 test "a whole line can be played from the keyboard" {
   tab = open_tab("/")
   for key in "right enter backspace".words() { tab.press(key) }

@@ -85,6 +85,40 @@ test "a save that follows a failed one keeps another tab's, even if this tab nev
   expect stamps(other) == "Arrived"
 }
 
+test "a dismissed notice of a failed save stays away until a save has worked" {
+  tab = open_muted()
+  tab.set_storage_full(true)
+  lay(tab, "REWARD")
+  tab.click("Dismiss")
+  lay(tab, "DRIVER")
+  expect not tab.is_visible("Dismiss")
+  tab.set_storage_full(false)
+  lay(tab, "RELAY")
+  tab.set_storage_full(true)
+  tab.click("Take up")
+  expect tab.is_visible("Dismiss")
+  tab.reload()
+  expect track(tab) == "WINTERWARDIVERLAY"
+}
+
+test "a move that leaves the track alone saves it too, but a key that does nothing doesn't" {
+  (laid, way, is_move) = each(
+    ("REWARD", "Hint", true),
+    ("REWARD", "YACHT", true),
+    ("REWARD DRIFTING GNOCCHI", "Send the train", true),
+    ("REWARD", "s", false),
+    ("REWARD DRIFTING GNOCCHI", "h", false),
+  )
+  tab = open_muted()
+  tab.set_storage_full(true)
+  lay(tab, laid)
+  shown = track(tab)
+  tab.set_storage_full(false)
+  if is_move { tab.click(way) } else { tab.press(way) }
+  tab.reload()
+  expect track(tab) == if is_move { shown } else { "WINTER" }
+}
+
 // In the rest of this file, two tabs play at random while the storage fills and empties, beside a
 // plain model of what each should show and what should be saved.
 

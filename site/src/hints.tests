@@ -1,6 +1,7 @@
 import test_tabs { css, open_tab }
 import ./network
 import ./playing { lay, message, open_muted, ride }
+import ./sample_saves { entry, open_with_save, save_of }
 import ./solver { Descent }
 
 test "from anywhere on a charted line, following the hints earns the missing stamp" {
@@ -44,4 +45,17 @@ test "a hint aims for a stamp that this line is missing" with test_tabs {
   tab.store(:local, "logbook", `{"entries":[[6,{"stamps":["arrived","express"]}]]}`)
   tab.click("Hint")
   expect message(tab) == "For the All aboard stamp, lay REGIONAL next."
+}
+
+test "with every stamp earned, a hint aims for the valley, and marks a word only if it's next"
+    with test_tabs {
+  winter = entry(1, words: "REWARD DREDGE", stamps: "arrived express all_aboard")
+  tab = open_with_save(save_of([winter]))
+  tab.click("Hint")
+  expect message(tab) == "To reach the valley, take up 1 word and lay DRIFTING instead."
+  expect tab.count(css(".hinted")) == 0
+  tab.click("Take up")
+  tab.click("Hint")
+  expect message(tab) == "To reach the valley, lay DRIFTING next."
+  expect tab.texts(css(".hinted span")) == ["DRIFTING"]
 }

@@ -72,3 +72,18 @@ test "however a line was reached, its address opens that line in another browser
 test "an address that names no line opens the first" {
   expect track(open_tab("/?line={each("0", "1100", "two")}")) == "WINTER"
 }
+
+test "an address may have zeros or a plus before its number, and is tidied" {
+  (written, number) = each(("007", 7), ("%2B8", 8))
+  tab = open_tab("/?line={written}")
+  expect heading(tab).starts_with("Line {number} ") and tab.address() == "/?line={number}"
+}
+
+test "the line that was played last is the one that was opened last, even if nothing was laid" {
+  tab = open_muted()
+  lay(tab, "REWARD")
+  open_from_map(tab, "Owl Leap")
+  tab.click("Lines")
+  expect tab.texts(css("dialog [aria-current='true'] b")) == ["7. Owl Leap"]
+  expect heading(open_tab("/")) == "Line 7 · 1 car"
+}

@@ -43,6 +43,36 @@ test "riding again starts from the summit" {
   expect engine_place(tab) == "translate(468 40)"
 }
 
+test "there's smoke just during the ride, and fireworks just after it" {
+  tab = open_muted()
+  lay(tab, "REWARD DRIFTING GNOCCHI")
+  tab.press("h")
+  expect message(tab) == "The track reaches the valley, and the line is clear!"
+  expect tab.count(css(".puff")) == 0 and tab.count(css(".firework")) == 0
+  tab.click("Send the train")
+  wait(2s)
+  expect tab.count(css(".puff")) > 0 and tab.count(css(".firework")) == 0
+  tab.click("Skip to the valley")
+  expect tab.count(css(".puff")) == 0 and tab.count(css(".firework")) == 5
+  tab.click("Take up")
+  expect tab.count(css(".firework")) == 0
+}
+
+test "the train waits while its tab is hidden, and then goes on" {
+  tab = open_muted()
+  lay(tab, "REWARD DRIFTING GNOCCHI")
+  tab.click("Send the train")
+  wait(2s)
+  tab.hide()
+  wait(1m)
+  tab.show()
+
+  // The minute counts for a tenth of a second, so the engine is just leaving its stop at 468.
+  expect engine_place(tab) == "translate(465.3 40)" and stamps(tab) == ""
+  wait(7s)
+  expect stamps(tab) == "Arrived, Express"
+}
+
 test "the camera follows the train, unless the player asks for less motion" {
   is_reduced = each(true, false)
   tab = open_tab("/")

@@ -101,6 +101,15 @@ test "the box opens a line by its number, and answers anything else with the num
   expect track(tab) == "DEBATER" and not tab.is_visible("Dismiss")
 }
 
+test "a number in the box may begin with zeros, but not with a plus" {
+  tab = open_muted()
+  tab.click("Lines")
+  enter_number(tab, "+9", false)
+  expect tab.is_visible(numbers_there_are) and tab.address() == "/?line=1"
+  enter_number(tab, "009", false)
+  expect tab.texts(css("h2")) == ["Midnight Mail"] and tab.address() == "/?line=9"
+}
+
 test "keys that are pressed in the box don't reach the game" {
   tab = open_muted()
   lay(tab, "REWARD")
