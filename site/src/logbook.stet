@@ -1,4 +1,4 @@
-// What's kept from one visit to the next.
+// What's kept from one visit to the next: each line's track and stamps, and the last line opened.
 import json { Json }
 import ./line { Line, LineNumber, last_number }
 import ./move { Move }
@@ -7,6 +7,9 @@ import ./play { Play }
 import ./route { Route }
 import ./slope { Slope }
 import ./stamps { Stamp }
+
+// These write the entries directly. They're parts, so that no other module has to be able to.
+part logbook/reading, logbook/backlog
 
 // A shunt is kept in its word's text, as `Move.written` has it. An older page drops any field that
 // it doesn't know, but passes those words on unchanged.
@@ -24,42 +27,6 @@ pub fn Logbook.new() -> Logbook {
   claim every number: Int { result.stamps(number).is_empty() }
 
   Logbook {}
-}
-
-// A value that can't be read costs only itself, and not the rest of the save. This is none if the
-// text has no list of entries to go through.
-pub fn read_save(text: Str) -> Logbook? {
-  save = json.parse(text) catch _ { return none }
-
-  // This comes first, since decoding would take a missing list for an empty one.
-  pairs = try save.at("entries").as_list()
-  if json.try_decode<Logbook>(text) is some(whole) { return whole }
-
-  var salvaged = Logbook {}
-  if save.at("last_line").as_int() is some(number) and LineNumber.of(number) is some(last_line) {
-    salvaged.last_line = last_line
-  }
-
-  for pair in pairs {
-    number = pair.item(0).as_int() else continue
-    salvaged.entries.get_or_insert(number, Entry {}).salvage(pair.item(1))
-  }
-
-  salvaged
-}
-
-// A line that's in the save twice gets the stamps of both, and the longer track.
-fn Entry.salvage(edit self, saved: json.Node) {
-  names = (saved.at("stamps").as_list() else json.no_items).list()
-  @stamps =
-    Stamp.all.filter(stamp => @stamps.has(stamp) or names.any(name => name.as_text() == stamp.name))
-
-  var words = List<Text>()
-  for word in saved.at("words").as_list() else json.no_items {
-    words.push(word.as_text() else break)
-  }
-
-  if words.size > @words.size { @words = words }
 }
 
 pub fn Logbook.stamps(self, number: Int) -> List<Stamp> {
@@ -158,66 +125,4 @@ pub fn Logbook.track(self, opened: Line) -> Route {
   }
 
   route
-}
-
-// A logbook that couldn't be saved, and the one that was in storage when this tab last looked.
-// Where they differ is what this tab has yet to save.
-pub data Backlog { book: Logbook, stored: Logbook }
-
-// Whether another tab's track on this line replaces this tab's. It does if that tab has changed it,
-// unless the player is looking at track here that hasn't been saved.
-spec fn Backlog.gives_way(self, newest: Logbook, number: Int, on_screen: Int) -> Bool {
-  newest.entries.has(number)
-    and newest.words(number) != @stored.words(number)
-    and (number != on_screen or @book.words(number) == @stored.words(number))
-}
-
-// Adds what other tabs have saved since, so that saving the book erases none of it.
-pub fn Backlog.take_in(edit self, newest: Logbook, on_screen: LineNumber) {
-  claim @stored == newest
-
-  // It has the stamps of both, and no others.
-  claim every number: Int {
-    every stamp: Stamp {
-      @book.stamps(number).has(stamp)
-        == (old @book.stamps(number).has(stamp) or newest.stamps(number).has(stamp))
-    }
-  }
-
-  claim every number: Int {
-    @book.words(number)
-      == if old @gives_way(newest, number, on_screen) {
-        newest.words(number)
-      } else {
-        old @book.words(number)
-      }
-  }
-
-  for number, theirs in newest.entries {
-    invariant @stored == old @stored
-    invariant every other: Int {
-      every stamp: Stamp {
-        @book.stamps(other).has(stamp)
-          == (old @book.stamps(other).has(stamp)
-            or (not _rest.has(other) and newest.stamps(other).has(stamp)))
-      }
-    }
-
-    invariant every other: Int {
-      @book.words(other)
-        == if not _rest.has(other) and old @gives_way(newest, other, on_screen) {
-          newest.words(other)
-        } else {
-          old @book.words(other)
-        }
-    }
-
-    before = @stored.words(number)
-    edit ours = @book.entries.get_or_insert(number, Entry {})
-    ours.stamps = Stamp.all.filter(stamp => ours.stamps.has(stamp) or theirs.stamps.has(stamp))
-    is_in_hand = number == on_screen and ours.words != before
-    if theirs.words != before and not is_in_hand { ours.words = theirs.words }
-  }
-
-  @stored = newest
 }
