@@ -1,30 +1,21 @@
 // The game in progress, and all that a player can do to it.
 import router
-import storage
 import ./dead_ends { DeadEnds }
 import ./hints { Hint }
 import ./journey
 import ./line { LineNumber }
-import ./logbook { Backlog, Logbook }
 import ./network
 import ./opening
 import ./play { Play }
 import ./route { Refusal }
+import ./saving { saved_logbook }
 import ./sound
 
 // What the page has to say about the player's last move, or about their save.
 pub type Notice = nothing | unreadable_save | refused(word: Text, why: Refusal) | hint(Hint)
 
-const save_key = "logbook"
-
-live saved =
-  storage.slot(save_key, Logbook(), from_text: logbook.read_save, on.outside_change: catch_up())
-
-// After a failed save the slot ignores other tabs, so until one succeeds, they're followed here.
-var backlog: Backlog? = none
-live other_tabs = storage.watch(save_key, on.outside_change: if @backlog is not none { catch_up() })
-
-pub live log = @backlog?.book else @saved.value
+live saved = saved_logbook(on.outside_change: catch_up())
+pub live log = @saved.log
 
 var current: Play = resume(number_in_address() else @log.last_line)
 pub live line = @current.line
@@ -69,31 +60,9 @@ fn resume(number: LineNumber) -> Play {
 
 // Each move saves the whole track, so a tab that fell behind would erase what another has laid.
 fn catch_up() {
-  update_backlog()
-
-  // If the save has been cleared, the track on the screen is the only copy.
-  if @saved.found is none { return }
-  opened = @line
-  newest = @log.track(opened)
-  if newest == @route { return }
-  @current = Play(opened, newest)
+  newest = @saved.catch_up(@current) else return
+  @current = Play(@line, newest)
   @notice = :nothing
-}
-
-fn update_backlog() {
-  on_screen = @line.number
-  if edit @backlog is some(unsaved) { unsaved.take_in(in_storage() else return, on_screen) }
-}
-
-fn in_storage() -> Logbook? { logbook.read_save(try Storage.get(:local, save_key)) }
-
-// A tab that the browser has put to sleep isn't told of other tabs' saves.
-task catch_up_on_waking {
-  loop {
-    await Window.wait_for(["visibilitychange"])
-    @saved.read_again()
-    catch_up()
-  }
 }
 
 task tell_of_unreadable_save {
@@ -168,7 +137,7 @@ pub fn ask_for_hint() {
 fn track_changed() {
   @notice = :nothing
   point_at_focus()
-  save_track(@line.number, @route.moves().map(move => move.written()))
+  save_track()
 
   // If saving came upon another tab's save, that has just put the track back to before this move.
   catch_up()
@@ -200,35 +169,14 @@ task ride {
 pub fn end_ride() {
   if not @current.end_ride() { return }
   sound.station_bell()
-  save_stamps(@current)
+  save_stamps()
 }
 
-fn save_track(number: LineNumber, words: [Text]) { save(it => it.save_track(number, words)) }
-
-fn save_stamps(finished: Play) { save(it => it.award(finished)) }
+// These two are named by the claim in app.stet, which keeps all other code from saving the logbook.
+fn save_track() { @saved.save_track(@current) }
+fn save_stamps() { @saved.save_stamps(@current) }
 
 // Even a move that changes nothing is a chance to save what couldn't be saved before.
 fn save_backlog() {
-  if @backlog is not none {
-    save_track(@line.number, @route.moves().map(move => move.written()))
-  }
-}
-
-// The change is made to the newest logbook, so another tab's stamps and track are kept.
-fn save(make_change: pure fn(edit Logbook)) {
-  if @backlog is none {
-    @saved.change(make_change)
-  } else {
-    // The slot's `change` would go on failing if another tab had saved in the meantime.
-    update_backlog()
-    var book = copy @log
-    make_change(edit book)
-    @saved.set(book)
-  }
-
-  @backlog = if @saved.has_failed {
-    Backlog { book: @saved.value, stored: in_storage() else Logbook() }
-  } else {
-    none
-  }
+  if @saved.has_backlog { save_track() }
 }
