@@ -78,18 +78,6 @@ task look_for_dead_end {
   @dead_ends_seen.see(@route)
 }
 
-pub fn open(number: LineNumber) {
-  opening.begin()
-  @current = resume(number)
-  @dead_ends_seen = DeadEnds()
-
-  // The line may be the one that was open, and then its track is no different.
-  look_for_dead_end.restart()
-  track_changed()
-}
-
-pub fn open_next() { open(LineNumber.of(@line.number + 1) else 1) }
-
 pub fn point_at(word: Text?) { @pointed = word }
 
 // Enter lays the word that has the focus, so that's the one to show when no other is pointed at.
@@ -98,57 +86,112 @@ pub fn point_at_focus() {
   @pointed = focused.first_where(word => not @route.has_used(word))
 }
 
-pub fn work_lever() {
-  if not @current.work_lever() { return }
+pub type Action =
+  | open(LineNumber)
+  | open_next
+  | lay(word: Text)
+  | take_up
+  | start_over
+  | work_lever
+  | ask_for_hint
+  | send_train
+  | end_ride
 
-  // A refusal was for the lever as it stood. A hint stays, since it may be what asked for this.
-  if @notice is :refused(_, _) { @notice = :nothing }
-  save_backlog()
+// What came of an action, which decides what's saved.
+type Outcome = ignored | same_track | new_track | ride_ended
+
+// Every action is taken here, so none can forget to save.
+pub fn act(chosen: Action) {
+  outcome: Outcome = match chosen {
+    :open(number) => open(number)
+    :open_next => open(LineNumber.of(@line.number + 1) else 1)
+    :lay(word) => lay(word)
+    :take_up => take_up()
+    :start_over => start_over()
+    :work_lever => work_lever()
+    :ask_for_hint => ask_for_hint()
+    :send_train => send_train()
+    :end_ride => end_ride()
+  }
+
+  match outcome {
+    :ignored => return
+
+    // There's nothing new to save, but it's a chance to save what couldn't be saved before.
+    :same_track => if @saved.has_backlog { save_track() }
+    :new_track => {
+      @notice = :nothing
+      point_at_focus()
+      save_track()
+
+      // If saving came upon another tab's save, that has just put the track back to how it was.
+      catch_up()
+    }
+    :ride_ended => save_stamps()
+  }
 }
 
-pub fn lay(word: Str) {
+// These two are named by the claim in app.stet, which keeps all other code from saving the logbook.
+fn save_track() { @saved.save_track(@current) }
+fn save_stamps() { @saved.save_stamps(@current) }
+
+fn open(number: LineNumber) -> Outcome {
+  opening.begin()
+  @current = resume(number)
+  @dead_ends_seen = DeadEnds()
+
+  // The line may be the one that was open, and then its track is no different.
+  look_for_dead_end.restart()
+  :new_track
+}
+
+fn lay(word: Str) -> Outcome {
   @current.lay(word) catch refusal {
     @notice = :refused(word, refusal)
     sound.thud()
-    save_backlog()
-    return
+    return :same_track
   }
 
   sound.hammer_in(word.size - @route.last().start_cars)
-  track_changed()
+  :new_track
 }
 
-pub fn take_up() {
-  if @route.moves().is_empty() { return }
+fn take_up() -> Outcome {
+  if @route.moves().is_empty() { return :ignored }
   @current.take_up()
-  track_changed()
+  :new_track
 }
 
-pub fn start_over() {
+fn start_over() -> Outcome {
   @current.start_over()
-  track_changed()
+  :new_track
 }
 
-pub fn ask_for_hint() {
-  @notice = :hint(hints.hint(@line, @route, @log.stamps(@line.number)) else return)
-  save_backlog()
+fn work_lever() -> Outcome {
+  if not @current.work_lever() { return :ignored }
+
+  // A refusal was for the lever as it stood. A hint stays, since it may be what asked for this.
+  if @notice is :refused(_, _) { @notice = :nothing }
+  :same_track
 }
 
-fn track_changed() {
-  @notice = :nothing
-  point_at_focus()
-  save_track()
-
-  // If saving came upon another tab's save, that has just put the track back to before this move.
-  catch_up()
+fn ask_for_hint() -> Outcome {
+  @notice = :hint(hints.hint(@line, @route, @log.stamps(@line.number)) else return :ignored)
+  :same_track
 }
 
-pub fn send_train() {
-  if not @current.send_train() { return }
+fn send_train() -> Outcome {
+  if not @current.send_train() { return :ignored }
   @is_motion_reduced = Window.matches_media("(prefers-reduced-motion: reduce)")
   @elapsed = 0.0
   sound.whistle()
-  save_backlog()
+  :same_track
+}
+
+fn end_ride() -> Outcome {
+  if not @current.end_ride() { return :ignored }
+  sound.station_bell()
+  :ride_ended
 }
 
 task ride {
@@ -163,20 +206,5 @@ task ride {
     last_frame = now
   }
 
-  end_ride()
-}
-
-pub fn end_ride() {
-  if not @current.end_ride() { return }
-  sound.station_bell()
-  save_stamps()
-}
-
-// These two are named by the claim in app.stet, which keeps all other code from saving the logbook.
-fn save_track() { @saved.save_track(@current) }
-fn save_stamps() { @saved.save_stamps(@current) }
-
-// Even a move that changes nothing is a chance to save what couldn't be saved before.
-fn save_backlog() {
-  if @saved.has_backlog { save_track() }
+  act(:end_ride)
 }

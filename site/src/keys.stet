@@ -19,9 +19,9 @@ pub fn press(event: KeyEvent) {
   match @listener.press(event, commands) else return {
     :next_word => focus_word(:next)
     :previous_word => focus_word(:previous)
-    :lever => if not event.repeat { game.work_lever() }
-    :take_up => game.take_up()
-    :hint => if not game.route.has_arrived() { game.ask_for_hint() }
+    :lever => if not event.repeat { game.act(:work_lever) }
+    :take_up => game.act(:take_up)
+    :hint => if not game.route.has_arrived() { game.act(:ask_for_hint) }
   }
 }
 

@@ -12,7 +12,7 @@ const trains: List<Cars> = [1, 2, 3]
 
 pub view LineMap(on.close) {
   fn choose(number: LineNumber) {
-    game.open(number)
+    game.act(:open(number))
     on.close()
   }
 

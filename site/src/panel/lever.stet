@@ -16,7 +16,7 @@ pub view Lever() {
         aria-describedby={if is_disabled { some("lever-reason") } else { none }}
         aria-keyshortcuts="S"
         data-allow-double-press=""
-        on.click={game.work_lever()}
+        on.click={game.act(:work_lever)}
       >
         <svg viewBox="-14 -22 28 26" aria-hidden="true">
           <g class="handle"><path d="M0 0 V-15"/><circle cy="-17" r="4"/></g>

@@ -28,14 +28,14 @@ view Tools() {
   live is_bare = game.route.moves().is_empty()
 
   <div class="tools">
-    <button disabled={@is_bare} on.click={game.take_up()}>
+    <button disabled={@is_bare} on.click={game.act(:take_up)}>
       <Icon name={icons.undo_2}/>"Take up"
     </button>
-    <button disabled={@is_bare} on.click={game.start_over()}>
+    <button disabled={@is_bare} on.click={game.act(:start_over)}>
       <Icon name={icons.rotate_ccw}/>"Start over"
     </button>
     if not game.route.has_arrived() {
-      <button on.click={game.ask_for_hint()}><Icon name={icons.lightbulb}/>"Hint"</button>
+      <button on.click={game.act(:ask_for_hint)}><Icon name={icons.lightbulb}/>"Hint"</button>
     }
   </div>
 }

@@ -12,18 +12,20 @@ pub view Ride() {
   }
 
   if game.phase == :riding {
-    <button class="go" autofocus on.click={game.end_ride()}>
+    <button class="go" autofocus on.click={game.act(:end_ride)}>
       <Icon name={icons.fast_forward}/>"Skip to the valley"
     </button>
   } else if game.phase == :finished {
     <div class="choices">
-      <button class="go" on.click={game.send_train()}><Icon name={icons.play}/>"Ride again"</button>
-      <button class="primary go" autofocus on.click={game.open_next()}>
+      <button class="go" on.click={game.act(:send_train)}>
+        <Icon name={icons.play}/>"Ride again"
+      </button>
+      <button class="primary go" autofocus on.click={game.act(:open_next)}>
         "Next line"<Icon name={icons.arrow_right}/>
       </button>
     </div>
   } else {
-    <button class="primary go send" autofocus on.click={game.send_train()}>
+    <button class="primary go send" autofocus on.click={game.act(:send_train)}>
       <Icon name={icons.play}/>"Send the train"
     </button>
   }

@@ -48,7 +48,7 @@ view Word(word: Str) {
     class.hinted={game.notice is :hint(advice) and advice.take_up == 0 and advice.move.word == word}
     aria-label={word}
     aria-description="{word.size} letters{@remark}"
-    on.click={game.lay(word)}
+    on.click={game.act(:lay(word))}
     on.pointerenter={if not event.touch { game.point_at(word) }}
     on.pointerleave={game.point_at_focus()}
     on.focus={game.point_at(word)}
