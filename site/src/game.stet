@@ -7,6 +7,8 @@ import ./line { LineNumber }
 import ./network
 import ./opening
 import ./play { Play }
+import ./pointer
+import ./ride_clock
 import ./route { Refusal }
 import ./saving { saved_logbook }
 import ./sound
@@ -24,24 +26,18 @@ pub live route = @current.route
 pub live shunt = @current.shunt
 pub live phase = @current.phase
 pub live stamps = @current.stamps()
+pub live ride_time = @current.ride_time(ride_clock.seconds)
 
 pub var notice: Notice = :nothing
 
 pub var dead_ends_seen = DeadEnds()
 
-// The seconds since the train was sent. It changes at every frame, so it has a var of its own.
-var elapsed = 0.0
-pub live ride_time = @current.ride_time(@elapsed)
-
 pub var is_motion_reduced = false
-
-// The word that has the pointer or the focus.
-var pointed: Text? = none
 
 // The word that's outlined on the cliff. A finger can't point, so a refused word is shown too.
 pub live considered: Text? = match @notice {
-  :refused(word, _) if @pointed is none => word
-  else => @pointed
+  :refused(word, _) if pointer.pointed is none => word
+  else => pointer.pointed
 }
 
 fn number_in_address() -> LineNumber? { LineNumber.of(try router.query("line")?.to_int()) }
@@ -76,14 +72,6 @@ task look_for_dead_end {
   restart on @route
 
   @dead_ends_seen.see(@route)
-}
-
-pub fn point_at(word: Text?) { @pointed = word }
-
-// Enter lays the word that has the focus, so that's the one to show when no other is pointed at.
-pub fn point_at_focus() {
-  focused = Window.find(".word:focus", "aria-label").map(((word, _)) => word)
-  @pointed = focused.first_where(word => not @route.has_used(word))
 }
 
 pub type Action =
@@ -121,7 +109,7 @@ pub fn act(chosen: Action) {
     :same_track => if @saved.has_backlog { save_track() }
     :new_track => {
       @notice = :nothing
-      point_at_focus()
+      pointer.point_at_focus(@route)
       save_track()
 
       // If saving came upon another tab's save, that has just put the track back to how it was.
@@ -183,7 +171,7 @@ fn ask_for_hint() -> Outcome {
 fn send_train() -> Outcome {
   if not @current.send_train() { return :ignored }
   @is_motion_reduced = Window.matches_media("(prefers-reduced-motion: reduce)")
-  @elapsed = 0.0
+  ride_clock.reset()
   sound.whistle()
   :same_track
 }
@@ -197,14 +185,6 @@ fn end_ride() -> Outcome {
 task ride {
   run while @phase == :riding
 
-  var last_frame = await Window.next_frame()
-  while @elapsed < journey.duration(@route) {
-    now = await Window.next_frame()
-
-    // A hidden tab gets no frames, and the train should wait until it's watched again.
-    @elapsed += min(now - last_frame, 100.0) / 1000.0
-    last_frame = now
-  }
-
+  await ride_clock.run_until(journey.duration(@route))
   act(:end_ride)
 }

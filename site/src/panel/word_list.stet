@@ -1,6 +1,7 @@
 // The line's words. Those that begin with the right letters turn gold.
 import icons { Icon }
 import ../game
+import ../pointer
 import ../spelling
 
 pub view WordList() {
@@ -49,10 +50,10 @@ view Word(word: Str) {
     aria-label={word}
     aria-description="{word.size} letters{@remark}"
     on.click={game.act(:lay(word))}
-    on.pointerenter={if not event.touch { game.point_at(word) }}
-    on.pointerleave={game.point_at_focus()}
-    on.focus={game.point_at(word)}
-    on.blur={game.point_at(none)}
+    on.pointerenter={if not event.touch { pointer.point_at(word) }}
+    on.pointerleave={pointer.point_at_focus(game.route)}
+    on.focus={pointer.point_at(word)}
+    on.blur={pointer.point_at(none)}
   >
     <span>{word[..word.size - @cars]}<u>{word[word.size - @cars..]}</u></span>
     <small>"{word.size}"</small>
