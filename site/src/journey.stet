@@ -6,13 +6,16 @@ import ./slope { Cars, Slope }
 // The train rests this long at each buffer.
 const pause = 0.5
 
-// To shunt, it halts while the last coach rolls from the siding or to it. Heading right, that
-// coach's place is then on this letter.
+// To shunt, the train halts while its last coach rolls along a spur, from the siding or to it. The
+// engine is always at the right, so a train that backs out to the left has that coach's place at
+// its far end. The spur then passes over the train, and comes down a letter beyond that place.
+pub fn passes_over_train(shunt: Slope) -> Bool { shunt.heading == :left }
+
+// Any other spur comes down right at the coach's place, which is on this letter.
 const junction_letter = 3
 
-// Heading left, the coach's place is at the far end of the train, so it has farther to roll.
 fn roll_time(slope: Slope) -> F64 {
-  if slope.heading == :right { 1.0 } else { 2.0 }
+  if passes_over_train(slope) { 2.0 } else { 1.0 }
 }
 
 // How far a slope's shunt has got, as a share of the roll's time. A slope without one is `done`.
@@ -35,18 +38,17 @@ pub fn last_coach(slope: Slope) -> Int { max(slope.start_cars, slope.end_cars) -
 
 // On a short word the train halts sooner, so that it has shunted before it arrives.
 fn run_to_halt(slope: Slope) -> Int {
-  // Heading left, it halts after one letter, and leaves a letter clear beyond the coach's place.
-  if slope.heading == :left { return min(1, slope.word.size - 2 - last_coach(slope)) }
+  // It halts under the spur after one letter, and leaves a letter clear beyond the coach's place.
+  if passes_over_train(slope) { return min(1, slope.word.size - 2 - last_coach(slope)) }
   min(junction_letter - first_letter(slope, last_coach(slope)), run_length(slope) - 1)
 }
 
 // The letter on which a shunted car is coupled to the train, or uncoupled.
 pub fn coupling(slope: Slope) -> Int { first_letter(slope, last_coach(slope)) + run_to_halt(slope) }
 
-// The letter at which the spur meets this slope. Heading left, the spur has to pass over the train,
-// and needs room to come down beyond it.
+// The letter at which the spur meets this slope.
 pub fn junction(slope: Slope) -> Int {
-  coupling(slope) + (if slope.heading == :left { 1 } else { 0 })
+  coupling(slope) + (if passes_over_train(slope) { 1 } else { 0 })
 }
 
 fn time_to_run(letters: Int) -> F64 { 0.5 + 0.25 * F64(letters) }

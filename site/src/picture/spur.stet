@@ -16,20 +16,27 @@ pub fn stand(yard: Ledge) -> Point {
   }
 }
 
-// It runs level from `top` to the first of `points`. They make a Bézier curve, which meets the
-// track at the track's own angle.
-pub data Spur { top: Point, points: List<Point> } where points.size == 4
+// It runs level from `top` to the first of `points`, for `level_share` of its way across. The
+// points make a Bézier curve, which meets the track at the track's own angle.
+pub data Spur { top: Point, level_share: F64, points: List<Point> } where points.size == 4
 
 pub fn Spur.new(face: Cliff, shunt: Slope) -> Spur {
   top = stand(face.ledges[face.yard_at(shunt.spots[0]) else panic("a shunt starts from a yard")])
   foot = train.pose_on(shunt, F64(journey.junction(shunt)))
 
-  // Heading left, the train halts under the spur, which comes down only at the train's far end.
-  brow = if shunt.heading == :left { Point { ..top, x: foot.point.x + descent_width } } else { top }
+  // Over the train it stays level, and comes down only at the train's far end.
+  (brow, level_share) = if journey.passes_over_train(shunt) {
+    x = foot.point.x + descent_width
+    (Point { ..top, x }, (x - top.x) / (foot.point.x - top.x))
+  } else {
+    (top, 0.0)
+  }
+
   reach = F64(shunt.heading.step) * max((foot.point.x - brow.x).abs() * 0.4, 8.0)
   rise = reach * foot.degrees.to_radians().tan()
   Spur {
     top,
+    level_share,
     points: [
       brow,
       Point { ..brow, x: brow.x + reach },
@@ -46,13 +53,11 @@ pub fn Spur.path(self) -> Text {
 
 // A car that's this share of the way down from the siding.
 pub fn Spur.pose(self, share: F64) -> Pose {
-  (brow, foot) = (@points[0], @points[3])
-  level = if brow == @top { 0.0 } else { (brow.x - @top.x) / (foot.x - @top.x) }
-  if share < level {
-    return Pose { point: @top.toward(brow, share / level), degrees: 0.0 }
+  if share < @level_share {
+    return Pose { point: @top.toward(@points[0], share / @level_share), degrees: 0.0 }
   }
 
-  along = (share - level) / (1.0 - level)
+  along = (share - @level_share) / (1.0 - @level_share)
   [from, to] = narrow(narrow(@points, along), along) else panic("two steps leave two points")
   Pose {
     point: from.toward(to, along),

@@ -30,12 +30,12 @@ pub fn pose(route: Route, time: F64, car: Int) -> Pose {
   pose_on(slope, position.of_car(route, car))
 }
 
-// A car that has rolled from the siding for this share of its time. If the spur comes down beyond
-// the car's place, the car reverses there, and rolls back along the track.
+// A car that has rolled from the siding for this share of its time. If it passes over the train,
+// it reverses at the foot of the spur, and rolls back along the track to its place.
 fn rolling_pose(face: Cliff, shunt: Slope, share: F64) -> Pose {
-  (junction, coupling) = (journey.junction(shunt), journey.coupling(shunt))
-  on_spur = if junction == coupling { 1.0 } else { 0.75 }
+  on_spur = if journey.passes_over_train(shunt) { 0.75 } else { 1.0 }
   if share <= on_spur { return Spur(face, shunt).pose(journey.ease(share / on_spur)) }
+  (junction, coupling) = (journey.junction(shunt), journey.coupling(shunt))
   back = journey.ease((share - on_spur) / (1.0 - on_spur))
   pose_on(shunt, F64(junction) + F64(coupling - junction) * back)
 }
