@@ -1,9 +1,9 @@
 // People wait on ledges, board if the train stops for them, and get off in the valley.
-import ../cliff { Ledge, Spot }
+import ../cliff { Ledge }
 import ../journey
 import ../route { Route }
 import ../slope { Slope }
-import ./geometry { Point, center, ground }
+import ./geometry { Point, center, column_width, ground }
 import ./scenery
 import ./shelter { Shelter, Stance }
 
@@ -13,21 +13,39 @@ pub view Passengers(route: Route, time: F64) {
   }
 }
 
+// Where someone waits, and the leg at whose end the train stops for them, if it does.
+data Traveler { feet: Point, stop: Int? }
+
+// They stand beyond the buffer, or until there is one, at the end where it's likely to be.
+fn Traveler.new(route: Route, ledge: Ledge) -> Traveler {
+  stop = route.slopes.find_where(slope => ledge.holds(slope.end()))
+  x = if stop is some(leg) {
+    slope = route.slopes[leg]
+    center(slope.end()).x + F64(42 * slope.heading.step)
+  } else if ledge.from + ledge.to >= cliff.columns {
+    F64(ledge.to) * column_width + 27.0
+  } else {
+    F64(ledge.from) * column_width - 27.0
+  }
+
+  Traveler { feet: Point { x, y: ground(ledge.depth) }, stop }
+}
+
+// Someone whom the train stops for is beyond the buffer, where no car comes.
+fn Traveler.shelter(self, route: Route) -> Shelter? {
+  if @stop is none { Shelter.needed_at(@feet, route) } else { none }
+}
+
 view Passenger(route: Route, time: F64, ledge: Ledge, number: Int) {
-  live leg = route.slopes.find_where(slope => ledge.holds(slope.end()))
-  live has_boarded = @leg is some(leg) and time > journey.arrival(route, leg) + 0.2
-  live cover = shelter_on(route, ledge)
+  live traveler = Traveler(route, ledge)
+  live has_boarded = @traveler.stop is some(leg) and time > journey.arrival(route, leg) + 0.2
+  live cover = @traveler.shelter(route)
   live stance = @cover?.stance(time) else Stance {}
 
-  if @leg is some(leg) { <Platform slope={route.slopes[leg]}/> }
+  if @traveler.stop is some(leg) { <Platform slope={route.slopes[leg]}/> }
   if not @has_boarded {
     if @stance.share > 0.0 {
-      <Waiting
-        feet={waiting_place(route, ledge)}
-        stance={@stance}
-        is_cheering={@leg is not none}
-        number={number}
-      />
+      <Waiting traveler={@traveler} stance={@stance} number={number}/>
     }
   } else if time >= journey.duration(route) {
     <g class="delivered cheering" transform={delivered_place(route, number).translation()}>
@@ -36,7 +54,8 @@ view Passenger(route: Route, time: F64, ledge: Ledge, number: Int) {
   }
 }
 
-view Waiting(feet: Point, stance: Stance, is_cheering: Bool, number: Int) {
+view Waiting(traveler: Traveler, stance: Stance, number: Int) {
+  Traveler { feet, stop } = traveler
   Stance { share, lift } = stance
   place = Point { ..feet, y: feet.y - lift }.translation()
 
@@ -48,14 +67,9 @@ view Waiting(feet: Point, stance: Stance, is_cheering: Bool, number: Int) {
       d="M-12 0 h24 v{lift} h-24 Z M-6 0 v{lift} M6 0 v{lift}"
     />
   }
-  <g class="waiting" class.cheering={is_cheering} transform={place} opacity={share}>
+  <g class="waiting" class.cheering={stop is not none} transform={place} opacity={share}>
     <g transform="scale(1 {share.round_to(2)})"><Person number={number}/></g>
   </g>
-}
-
-// Someone whom the train stops for is beyond the buffer, where no car comes.
-fn shelter_on(route: Route, ledge: Ledge) -> Shelter? {
-  if route.calls_at(ledge) { none } else { Shelter.needed_at(waiting_place(route, ledge), route) }
 }
 
 // The buffer takes up the end of the ledge, so a plank is put out beyond it to stand on.
@@ -67,27 +81,19 @@ view Platform(slope: Slope) {
   />
 }
 
-// A passenger stands beyond the buffer, or until there is one, at the end where it's likely to be.
-fn waiting_place(route: Route, ledge: Ledge) -> Point {
-  y = ground(ledge.depth)
-  if route.slopes.first_where(slope => ledge.holds(slope.end())) is some(slope) {
-    return Point { x: center(slope.end()).x + F64(42 * slope.heading.step), y }
-  }
-
-  is_on_right = ledge.from + ledge.to >= cliff.columns
-  end = center(Spot { column: if is_on_right { ledge.to } else { ledge.from }, depth: ledge.depth })
-  Point { x: end.x + (if is_on_right { 27.0 } else { -27.0 }), y }
-}
-
-// They get off at the places nearest to the train that are well to the side of every house.
+// They get off half a column apart, as near to the train as is well to the side of every house.
 fn delivered_place(route: Route, number: Int) -> Point {
   end = route.last().end()
   places = List
-    .filled_by(2 * (cliff.columns - 1), i => 26 * (i + 1))
-    .filter(x => scenery.houses.all(((house, _)) => (x - house).abs() >= 32))
-    .sorted_by(x => (x - 52 * end.column).abs())
-  Point { x: F64(places[number]), y: ground(end.depth) + 38.0 }
+    .filled_by(2 * (cliff.columns - 1), i => F64(i + 1) * column_width / 2.0)
+    .filter(x => scenery.houses.all(((house, _)) => (x - F64(house)).abs() >= 32.0))
+    .sorted_by(x => (x - center(end).x).abs())
+  Point { x: places[number], y: ground(end.depth) + 38.0 }
 }
+
+// The size of the drawing below, from its feet to its hat.
+pub const person_width = 18.0
+pub const person_height = 35.0
 
 view Person(number: Int) {
   <g class="person" style.animation-delay="{number * -170}ms">

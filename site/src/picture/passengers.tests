@@ -76,7 +76,7 @@ test "wherever the track goes on any line, passengers are clear of the buffers a
   for route in solver.routes_from(opened.start()) {
     var taken = buffers(route) + houses
     for ledge in stops {
-      feet = waiting_place(route, ledge)
+      feet = Traveler(route, ledge).feet
       expect feet.y == F64(20 * ledge.depth + 16)
       expect not taken.any(thing => thing.overlaps(person_at(feet)))
     }
@@ -124,7 +124,8 @@ fn check_ride(route: Route) {
   })
 
   for ledge in route.puzzle.cliff.ledges.filter(ledge => ledge.has_passenger) {
-    (feet, cover) = (waiting_place(route, ledge), shelter_on(route, ledge))
+    traveler = Traveler(route, ledge)
+    (feet, cover) = (traveler.feet, traveler.shelter(route))
     stop = route.slopes.find_where(slope => ledge.holds(slope.end()))
     for (time, cars) in film {
       if stop is some(leg) and time > journey.arrival(route, leg) + 0.2 { break }
@@ -154,5 +155,5 @@ test "on every way down any line, no car is ever drawn through anyone who's wait
 pub fn people_waiting(route: Route) -> List<Extent> {
   route.puzzle.cliff.ledges
     .filter(ledge => ledge.has_passenger)
-    .map(ledge => person_at(waiting_place(route, ledge)))
+    .map(ledge => person_at(Traveler(route, ledge).feet))
 }

@@ -3,17 +3,14 @@
 import ../journey
 import ../route { Route }
 import ./geometry { Point }
-import ./train { Pose }
+import ./passengers { person_height, person_width }
+import ./train { Pose, car_height, car_length }
 
 // No car goes more than ten units in this time, so none can cross the margin between two looks.
 const seconds_per_look = 1.0 / 30.0
 const margin = 5.0
 
 const seconds_to_duck = 0.3
-
-// From the rail or the ground, with wheels and hats.
-const car_height = 39.0
-const person_height = 35.0
 
 // They're out of sight between these times. If the train ends its ride just under their ledge,
 // they then stand on a trunk of this height, to be clear of its roof.
@@ -42,13 +39,13 @@ fn is_train_near(feet: Point, route: Route, time: F64) -> Bool {
   }
 }
 
-// This compares the upright boxes around the two. A car is 54 long, and a person is 18 wide.
+// This compares the upright boxes around the two.
 fn is_near(feet: Point, car: Pose) -> Bool {
   (sin, cos) = (car.degrees.to_radians().sin(), car.degrees.to_radians().cos())
   across = car.point.x + car_height / 2.0 * sin - feet.x
   down = car.point.y - car_height / 2.0 * cos - (feet.y - person_height / 2.0)
-  across.abs() < (54.0 * cos + car_height * sin.abs() + 18.0) / 2.0 + margin
-    and down.abs() < (54.0 * sin.abs() + car_height * cos + person_height) / 2.0 + margin
+  across.abs() < (car_length * cos + car_height * sin.abs() + person_width) / 2.0 + margin
+    and down.abs() < (car_length * sin.abs() + car_height * cos + person_height) / 2.0 + margin
 }
 
 // How someone is drawn: how much of them shows, from 0 to 1, and how far above their ledge.

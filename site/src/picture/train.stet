@@ -61,6 +61,10 @@ pub view Train(route: Route, time: F64) {
   }
 }
 
+// The size of the drawing below, along its chassis and from the rail to its roof.
+pub const car_length = 54.0
+pub const car_height = 39.0
+
 pub view Car(is_engine: Bool, wheel_turn: F64 = 0.0) {
   <path class="chassis" d="M-27 -8 H27"/>
   if is_engine { <Engine/> } else { <Coach/> }
