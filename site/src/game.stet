@@ -4,8 +4,8 @@ import ./dead_ends { DeadEnds }
 import ./hints { Hint }
 import ./journey
 import ./line { LineNumber }
+import ./line_change
 import ./network
-import ./opening
 import ./play { Play }
 import ./pointer
 import ./ride_clock
@@ -124,7 +124,7 @@ fn save_track() { @saved.save_track(@current) }
 fn save_stamps() { @saved.save_stamps(@current) }
 
 fn open(number: LineNumber) -> Outcome {
-  opening.begin()
+  line_change.begin()
   @current = resume(number)
   @dead_ends_seen = DeadEnds()
 

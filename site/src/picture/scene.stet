@@ -1,11 +1,12 @@
 // The whole picture, from back to front.
 import ../game
 import ../journey
+import ./dead_end_sign { DeadEndSign }
+import ./fireworks { Fireworks }
 import ./geometry { Frame, Point, ground }
 import ./passengers { Passengers }
 import ./scenery { Scenery }
 import ./sidings { Sidings }
-import ./signs { DeadEndSign, Fireworks }
 import ./survey { Outline, Pegs }
 import ./terrain { Rock, Shelf }
 import ./track { Track }

@@ -1,16 +1,7 @@
-// What's put up at the end of the track, when it can't go on or has no need to.
+// Fireworks go off toward the middle of the cliff, from wherever the train has stopped.
 import ../slope { Slope }
 import ./geometry { center }
 
-pub view DeadEndSign(slope: Slope) {
-  <g class="dead-end" transform={center(slope.end()).translation()}>
-    <path d="M0 -19 V-36"/>
-    <rect x="-47" y="-59" width="94" height="25" rx="4"/>
-    <text y="-41">"DEAD END"</text>
-  </g>
-}
-
-// They go off toward the middle of the cliff, from wherever the train has stopped.
 pub view Fireworks(slope: Slope) {
   end = center(slope.end())
   middle = (end.x + geometry.right_edge) / 3.0
