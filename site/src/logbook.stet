@@ -48,9 +48,8 @@ spec fn Logbook.has_played(self, number: Int) -> Bool {
 
 // The uncharted lines that have a saved word or a stamp, lowest first.
 pub fn Logbook.played_cliffs(self) -> List<LineNumber> {
-  claim every number in result { 10 <= number <= 1099 }
   claim every number: LineNumber {
-    result.has(number) == (number >= 10 and number != 1000 and @has_played(number))
+    result.has(number) == (10 <= number <= 1099 and number != 1000 and @has_played(number))
   }
 
   claim every i in 1..result.size { result[i - 1] < result[i] }

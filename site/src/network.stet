@@ -1,7 +1,7 @@
 // All of the railway's lines. Ten are on the map, and the rest are found by their number.
 import ./line { Line, LineNumber, Sky, last_number }
 import ./making/surveyor { Recipe, make_puzzle }
-import ./shunters_drop { shunters_drop }
+import ./shunters_drop { shunters_drop, shunters_number }
 import ./slope { Cars }
 import ./winter_halt { winter_halt }
 
@@ -35,7 +35,7 @@ const first_with_yards = 1000
 pub fn has_yards(number: LineNumber) -> Bool { number >= first_with_yards }
 
 pub fn is_uncharted(number: LineNumber) -> Bool {
-  number >= first_uncharted and number != first_with_yards
+  number >= first_uncharted and number != shunters_number
 }
 
 fn listing_of(found: Line) -> Listing {
@@ -78,7 +78,7 @@ const landforms: List<Text> = ["Bluff", "Gorge", "Falls", "Pass", "Ridge", "Heig
 
 pub fn find(number: LineNumber) -> Line {
   if number == 1 { return winter_halt() }
-  if number == first_with_yards { return shunters_drop() }
+  if number == shunters_number { return shunters_drop() }
   if Charted.all.first_where(row => row.number() == number) is some(row) {
     return charted_line(row)
   }
@@ -101,6 +101,9 @@ pub fn uncharted_numbers(cars: Cars) -> List<LineNumber> {
 
 pub fn uncharted_with_yards() -> List<LineNumber> {
   var numbers = List<LineNumber>()
-  for number in first_with_yards + 1..=last_number { numbers.push(number) }
+  for number in first_with_yards..=last_number {
+    if is_uncharted(number) { numbers.push(number) }
+  }
+
   numbers
 }

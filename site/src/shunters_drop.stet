@@ -2,9 +2,11 @@ import ./cliff { Cliff, Ledge, Spot }
 import ./line { Line }
 import ./puzzle { Puzzle }
 
+pub const shunters_number = 1000
+
 // The first line with yards was laid out by hand.
 pub fn shunters_drop() -> Line {
-  Line { number: 1000, name: "Shunter's Drop", sky: :noon, puzzle: shunters_puzzle() }
+  Line { number: shunters_number, name: "Shunter's Drop", sky: :noon, puzzle: shunters_puzzle() }
 }
 
 pub fn shunters_puzzle() -> Puzzle {
