@@ -241,8 +241,12 @@ pub fn Route.refusal(self, word: Str, shunt: Shunt? = none) -> Refusal? {
   if not @allows(shunt) { return :cannot_shunt }
   if not @puzzle.words.has(word) { return :unlisted }
   if @has_used(word) { return :used }
-  if not spelling.follows(word, @last().word, @cars()) { return :wrong_letters }
-  if spelling.follows(word, @last().word, @cars() + 1) { return :too_many_letters }
+  if spelling.mismatch(word, @last().word, @cars()) is some(mismatch) {
+    return match mismatch {
+      :wrong_letters => :wrong_letters
+      :too_many_letters => :too_many_letters
+    }
+  }
 
   surveyed = @survey(word, shunt)
 

@@ -17,9 +17,16 @@ pub fn follows(word: Str, previous: Str, cars: Int) -> Bool {
     and every i in 0..cars { word[i] == previous[previous.size - 1 - i] }
 }
 
-// The rule itself: one reversed letter for each car, and no more.
+pub type Mismatch = wrong_letters | too_many_letters
+
+// The rule itself: one reversed letter for each car, and no more. This is none if it's kept.
+pub fn mismatch(word: Str, previous: Str, cars: Int) -> Mismatch? {
+  if not follows(word, previous, cars) { return :wrong_letters }
+  if follows(word, previous, cars + 1) { :too_many_letters } else { none }
+}
+
 pub fn follows_exactly(word: Str, previous: Str, cars: Int) -> Bool {
-  follows(word, previous, cars) and not follows(word, previous, cars + 1)
+  mismatch(word, previous, cars) is none
 }
 
 // How many of the previous word's letters this one begins with, in reverse.
