@@ -47,9 +47,8 @@ pub fn Play.work_lever(edit self) -> Bool {
   claim if result { (@shunt is none) != (old @shunt is none) } else { identical(self, old self) }
   claim @route == old @route and @phase == old @phase
 
-  lever = @route.lever() else return false
-  if not @route.allows(lever) { return false }
-  @shunt = if @shunt is none { some(lever) } else { none }
+  if not @route.can_shunt() { return false }
+  @shunt = if @shunt is none { @route.lever() } else { none }
   true
 }
 

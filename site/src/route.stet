@@ -136,6 +136,16 @@ pub fn Route.allows(self, shunt: Shunt?) -> Bool {
   @lever() == chosen and Cars.of(@cars() + chosen.change) is not none
 }
 
+// Whether there's a lever here that can be put on.
+pub fn Route.can_shunt(self) -> Bool { @lever() is some(shunt) and @allows(shunt) }
+
+// The ways that the lever can be set here: off, and then on if the train can shunt.
+pub fn Route.lever_settings(self) -> List<Shunt?> {
+  claim every shunt: Shunt? { result.has(shunt) == @allows(shunt) }
+
+  if @can_shunt() { [none, @lever()] } else { [none] }
+}
+
 pub fn Route.cars_after(self, shunt: Shunt?) -> Cars {
   require @allows(shunt)
 
@@ -288,11 +298,7 @@ pub fn Route.ways_out(self) -> List<Move> {
   claim every move: Move { result.has(move) == @can_leave_on(move.word, move.shunt) }
   claim result.is_empty() == (@has_arrived() or @is_dead_end())
 
-  if @lever() is none {
-    @ways_out_with(none)
-  } else {
-    @ways_out_with(none) + @ways_out_with(@lever())
-  }
+  @lever_settings().flat_map(shunt => @ways_out_with(shunt))
 }
 
 fn Route.ways_out_with(self, shunt: Shunt?) -> List<Move> {
@@ -319,7 +325,7 @@ pub fn Route.is_dead_end(self) -> Bool {
     every move: Move { @refusal(move.word, move.shunt) is not none }
   }
 
-  not (@has_arrived() or @has_way_out(none) or (@lever() is not none and @has_way_out(@lever())))
+  not @has_arrived() and not @lever_settings().any(shunt => @has_way_out(shunt))
 }
 
 // Whether some word has its last letter on this ledge, written without `calls_at` or `holds`.

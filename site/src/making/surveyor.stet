@@ -141,9 +141,7 @@ fn yards_matter(puzzle: Puzzle) -> Bool {
   waiting = puzzle.cliff.ledges.count(ledge => ledge.has_passenger)
   waiting >= 2
     and routes.any(
-      route => route.lever() is not none
-        and route.has_way_out(none)
-        and route.has_way_out(route.lever())
+      route => route.can_shunt() and route.lever_settings().all(shunt => route.has_way_out(shunt))
     )
     and ways_down.any(route => route.cars() != ways_down[0].cars())
     and ways_down.all(

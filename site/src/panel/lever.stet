@@ -4,7 +4,7 @@ import ./wording
 
 pub view Lever() {
   if game.route.lever() is some(shunt) {
-    is_disabled = not game.route.allows(shunt)
+    is_disabled = not game.route.can_shunt()
 
     // The key makes a new lever at each yard, so that a disabled one is never left with the focus.
     <div class="lever" key={game.route.slopes.size}>

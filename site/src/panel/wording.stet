@@ -14,7 +14,7 @@ pub fn situation(route: Route, shunt: Shunt?) -> Text {
     has_match =
       route.puzzle.words.any(word => route.refusal(word) is some(:too_many_letters | :blocked(_)))
     why = if has_match { "that begins {letters} can reach a ledge" } else { "begins {letters}" }
-    either_way = if has_match and can_shunt(route) { ", with the lever on or off" } else { "" }
+    either_way = if has_match and route.can_shunt() { ", with the lever on or off" } else { "" }
     return "Dead end! No unused word {why}{either_way}. Take up some track, and try another way."
   }
 
@@ -37,8 +37,6 @@ pub fn unreadable_save(route: Route) -> Text {
 
   "Your saved game couldn't be read, so this is a fresh start. Pick a word that begins {route.next_letters()}."
 }
-
-fn can_shunt(route: Route) -> Bool { route.lever() is not none and route.allows(route.lever()) }
 
 // What to say at a yard that words can leave, but not with the lever as it stands.
 fn only_other_way(route: Route, shunt: Shunt?) -> Text? {
