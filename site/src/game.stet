@@ -56,8 +56,9 @@ fn resume(number: LineNumber) -> Play {
 
 // Each move saves the whole track, so a tab that fell behind would erase what another has laid.
 fn catch_up() {
-  newest = @saved.catch_up(@current) else return
-  @current = Play(@line, newest)
+  shown = @current
+  newest = @saved.catch_up(shown) else return
+  @current = Play(shown.line, newest)
   @notice = :nothing
 }
 

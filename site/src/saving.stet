@@ -57,6 +57,8 @@ pub helper saved_logbook(on.outside_change) {
 
   // Takes in what other tabs have saved. Returns the line's track if it's not the one being played.
   pub fn catch_up(current: Play) -> Route? {
+    claim if result is some(newest) { newest.puzzle == current.line.puzzle }
+
     update_backlog(current.line.number)
 
     // If the save has been cleared, the track on the screen is the only copy.
