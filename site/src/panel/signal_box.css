@@ -1,8 +1,6 @@
-/* The height doesn't follow the message, so the words below stay still under the pointer. */
+/* The height doesn't follow the message, so the words below stay still under the pointer. It
+   sticks to the top, and panel.css counts on its height. */
 .signal-box {
-  position: sticky;
-  top: calc(-1 * var(--panel-top));
-  z-index: 1;
   display: grid;
   grid-template-columns: minmax(0, 1fr);
   align-content: start;

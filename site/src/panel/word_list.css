@@ -1,16 +1,5 @@
-/* The upper sign takes no room, since its own place is behind the signal box. The lower one's is
-   the padding at the foot. */
-.word-list {
-  position: relative;
-  display: flex;
-  flex-direction: column;
-  gap: 0.25rem;
-  margin-block: calc(-0.25rem - var(--sign-height)) calc(-2 * var(--panel-gap));
-  padding-bottom: calc(0.25rem + var(--sign-height));
-}
-
+/* Where the list, its signs and their covers go is in panel.css. */
 .more-words {
-  position: sticky;
   display: flex;
   align-items: center;
   justify-content: center;
@@ -19,13 +8,6 @@
   color: var(--girder);
   font: 700 0.78rem/1 var(--font-sans);
 }
-
-.more-words, .cover { height: var(--sign-height); background: var(--paper) }
-.more-words.above { top: calc(var(--box-height) - var(--panel-top)) }
-.more-words.below { bottom: var(--tools-height); z-index: 2; margin-block: calc(var(--panel-gap) - var(--sign-height)) calc(-1 * var(--panel-gap)) }
-.cover { position: absolute; width: 100% }
-.cover.above { top: 0 }
-.cover.below { bottom: 0; z-index: 3 }
 
 .words { display: grid; grid-template-columns: repeat(auto-fill, minmax(8.2rem, 1fr)); gap: 0.35rem }
 
@@ -43,7 +25,6 @@
   font-size: 0.86rem;
   font-weight: 700;
   cursor: pointer;
-  scroll-margin-block: var(--clearance);
 }
 
 u { text-decoration-color: #b07d10; text-decoration-thickness: 2px; text-underline-offset: 0.22em }

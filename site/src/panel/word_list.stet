@@ -4,6 +4,7 @@ import ../game
 import ../pointer
 import ../spelling
 
+// The order and nesting of these parts matter, as panel.css explains.
 pub view WordList() {
   <div class="word-list">
     <MoreWords side={:above}/>
@@ -13,15 +14,12 @@ pub view WordList() {
     </div>
     <div class="cover below"></div>
   </div>
-
-  // Inside the list, this could rise no higher than its top, which may itself be out of sight.
   <MoreWords side={:below}/>
 }
 
 type Side = above | below
 
-// The sign sticks beside the signal box or the tools, and the end of the list has a cover for it.
-// So it's seen only while that end is out of sight.
+// It's seen only while that end of the list is out of sight.
 view MoreWords(side: Side) {
   <p class="more-words {side.name}" aria-hidden="true">
     <span>"More words {side.name}"</span>
