@@ -14,6 +14,15 @@
   --signal-red: #bd3425;
 }
 
+/* Several style sheets change together at these two sizes of window:
+
+     phone:           (width < 36rem) or (height < 32rem)
+     smallest phone:  (height < 20rem) or ((orientation: portrait) and (height < 35.5rem))
+
+   They have to agree. The panel leaves room for the signal box, the words and the tools at their size
+   for that window, and the cliff's marks grow to match the words. CSS can't name a condition, so each
+   sheet has a copy, with the name in a comment after it. test/window_sizes.py checks the copies. */
+
 /* Stet's notices have colors of their own. */
 button:not(.primary, .ghost, .plain, :where(#notices *)) { background: #e9ddbf }
 button:not(.primary, .ghost, .plain, :disabled, :where(#notices *)):hover { background: var(--rule) }

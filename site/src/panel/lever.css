@@ -45,7 +45,7 @@ svg { width: 1.75rem; height: 1.625rem; fill: currentColor }
   .handle { transition: rotate 150ms }
 }
 
-@media (width < 36rem) or (height < 32rem) {
+@media (width < 36rem) or (height < 32rem) { /* phone */
   .lever { right: 0.25rem; bottom: 0.125rem }
   button { gap: 0.25rem; height: 2.5rem; padding: 0 0.4rem; font-size: 0.85rem }
   p { padding: 0 0.4rem; font-size: 0.75rem }

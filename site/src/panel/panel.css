@@ -98,7 +98,7 @@ hgroup p { margin: 0; color: var(--faded-ink); white-space: nowrap }
   .panel { --button-height: 2.75rem }
 }
 
-@media (width < 36rem) or (height < 32rem) {
+@media (width < 36rem) or (height < 32rem) { /* phone */
   .panel {
     padding-inline: 0.55rem;
     --panel-gap: 0.45rem;
@@ -116,7 +116,7 @@ hgroup p { margin: 0; color: var(--faded-ink); white-space: nowrap }
 }
 
 /* On the smallest phones, the panel is only about 200 pixels high. */
-@media (height < 20rem) or ((orientation: portrait) and (height < 35.5rem)) {
+@media (height < 20rem) or ((orientation: portrait) and (height < 35.5rem)) { /* smallest phone */
   .panel {
     --panel-gap: 0.25rem;
     --panel-top: 0.25rem;

@@ -41,7 +41,7 @@ b {
 
 @keyframes turn-around { from { rotate: y 180deg } }
 
-@media (width < 36rem) or (height < 32rem) {
+@media (width < 36rem) or (height < 32rem) { /* phone */
   .signal-box { gap: 0.15rem; padding: 0.35rem 0.6rem }
   p { font-size: 0.82rem; line-height: 1.25 }
   b { width: 1.6rem; height: 1.6rem; font-size: 1rem }
@@ -55,7 +55,7 @@ b {
 }
 
 /* On the smallest phones, there's room for just the message, which says the same in words. */
-@media (height < 20rem) or ((orientation: portrait) and (height < 35.5rem)) {
+@media (height < 20rem) or ((orientation: portrait) and (height < 35.5rem)) { /* smallest phone */
   .signal-box { align-content: center; padding: 0.2rem 0.4rem }
   .reversal { display: none }
   p, .clear p { font: 0.78rem/1.25 var(--font-sans) }

@@ -53,7 +53,7 @@ small { color: var(--faded-ink); font-size: 0.85em }
   white-space: nowrap;
 }
 
-@media (width < 36rem) or (height < 32rem) {
+@media (width < 36rem) or (height < 32rem) { /* phone */
   .words { grid-template-columns: repeat(auto-fill, minmax(6.9rem, 1fr)); gap: 0.3rem }
   .word { padding: 0 0.3rem; font-size: 0.74rem }
 

@@ -10,6 +10,6 @@ path { fill: none; stroke-linecap: round }
 .spare .board text { fill: var(--cream) }
 
 /* The cliff is drawn small here, so the board grows, as the length marks do. */
-@media (width < 36rem) or (height < 32rem) {
+@media (width < 36rem) or (height < 32rem) { /* phone */
   .board > * { scale: 1.5 }
 }

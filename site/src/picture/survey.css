@@ -11,7 +11,7 @@ text { fill: var(--ink); font: 700 14px var(--font-sans); text-anchor: middle }
 .cross path { stroke: #fff; stroke-width: 3; stroke-linecap: round }
 
 /* The cliff is drawn small here, so the marks grow to be as legible as the lengths on the words. */
-@media (width < 36rem) or (height < 32rem) {
+@media (width < 36rem) or (height < 32rem) { /* phone */
   .peg circle { scale: 1.7; stroke-width: 1.8 }
   .peg text { font-size: 28px }
 }
