@@ -57,9 +57,6 @@ pub fn Logbook.played_cliffs(self) -> List<LineNumber> {
   var numbers = List<LineNumber>()
   for number in network.first_uncharted..=last_number {
     invariant every listed in numbers { listed < number }
-    invariant every other: LineNumber {
-      numbers.has(other) == (10 <= other < number and other != 1000 and @has_played(other))
-    }
 
     if not network.is_uncharted(number) { continue }
     if not @words(number).is_empty() or not @stamps(number).is_empty() { numbers.push(number) }

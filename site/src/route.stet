@@ -264,6 +264,7 @@ pub fn Route.refusal(self, word: Str, shunt: Shunt? = none) -> Refusal? {
   prove every next: Slope {
     if next.is_laid_by(word, shunt) and @can_add(next) { next == surveyed }
   } by {
+    // Both run from the end of the track, with the same heading and the same train.
     slope.has_one_place(next, surveyed, @last().end())
   }
 
