@@ -1,6 +1,6 @@
 // Laying track on line 1, by the buttons and the keys.
-import test_tabs { BrowserTab, css, open_tab }
-import ./playing { lay, message, open_muted, track }
+import test_tabs { BrowserTab, css, open_tab, wait }
+import ./playing { lay, message, open_muted, stamps, track }
 
 with test_tabs
 
@@ -12,6 +12,35 @@ test "the first screen has WINTER laid from the summit to its ledge" {
   expect tab.attribute(css(".plate", text: "R"), "transform") == "translate(468 60)"
   expect tab.count(css(`.ledge[transform="translate(382 76)"]`)) == 1
   expect tab.count(css(".ledge")) == 6 and tab.count(css(".rock")) == 5
+}
+
+test "the first game in README.md runs as shown" {
+  set_time_limit(120s)
+  tab = open_muted()
+  expect tab.is_visible("Winter Halt") and track(tab) == "WINTER"
+  expect tab.count(css(".word.next")) == 4 and tab.texts(css(".peg")) == ["6"]
+  lay(tab, "RELAY")
+  expect message(tab).starts_with("RELAY would stop in midair.")
+  lay(tab, "RECIPE")
+  expect message(tab).starts_with("Dead end! No unused word begins EP.")
+  tab.click("Take up")
+  expect tab.texts(css(".word:has(.sign) span")) == ["RECIPE"]
+  lay(tab, "REWARD")
+  tab.click("Hint")
+  expect message(tab) == "To reach the valley, lay DRIFTING next."
+
+  lay(tab, "DRIFTING GNOCCHI")
+  tab.set_frame_rate(10)
+  tab.click("Send the train")
+  wait(10s)
+  expect tab.texts(css(".ticket p")) == ["3 words laid · 0 of 2 passengers"]
+  expect stamps(tab) == "Arrived, Express"
+
+  tab.click("Start over")
+  lay(tab, "REWARD DRIVER RELAY YAWNING")
+  tab.click("Send the train")
+  wait(12s)
+  expect tab.count(css(".delivered")) == 2 and stamps(tab) == "Arrived, All aboard"
 }
 
 test "a word goes on from the reversed letters, and the next ones light up" {
